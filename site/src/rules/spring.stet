@@ -1,0 +1,95 @@
+// The plumbing: one hot spring, two vents, and whoever is sitting on them. Water is counted in
+// whole units, so that none can be lost to rounding.
+import ./side { Both, Side }
+import ./ticks
+
+// What the spring gives in each tick.
+pub const supply = 2
+
+// The seabed holds a second and a half of the spring's water before it fires a crab.
+pub const burst_pressure: Int = supply * ticks.per_second * 3 / 2
+
+// The most stored water that can escape in a tick.
+const relief = 6
+
+pub type Seats = empty | one(Side) | both(first: Side)
+
+pub fn Seats.has(self, side: Side) -> Bool {
+  match self {
+    :empty => false
+    :one(sitter) => sitter == side
+    :both(_) => true
+  }
+}
+
+pub type Spring {
+  pub readonly seats: Seats,
+  pub readonly pressure: Int,
+  // What came out of each vent in the latest tick.
+  pub readonly flow: Both<Int>,
+}
+  claim 0 <= @pressure <= burst_pressure and @pressure % 2 == 0
+  claim if @seats is :both(_) { @pressure < burst_pressure }
+  claim @flow.pink >= 0 and @flow.blue >= 0
+
+pub fn Spring.new() -> Spring {
+  Spring { seats: :empty, pressure: 0, flow: Both { pink: 0, blue: 0 } }
+}
+
+// Nobody can sit on a vent that's blowing off pressure. Otherwise the first sitter could bob up
+// and down at the last moment, and have the other one fired.
+pub fn Spring.sit(edit self, side: Side) {
+  claim @pressure == old @pressure
+  claim @seats.has(side) == (old @seats.has(side) or @pressure == 0)
+  claim @seats.has(side.rival()) == old @seats.has(side.rival())
+  claim if old @seats.has(side) { @seats == old @seats }
+  claim if not old @seats.has(side) and @seats is :both(first) { first == side.rival() }
+
+  if @seats.has(side) or @pressure > 0 { return }
+  @seats = if @seats == :empty { :one(side) } else { :both(side.rival()) }
+}
+
+pub fn Spring.stand(edit self, side: Side) {
+  claim @pressure == old @pressure and @flow == old @flow
+  claim not @seats.has(side)
+  claim @seats.has(side.rival()) == old @seats.has(side.rival())
+
+  @seats = if @seats.has(side.rival()) { :one(side.rival()) } else { :empty }
+}
+
+// Runs the spring for a tick, and returns the crab that it fired, if any.
+pub fn Spring.run(edit self) -> Side? {
+  // Every drop comes out of a vent or is stored as pressure.
+  claim @flow.pink + @flow.blue + @pressure == old @pressure + supply
+  claim every side: Side { (@flow.of(side) == 0) == old @seats.has(side) }
+  claim if old @seats is :one(sitter) { @flow.of(sitter.rival()) >= supply }
+  claim if old @seats == :empty { @flow.pink == @flow.blue }
+
+  // Pressure never lingers once it has a way out.
+  claim if old @seats is not :both(_) { @pressure == 0 or @pressure < old @pressure }
+
+  // A full seabed fires whoever sat first, and nothing else unseats anyone.
+  claim if old @seats is :both(first) and @pressure == burst_pressure {
+    result == first and @seats == :one(first.rival())
+  } else {
+    result is none and @seats == old @seats
+  }
+
+  outflow = supply + min(@pressure, relief)
+  @flow = match @seats {
+    :empty => Both { pink: outflow / 2, blue: outflow / 2 }
+    :one(:pink) => Both { pink: 0, blue: outflow }
+    :one(:blue) => Both { pink: outflow, blue: 0 }
+    :both(_) => Both { pink: 0, blue: 0 }
+  }
+
+  @pressure += supply - @flow.pink - @flow.blue
+
+  :both(first) = @seats else return none
+  if @pressure < burst_pressure { return none }
+  @seats = :one(first.rival())
+  first
+}
+
+// How near the seabed is to firing someone, from 0 to 1.
+pub fn Spring.fullness(self) -> F64 { F64(@pressure) / F64(burst_pressure) }
