@@ -1,0 +1,71 @@
+// The seabed, and the rubble that has landed on it. Rubble can be added, but nothing can move it or
+// take it away. Here and everywhere, x is 0 between the vents, and y rises from the bare seabed.
+import ./side { Both, Side }
+
+pub const edge = 800
+pub type Place = Int where -edge <= it <= edge
+
+// Rubble that's nearer than this to a vent cements into its footing.
+pub const footing_reach = 150
+
+// A rock and its cement raise the ground this far to each side, most of all in the middle.
+const heap_reach = 64
+const column_count: Int = 2 * edge + 1
+const depth_per_unit_height = 14.0
+
+// `side` says whose chimney it came from, and so which ink it's drawn in.
+pub data Rubble { side: Side, x: Place, y: Int, width: Int, degrees: Int }
+
+fn Rubble.support(self, side: Side) -> Int { max(0, footing_reach - (@x - side.vent_x).abs()) }
+
+pub type Seabed {
+  pub readonly rubble: List<Rubble>,
+  pub readonly footings: Both<Int>,
+  depths: List<Int>,
+}
+  claim @footings.pink == @rubble.sum(piece => piece.support(:pink))
+  claim @footings.blue == @rubble.sum(piece => piece.support(:blue))
+  claim @depths.size == column_count
+
+pub fn Seabed.new() -> Seabed {
+  Seabed { rubble: [], footings: Both { pink: 0, blue: 0 }, depths: List.filled(column_count, 0) }
+}
+
+pub fn Seabed.settle(edit self, piece: Rubble) {
+  claim @rubble == old @rubble + [piece]
+  claim every side: Side {
+    if (piece.x - side.vent_x).abs() < footing_reach {
+      @footings.of(side) > old @footings.of(side)
+    } else {
+      @footings.of(side) == old @footings.of(side)
+    }
+  }
+
+  heap_up(edit @depths, piece.x)
+  @footings.pink += piece.support(:pink)
+  @footings.blue += piece.support(:blue)
+  @rubble.push(piece)
+}
+
+fn heap_up(edit depths: [Int], middle: Place) {
+  for x in max(-edge, middle - heap_reach)..=min(edge, middle + heap_reach) {
+    depths[x + edge] += heap_reach - (x - middle).abs()
+  }
+}
+
+// Whether every rock of `earlier` still lies just as it did, and neither footing has shrunk.
+pub spec fn Seabed.builds_on(self, earlier: Seabed) -> Bool {
+  @rubble.size >= earlier.rubble.size
+    and (every i in 0..earlier.rubble.size { @rubble[i] == earlier.rubble[i] })
+    and @footings.pink >= earlier.footings.pink
+    and @footings.blue >= earlier.footings.blue
+}
+
+pub fn place(x: F64) -> Place { x.round().to_int_clamped(-edge, edge) }
+
+pub fn Seabed.height_at(self, x: F64) -> F64 {
+  F64(@depths[place(x) + edge]) / depth_per_unit_height
+}
+
+// A vent's footing, as the number of rocks that would give as much if they lay right on it.
+pub fn Seabed.footing(self, side: Side) -> F64 { F64(@footings.of(side)) / F64(footing_reach) }
