@@ -1,0 +1,53 @@
+fn fed(take chimney: Chimney, flow: Int, seconds: Int) -> Chimney {
+  for _ in 0..seconds * ticks.per_second { chimney.feed(flow, 0.0) }
+  chimney
+}
+
+// How many rings a chimney has when it snaps, in a gentle current and with nobody balancing it.
+fn rings_at_snap(flow: Int, footing: F64) -> Int {
+  var chimney = Chimney(:pink), time = 0.0
+  while chimney.failing_ring() is none {
+    chimney.cement(footing)
+    chimney.feed(flow, 0.0)
+    time += ticks.seconds
+    chimney.wriggle(flow, time)
+    chimney.sway(Load { drag: 0.03, top_weight: 6.0 })
+  }
+
+  chimney.rings.size
+}
+
+test "a blast grows a chimney faster and thinner than a fair share does" {
+  (shared, blasted) = (fed(Chimney(:pink), 1, 4), fed(Chimney(:pink), 2, 4))
+  expect shared.top().at.y.is_near(36.0 + 76.0, 0.01)
+  expect blasted.top().at.y.is_near(36.0 + 192.0, 0.01)
+  expect shared.rings[5].width == 30.0 and blasted.rings[5].width == 20.0
+}
+
+test "a plugged chimney stops rising, and thickens" {
+  before = fed(Chimney(:blue), 1, 8)
+  after = fed(before, 0, 5)
+  expect after.top() == before.top()
+  expect after.rings[3..].all(ring => ring.width.is_near(43.0, 0.01))
+}
+
+test "a weight on one side bends the chimney that way" {
+  var chimney = fed(Chimney(:blue), 1, 5)
+  for _ in 0..ticks.per_second { chimney.sway(Load { twist: -400.0 }) }
+  expect chimney.top().at.x < 125.0
+}
+
+test "a noodle snaps lower, and every broader footing stands taller" {
+  expect rings_at_snap(2, 0.0) < rings_at_snap(1, 0.0)
+  for rocks in [0.0, 8.0, 16.0, 24.0] {
+    expect rings_at_snap(1, rocks) < rings_at_snap(1, rocks + 8.0)
+  }
+}
+
+test "a crack runs down to the rings that were thickened by sitting" {
+  expect fed(Chimney(:pink), 1, 10).stump_size(15) == 2
+  seasoned = fed(fed(Chimney(:pink), 1, 3), 0, 7)
+  expect fed(seasoned, 1, 7).stump_size(15) == 8
+}
+
+test "a blast carries a crab a good way up before it snaps" { expect rings_at_snap(2, 0.0) > 15 }
