@@ -1,0 +1,89 @@
+// A crab rides the top of its chimney, except for the moments after it has been thrown off.
+import ./chimney { Joint }
+import ./ticks
+import ./vector { Vector }
+
+// The longest that a crab is ever off its chimney.
+pub const longest_flight: Int = 2 * ticks.per_second
+
+// After a crab is back, nothing can throw it off for this long.
+pub const grace: Int = ticks.per_second / 2
+
+// A crab that stands up can't sit again for this long, so that giving way has a price.
+const stretch: Int = ticks.per_second * 3 / 5
+
+// How far a crab shuffles from the hole, and how many times that it covers in a second.
+const reach = 27.0
+const shuffles_per_second = 6.0
+
+pub table Shuffle | direction: F64 {
+  left            | -1.0
+  still           | 0.0
+  right           | 1.0
+}
+
+// What a player is asking their crab to do.
+pub data Order { shuffle: Shuffle = :still, wants_to_sit: Bool = false }
+
+pub table Pratfall | length: Int {
+  tumble           | ticks.per_second * 8 / 5
+  clobbered        | ticks.per_second * 7 / 5
+  cork             | longest_flight
+}
+
+pub type Crab {
+  // Where the crab stands, from -1 at the left of the hole to 1 at the right.
+  pub readonly offset: F64 = 0.0,
+  // The ticks until the crab can be thrown again. It spends all but the last `grace` in flight.
+  pub readonly recovery: Int = 0,
+  // Its latest flight: what kind it was, where it began, and where it's headed.
+  pub readonly pratfall: Pratfall = :tumble,
+  pub readonly takeoff: Vector = Vector {},
+  pub readonly landing: Vector = Vector {},
+  ticks_until_seat: Int = 0,
+}
+  claim 0 <= @recovery <= longest_flight + grace
+
+pub fn Crab.new() -> Crab { Crab {} }
+
+pub fn Crab.is_riding(self) -> Bool { @recovery <= grace }
+
+pub fn Crab.can_sit(self) -> Bool { @is_riding() and @ticks_until_seat == 0 }
+
+// A crab that has just got back clings so hard that its chimney holds too.
+pub fn Crab.is_clinging(self) -> Bool { 0 < @recovery <= grace }
+
+// How far through its flight the crab is, from 0 to 1.
+pub fn Crab.flight_progress(self) -> F64 { 1.0 - F64(@recovery - grace) / F64(@pratfall.length) }
+
+// Where the crab's feet are while it rides a chimney with this top.
+pub fn Crab.perch(self, top: Joint) -> Vector {
+  top.at + Vector(@offset * reach, 0.0).turned(top.tilt)
+}
+
+// Returns false for a crab that hasn't got over its last fall, which a second blow doesn't prolong.
+pub fn Crab.throw(edit self, pratfall: Pratfall, top: Joint) -> Bool {
+  claim result == (old @recovery == 0)
+  claim if result { not @is_riding() } else { @recovery == old @recovery }
+
+  if @recovery > 0 { return false }
+  self = Crab { pratfall, recovery: pratfall.length + grace, takeoff: @perch(top), landing: top.at }
+  true
+}
+
+pub fn Crab.advance(edit self, shuffle: Shuffle, is_seated: Bool, top: Joint) {
+  claim @recovery == max(0, old @recovery - 1)
+
+  stride = shuffles_per_second * ticks.seconds
+  if is_seated {
+    @offset -= @offset.clamp(-2.0 * stride, 2.0 * stride)
+  } else if @is_riding() {
+    // A crab that's left alone drifts back to the middle, so a tap is a nudge.
+    pace = if shuffle == :still { stride / 3.0 } else { stride }
+    @offset += (shuffle.direction - @offset).clamp(-pace, pace)
+  }
+
+  @ticks_until_seat = if is_seated { stretch } else { max(0, @ticks_until_seat - 1) }
+  @landing = @landing.toward(top.at, 0.2)
+  @recovery = max(0, @recovery - 1)
+}

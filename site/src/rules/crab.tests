@@ -1,0 +1,32 @@
+const top = Joint { at: Vector(130.0, 200.0), tilt: 0.0 }
+
+test "a crab shuffles to the rim and no further, and sits in the middle" {
+  var crab = Crab()
+  for _ in 0..60 { crab.advance(:left, false, top) }
+  expect crab.perch(top) == Vector(103.0, 200.0)
+  for _ in 0..12 { crab.advance(:left, true, top) }
+  expect crab.perch(top) == top.at
+}
+
+test "a crab that stands up has to stretch before it sits again" {
+  var crab = Crab()
+  crab.advance(:still, true, top)
+  for _ in 0..72 {
+    expect not crab.can_sit()
+    crab.advance(:still, false, top)
+  }
+
+  expect crab.can_sit()
+}
+
+test "a crab is back within two seconds, even if it's hit all the while" (pratfall: Pratfall) {
+  var crab = Crab(), flight = 0
+  expect crab.throw(pratfall, top)
+  while not crab.is_riding() {
+    expect not crab.throw(:cork, top)
+    crab.advance(:right, false, top)
+    flight += 1
+  }
+
+  expect 120 < flight <= 240 and crab.can_sit() and crab.offset == 0.0
+}
