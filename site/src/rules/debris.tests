@@ -1,0 +1,47 @@
+import random
+
+// A chimney with this many rings, which has been pushed sideways for a moment.
+fn leaning(side: Side, rings: Int, twist: F64) -> Chimney {
+  var grown = Chimney(side)
+  while grown.rings.size < rings { grown.feed(1, 0.0) }
+  for _ in 0..20 { grown.sway(chimney.Load { twist }) }
+  grown
+}
+
+// Fells a pink chimney beside a blue one. Returns the seabed, and the blue rings that were hit.
+fn fell_pink(edit pink: Chimney, index: Int, seed: Int) -> (Seabed, List<Int>) {
+  blue = leaning(:blue, 30, 0.0)
+  var debris = Debris {}, ground = Seabed(), rng = random.new(seed), hits = List<Int>()
+  debris.fell(edit pink, index, edit rng)
+  for _ in 0..4 * ticks.per_second {
+    for piece in debris.fall(ground, edit rng) { ground.settle(piece) }
+    if debris.crash_into(blue, edit rng) is some(ring) { hits.push(ring) }
+  }
+
+  expect debris == Debris {}
+  (ground, hits)
+}
+
+type RingIndex = Int where 1 <= it < 30
+
+test "every broken ring lands, and some of them broaden their own footing" (
+  index: RingIndex,
+  twist: i8,
+  seed: u16,
+) {
+  var pink = leaning(:pink, 30, F64(twist) * 10.0)
+  (ground, _) = fell_pink(edit pink, index, seed)
+  expect pink.rings.size + ground.rubble.size == 30
+  expect ground.footings.pink > 0
+}
+
+test "a tall chimney hits its neighbor once, if it falls that way" {
+  var inward = leaning(:pink, 30, 400.0), outward = leaning(:pink, 30, -400.0)
+  expect fell_pink(edit inward, 3, 1).1 is [18..=22]
+  expect fell_pink(edit outward, 3, 1).1.is_empty()
+}
+
+test "a short chimney can't reach its neighbor" {
+  var short = leaning(:pink, 15, 400.0)
+  expect fell_pink(edit short, 3, 1).1.is_empty()
+}
