@@ -177,3 +177,10 @@ pub fn Chimney.cut_to(edit self, size: Int) {
   @rings.truncate(size)
   for edit ring in @rings { ring = Ring { width: ring.width, length: ring.length } }
 }
+
+// Sets every hinge swinging, to the right if `force` is positive. Thick rings hardly feel it.
+pub fn Chimney.jolt(edit self, force: F64) {
+  for edit ring in @rings {
+    ring.swing += force * min(1.0, (ordinary_width / ring.width).powi(2))
+  }
+}

@@ -87,3 +87,8 @@ pub fn Crab.advance(edit self, shuffle: Shuffle, is_seated: Bool, top: Joint) {
   @landing = @landing.toward(top.at, 0.2)
   @recovery = max(0, @recovery - 1)
 }
+
+// An accident either leaves a crab's recovery alone, or throws a crab that had fully recovered.
+pub spec fn Crab.is_same_or_just_thrown(self, earlier: Crab) -> Bool {
+  @recovery == earlier.recovery or (earlier.recovery == 0 and not @is_riding())
+}

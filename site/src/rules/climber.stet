@@ -1,0 +1,80 @@
+// One player's crab and chimney, and the accidents that befall them together.
+import random { Rng }
+import ./chimney { Chimney, Load, stout_width }
+import ./crab { Crab, Order }
+import ./debris { Debris }
+import ./event { Event }
+import ./side { Side }
+
+const crab_weight = 6.0
+
+// The twist of a crab at the rim. It leans out on its claws, so this is more than its weight gives.
+const crab_twist = 430.0
+const current_drag = 0.09
+const crash_force = 0.1
+
+pub data Climber { chimney: Chimney, crab: Crab }
+
+pub fn Climber.new(side: Side) -> Climber { Climber { chimney: Chimney(side), crab: Crab() } }
+
+pub fn Climber.height(self) -> F64 { @chimney.top().at.y }
+
+// How far the top of the chimney is to the right of its vent.
+pub fn Climber.lean(self) -> F64 { @chimney.top().at.x - F64(@chimney.side.vent_x) }
+
+pub fn Climber.shuffle(edit self, order: Order, is_seated: Bool) {
+  @crab.advance(order.shuffle, is_seated, @chimney.top())
+}
+
+pub fn Climber.sway(edit self, current: F64) {
+  claim @crab.recovery == old @crab.recovery
+
+  drag = current * current_drag
+  riding = Load { drag, twist: @crab.offset * crab_twist, top_weight: crab_weight }
+  @chimney.sway(if @crab.is_riding() { riding } else { Load { drag } })
+}
+
+// Snaps the chimney if it has bent too far.
+pub fn Climber.bear_strain(
+  edit self,
+  edit debris: Debris,
+  edit rng: Rng,
+  edit events: List<Event>,
+) {
+  claim @crab.is_same_or_just_thrown(old @crab)
+
+  if @crab.is_clinging() { return }
+  ring = @chimney.failing_ring() else return
+  _ = @crab.throw(:tumble, @chimney.top())
+  @collapse(ring, edit debris, edit rng, edit events)
+}
+
+// Anything that falls from the neighbor knocks the crab off. A whole trunk also breaks the ring
+// that it hits, unless that ring is stout.
+pub fn Climber.take_blows(edit self, edit debris: Debris, edit rng: Rng, edit events: List<Event>) {
+  claim @crab.is_same_or_just_thrown(old @crab)
+
+  (side, top) = (@chimney.side, @chimney.top())
+  struck = debris.crash_into(@chimney, edit rng)
+  if struck is none and not debris.is_pelting(side.rival(), @crab.perch(top)) { return }
+  if @crab.throw(:clobbered, top) { events.push(:clobbered(side, top.at)) }
+
+  ring = struck else return
+  @chimney.jolt(crash_force.copysign(F64(side.vent_x)))
+  if ring > 0 and @chimney.rings[ring].width < stout_width and not @crab.is_clinging() {
+    @collapse(ring, edit debris, edit rng, edit events)
+  }
+}
+
+fn Climber.collapse(
+  edit self,
+  ring: Int,
+  edit debris: Debris,
+  edit rng: Rng,
+  edit events: List<Event>,
+) {
+  claim @crab.recovery == old @crab.recovery
+
+  events.push(:snapped(@chimney.side, @chimney.spine()[ring].at))
+  debris.fell(edit @chimney, ring, edit rng)
+}

@@ -1,0 +1,171 @@
+// One race to the sandwich. The claims on `Race.advance` are the rules of the game.
+import math { tau }
+import random { Rng }
+import ./climber { Climber }
+import ./crab { Order, grace }
+import ./current { Current }
+import ./debris { Debris }
+import ./event { Event }
+import ./seabed { Seabed }
+import ./side { Both, Side }
+import ./spring { Spring, burst_pressure, supply }
+import ./ticks
+import ./vector { Vector }
+
+// From this high, a crab can jump into the basket.
+pub const lunch_height = 470.0
+
+// Who got the sandwich, when, and where they jumped from.
+pub data Lunch { winner: Side, time: F64, takeoff: Vector }
+
+pub type Race {
+  pub readonly spring: Spring = Spring(),
+  pub readonly seabed: Seabed = Seabed(),
+  pub readonly debris: Debris = Debris {},
+  pub readonly climbers: Both<Climber> = Both { pink: Climber(:pink), blue: Climber(:blue) },
+  pub readonly lunch: Lunch? = none,
+  pub readonly time: F64 = 0.0,
+  weather: Current,
+  rng: Rng,
+}
+  // Only a crab that's on its chimney can be plugging it.
+  claim every side: Side {
+    if @spring.seats.has(side) { @climbers.of(side).crab.is_riding() }
+  }
+  // A crab's grace runs out as the pressure builds, so it can't save the crab from being fired.
+  claim every side: Side {
+    if @spring.seats is :both(_) {
+      supply * @climbers.of(side).crab.recovery <= max(0, supply * grace - @spring.pressure)
+    }
+  }
+
+pub fn Race.new(seed: Int) -> Race {
+  var rng = random.new(seed)
+  weather = Current { phase: rng.float() * tau }
+  Race { weather, rng }
+}
+
+pub fn Race.current(self) -> F64 { @weather.strength(@time) }
+
+fn Race.recovery(self, side: Side) -> Int { @climbers.of(side).crab.recovery }
+
+// Plays one tick. If both crabs sit down during it, `quicker` says whose key was pressed first.
+pub fn Race.advance(edit self, orders: Both<Order>, quicker: Side) -> List<Event> {
+  // Flow that's denied to one vent reaches the other, or builds as pressure.
+  claim @spring.flow.pink + @spring.flow.blue + @spring.pressure == old @spring.pressure + supply
+
+  // A vent that's sat on gets nothing, and then an open one gets at least the whole spring.
+  claim every side: Side {
+    if @spring.seats.has(side) { @spring.flow.of(side) == 0 }
+  }
+
+  claim if @spring.seats is :one(sitter) and @spring.pressure < burst_pressure {
+    @spring.flow.of(sitter.rival()) >= supply
+  }
+
+  // When the seabed is full, whoever sat first is fired off, and the other keeps their seat.
+  claim if @spring.pressure == burst_pressure {
+    old @spring.seats is :both(first)
+      and not @climbers.of(first).crab.is_riding()
+      and @spring.seats == :one(first.rival())
+  }
+
+  // Rubble stays where it lands.
+  claim @seabed.builds_on(old @seabed)
+
+  // Whatever else happens, each tick brings a thrown crab a tick nearer to the end of its recovery.
+  claim every side: Side {
+    if old @recovery(side) > 0 { @recovery(side) == old @recovery(side) - 1 }
+  }
+
+  // The sandwich is only won once.
+  claim if old @lunch is some(won) { @lunch?.winner == won.winner }
+
+  var events = List<Event>()
+  @time += ticks.seconds
+  @suffer(:pink, edit events)
+  @suffer(:blue, edit events)
+  @take_seat(quicker, orders.of(quicker), edit events)
+  @take_seat(quicker.rival(), orders.of(quicker.rival()), edit events)
+  @move_crabs_and_water(orders, edit events)
+  @build(:pink)
+  @build(:blue)
+  land_debris(edit @debris, edit @seabed, edit @rng, edit events)
+  @serve_lunch(edit events)
+  events
+}
+
+fn Race.take_seat(edit self, side: Side, order: Order, edit events: List<Event>) {
+  if not order.wants_to_sit or @lunch is not none {
+    @spring.stand(side)
+  } else if not @spring.seats.has(side) and @climbers.of(side).crab.can_sit() {
+    @spring.sit(side)
+    if @spring.seats.has(side) { events.push(:sat(side)) }
+    if @spring.seats is :both(first) { events.push(:standoff(first)) }
+  }
+}
+
+fn Race.move_crabs_and_water(edit self, orders: Both<Order>, edit events: List<Event>) {
+  claim if old @spring.seats is :both(first) and @spring.pressure == burst_pressure {
+    not @climbers.of(first).crab.is_riding()
+  }
+
+  claim every side: Side {
+    if old @recovery(side) > 0 { @recovery(side) == old @recovery(side) - 1 }
+  }
+
+  @climbers.pink.shuffle(orders.pink, @spring.seats.has(:pink))
+  @climbers.blue.shuffle(orders.blue, @spring.seats.has(:blue))
+  fired = @spring.run() else return
+  top = @climbers.of(fired).chimney.top()
+  _ = @climbers.of(fired).crab.throw(:cork, top)
+  events.push(:corked(fired, top.at))
+}
+
+fn Race.build(edit self, side: Side) {
+  claim @recovery(:pink) == old @recovery(:pink) and @recovery(:blue) == old @recovery(:blue)
+
+  (flow, current) = (@spring.flow.of(side), @current())
+  edit climber = @climbers.of(side)
+  if @lunch is none { climber.chimney.feed(flow, @rng.float() * 2.0 - 1.0) }
+  climber.chimney.cement(@seabed.footing(side))
+  climber.chimney.wriggle(flow, @time)
+  climber.sway(current)
+}
+
+fn land_debris(edit debris: Debris, edit seabed: Seabed, edit rng: Rng, edit events: List<Event>) {
+  claim seabed.builds_on(old seabed)
+
+  landed = debris.fall(seabed, edit rng)
+  for piece in landed {
+    invariant seabed.builds_on(old seabed)
+
+    seabed.settle(piece)
+    events.push(:rock_landed(piece.side, Vector(F64(piece.x), F64(piece.y))))
+  }
+}
+
+fn Race.suffer(edit self, side: Side, edit events: List<Event>) {
+  claim every either: Side {
+    if old @recovery(either) > 0 { @recovery(either) == old @recovery(either) }
+  }
+
+  edit climber = @climbers.of(side)
+  climber.bear_strain(edit @debris, edit @rng, edit events)
+  climber.take_blows(edit @debris, edit @rng, edit events)
+  if not climber.crab.is_riding() { @spring.stand(side) }
+}
+
+// A crab that flies past the basket is going too fast to grab anything.
+fn Race.can_reach_lunch(self, side: Side) -> Bool {
+  @climbers.of(side).crab.is_riding() and @climbers.of(side).height() >= lunch_height
+}
+
+fn Race.serve_lunch(edit self, edit events: List<Event>) {
+  if @lunch is not none { return }
+  diners = Side.all.filter(side => @can_reach_lunch(side))
+  winner = diners.max_by(side => @climbers.of(side).height()) else return
+  climber = @climbers.of(winner)
+  @lunch = Lunch { winner, time: @time, takeoff: climber.crab.perch(climber.chimney.top()) }
+  events.push(:won(winner))
+}
