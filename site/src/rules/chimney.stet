@@ -15,13 +15,14 @@ const cementing_per_second = 30.0
 
 // A ring of the ordinary width weighs 1, and these describe its hinge.
 const ordinary_width = 30.0
-const ordinary_stiffness = 19000.0
-const springiness = 5.5
-const damping = 2.0
-const breaking_bend = 0.075
+const ordinary_stiffness = 12500.0
+const springiness = 6.0
+const hardening = 1.9
+const damping = 5.0
+const breaking_bend = 0.085
 
 // How much stiffer a chimney gets for each rock in its footing.
-const firmness_per_rock = 0.05
+const firmness_per_rock = 0.012
 
 // `bend` is the angle of the ring's hinge, and `swing` is how fast that changes. `ripple` tilts
 // this ring alone, and puts no strain on it.
@@ -118,10 +119,14 @@ pub fn Chimney.spine(self) -> List<Joint> {
 
 pub fn Chimney.top(self) -> Joint { @spine()[@rings.size] }
 
+// A chimney hardens as it grows, though not as fast as its load does. So it needs balancing early,
+// and gets harder to balance by degrees.
+fn Chimney.hardness(self) -> F64 { (F64(@rings.size + 4) / 24.0).pow(hardening) }
+
 // Swings each hinge, for a tick, toward the bend at which it would bear what's above it.
 pub fn Chimney.sway(edit self, load: Load) {
   joints = @spine()
-  firmness = 1.0 + firmness_per_rock * @footing
+  firmness = @hardness() * (1.0 + firmness_per_rock * @footing)
   var twist = load.twist, weight = load.top_weight, drag = 0.0
   for i in reverse 0..@rings.size {
     edit ring = @rings[i]
@@ -149,14 +154,16 @@ pub fn Chimney.wriggle(edit self, flow: Int, time: F64) {
 }
 
 // How near the ring is to snapping, which it does at 1. A noodle bends further before it goes.
-pub fn Ring.strain(self) -> F64 { @bend.abs() / breaking_bend * @width / ordinary_width }
+pub fn Chimney.strain(self, ring: Ring) -> F64 {
+  ring.bend.abs() * max(0.5, @hardness()) * (ring.width / ordinary_width).pow(1.4) / breaking_bend
+}
 
 // The ring that has been bent too far, if any. The bottom ring is bedrock, and never goes.
 pub fn Chimney.failing_ring(self) -> Int? {
   claim if result is some(index) { 1 <= index < @rings.size }
 
   for i in 1..@rings.size {
-    if @rings[i].strain() >= 1.0 { return i }
+    if @strain(@rings[i]) >= 1.0 { return i }
   }
 
   none

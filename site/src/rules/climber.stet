@@ -9,9 +9,12 @@ import ./side { Side }
 const crab_weight = 6.0
 
 // The twist of a crab at the rim. It leans out on its claws, so this is more than its weight gives.
-const crab_twist = 430.0
-const current_drag = 0.09
+const crab_twist = 450.0
+const current_drag = 0.2
 const crash_force = 0.1
+
+// The rising smoke draws water toward the middle, so chimneys tend to fall on each other.
+const updraft = 0.2
 
 pub data Climber { chimney: Chimney, crab: Crab }
 
@@ -29,7 +32,7 @@ pub fn Climber.shuffle(edit self, order: Order, is_seated: Bool) {
 pub fn Climber.sway(edit self, current: F64) {
   claim @crab.recovery == old @crab.recovery
 
-  drag = current * current_drag
+  drag = (current - updraft.copysign(F64(@chimney.side.vent_x))) * current_drag
   riding = Load { drag, twist: @crab.offset * crab_twist, top_weight: crab_weight }
   @chimney.sway(if @crab.is_riding() { riding } else { Load { drag } })
 }

@@ -36,7 +36,9 @@ test "a chimney that falls inward clobbers the neighbor, and one that falls outw
   expect events.any(event => event is :clobbered(:blue, _)) == (shuffle == :right)
 }
 
-test "even two idle crabs are carried to lunch in the end, on their own rubble" (seed: u8) {
+type Seed = Int where 0 <= it < 16
+
+test "even two idle crabs are carried to lunch in the end, on their own rubble" (seed: Seed) {
   var race = Race(seed), collapses = 0
   while race.lunch is none {
     collapses += race.play(stand, stand, 1).count(event => event is :snapped(_, _))

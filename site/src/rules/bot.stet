@@ -1,0 +1,67 @@
+// The computer's crab. It has the same three keys as anyone, and like a person it only glances at
+// the race now and then, and acts a moment later.
+import random { Rng }
+import ./crab { Order, Shuffle }
+import ./race { Race, lunch_height }
+import ./side { Side }
+
+const seconds_between_glances = 0.16
+
+// The bot leans against where its chimney will be `foresight` seconds from now.
+pub table Skill | foresight: F64 {
+  dozy          | 0.0
+  fair          | 0.15
+  sharp         | 0.55
+}
+
+pub type Bot {
+  side: Side,
+  skill: Skill,
+  rng: Rng,
+  order: Order = Order {},
+  next_order: Order = Order {},
+  next_glance: F64 = 0.0,
+  last_lean: F64 = 0.0,
+  mood: Mood = Mood { is_spiteful: false, until: 4.0, nerve: 0.5 },
+}
+
+// With more `nerve`, from 0 to 1, the bot cuts things finer, and sometimes too fine.
+data Mood { is_spiteful: Bool, until: F64, nerve: F64 }
+
+pub fn Bot.new(side: Side, skill: Skill, seed: Int) -> Bot {
+  Bot { side, skill, rng: random.stream(seed, Int(side)) }
+}
+
+// Call this once in each tick.
+pub fn Bot.decide(edit self, race: Race) -> Order {
+  if race.time >= @mood.until { @change_mood(race.time) }
+  if race.time >= @next_glance { @glance(race) }
+  @order
+}
+
+fn Bot.change_mood(edit self, time: F64) {
+  is_spiteful = not @mood.is_spiteful
+  length = (if is_spiteful { 2.0 } else { 3.0 }) + 4.0 * @rng.float()
+  @mood = Mood { is_spiteful, until: time + length, nerve: @rng.float() }
+}
+
+fn Bot.glance(edit self, race: Race) {
+  lean = race.climbers.of(@side).lean()
+  coming_lean = lean + (lean - @last_lean) * @skill.foresight / seconds_between_glances
+  @last_lean = lean
+  @next_glance = race.time + seconds_between_glances
+  @order = @next_order
+  @next_order = Order {
+    shuffle: shuffle_against(coming_lean),
+    wants_to_sit: @mood.is_spiteful and coming_lean.abs() < 45.0 and @dares_to_sit(race),
+  }
+}
+
+fn shuffle_against(lean: F64) -> Shuffle {
+  if lean > 10.0 { :left } else if lean < -10.0 { :right } else { :still }
+}
+
+fn Bot.dares_to_sit(self, race: Race) -> Bool {
+  if race.spring.seats == :both(@side) { return race.spring.fullness() < 0.2 + @mood.nerve }
+  lunch_height - race.climbers.of(@side.rival()).height() > 150.0 - 110.0 * @mood.nerve
+}
