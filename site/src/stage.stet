@@ -1,0 +1,59 @@
+// The canvas, and the loop that plays and prints a frame at a time.
+import browser
+import ./art/press { Press }
+import ./art/scene
+import ./rules/crab { Order }
+import ./rules/race { Race }
+import ./rules/side { Both }
+
+// A longer gap between frames counts as this long, so that a stall doesn't skip part of the race.
+const longest_frame = 0.25
+
+// Each frame is drawn several times over, so a very large screen gets a coarser print.
+const most_pixels = 2_600_000.0
+
+var race = Race(1)
+
+pub view Stage() {
+  <canvas
+    role="img"
+    aria-label="Two chimneys on the seabed"
+    on.mount={await animate(element)}
+  ></canvas>
+}
+
+fn animate(canvas: HTMLCanvasElement) {
+  sheet = canvas.get_context("2d", alpha: false) else return
+  var size = wanted_size(canvas)
+  var press = fit(canvas, size)
+  var last_frame = await Window.next_frame()
+  loop {
+    now = await Window.next_frame()
+    until = @race.time + min((now - last_frame) / 1000.0, longest_frame)
+    while @race.time < until {
+      _ = @race.advance(Both { pink: Order {}, blue: Order {} }, :pink)
+    }
+
+    last_frame = now
+    if wanted_size(canvas) != size {
+      size = wanted_size(canvas)
+      press = fit(canvas, size)
+    }
+
+    scene.draw(press, @race)
+    press.print(sheet)
+  }
+}
+
+fn wanted_size(canvas: HTMLCanvasElement) -> (F64, F64) {
+  (width, height) = (F64(max(1, canvas.client_width)), F64(max(1, canvas.client_height)))
+  density = min(window.device_pixel_ratio, (most_pixels / (width * height)).sqrt())
+  ((width * density).ceil(), (height * density).ceil())
+}
+
+fn fit(canvas: HTMLCanvasElement, size: (F64, F64)) -> Press {
+  (width, height) = size
+  canvas.width = width
+  canvas.height = height
+  Press(width, height)
+}
