@@ -28,6 +28,14 @@ pub fn polygon(points: [Vector]) -> Path2D {
   path
 }
 
+// `waist` is how far out the notches are, as a share of the points.
+pub fn star(at: Vector, radii: Vector, points: Size, waist: F64) -> Path2D {
+  polygon(List.filled_by(2 * points, i => {
+    spoke = Vector.along(F64(i) * tau / F64(2 * points)) * (if i % 2 == 0 { 1.0 } else { waist })
+    at + Vector(spoke.x * radii.x, spoke.y * radii.y)
+  }))
+}
+
 // The area between `floor` and a skyline, from `-reach` to `reach`.
 pub fn landscape(reach: F64, floor: F64, height_at: fn(F64) -> F64) -> Path2D {
   step = 10.0
