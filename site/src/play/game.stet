@@ -1,0 +1,83 @@
+// A run of races between the same players: who steers each crab, the countdown and the score.
+import ../rules/bot { Bot, Skill }
+import ../rules/crab { Order }
+import ../rules/event { Event }
+import ../rules/race { Race }
+import ../rules/side { Both, Side }
+import ../rules/ticks
+import ./controls { Controls }
+
+const ticks_per_count: Int = ticks.per_second * 2 / 3
+
+// In the demo behind the title, the computer plays itself. A lone player is pink.
+pub type Mode = demo | solo | duel
+
+pub table is_computer(mode: Mode, side: Side) -> Bool {
+  :demo | _     => true
+  :solo | :blue => true
+  _     | _     => false
+}
+
+pub type Game {
+  pub readonly mode: Mode,
+  pub readonly race: Race,
+  pub readonly lunches: Both<Int>,
+  // What each crab was last asked to do.
+  pub readonly orders: Both<Order> = Both { pink: Order {}, blue: Order {} },
+  bots: Both<Bot>,
+  ticks_until_start: Int,
+  // Time that has passed, but doesn't yet make up a tick.
+  spare_seconds: F64 = 0.0,
+}
+
+pub fn Game.new(mode: Mode, seed: Int, lunches: Both<Int> = Both { pink: 0, blue: 0 }) -> Game {
+  skill = if mode == :demo { Skill.fair } else { skill_against(lunches.pink - lunches.blue) }
+  Game {
+    mode,
+    race: Race(seed),
+    lunches,
+    bots: Both { pink: Bot(:pink, skill, seed), blue: Bot(:blue, skill, seed) },
+    ticks_until_start: if mode == :demo { 0 } else { 3 * ticks_per_count },
+  }
+}
+
+// The hungrier the computer gets, the better it plays.
+fn skill_against(lead: Int) -> Skill {
+  if lead <= 0 { :dozy } else if lead == 1 { :fair } else { :sharp }
+}
+
+// Counts down from 3, and is 0 once the race is on.
+pub fn Game.count(self) -> Int { @ticks_until_start.ceil_div(ticks_per_count) }
+
+pub fn Game.advance(edit self, seconds: F64, controls: Controls) -> List<Event> {
+  var events = List<Event>()
+  @spare_seconds += seconds
+  while @spare_seconds >= ticks.seconds {
+    @spare_seconds -= ticks.seconds
+    for side in Side.all { @take_order(side, controls) }
+    if @ticks_until_start > 0 {
+      @ticks_until_start -= 1
+      continue
+    }
+
+    // The computer's keys come down at the end of a tick, so a lone player's are always quicker.
+    quicker = if @mode == :duel { controls.first_to_sit() else Side.pink } else { Side.pink }
+    events.append(@race.advance(@orders, quicker))
+  }
+
+  for event in events {
+    if event is :won(side) { @lunches.of(side) += 1 }
+  }
+
+  events
+}
+
+fn Game.take_order(edit self, side: Side, controls: Controls) {
+  @orders.of(side) = if is_computer(@mode, side) {
+    @bots.of(side).decide(@race)
+  } else if @mode == :solo {
+    controls.order(Side.all)
+  } else {
+    controls.order([side])
+  }
+}

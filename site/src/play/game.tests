@@ -1,0 +1,33 @@
+import ./controls { Hold }
+
+const down_arrow = Controls { holds: [Hold { key: :down }] }
+
+test "nothing moves until the count is over" {
+  var game = Game(:duel, 1)
+  for count in [3, 2, 1] {
+    expect game.advance(0.6, down_arrow).is_empty()
+    expect game.count() == count and game.race.time == 0.0
+  }
+
+  expect game.advance(0.3, down_arrow) == [:sat(:blue)]
+}
+
+test "a lone player can use either set of keys" {
+  var game = Game(:solo, 1)
+  expect game.advance(2.5, down_arrow) == [:sat(:pink)]
+}
+
+test "the frame rate makes no difference to a race" {
+  var slow = Game(:demo, 5), fast = Game(:demo, 5)
+  while slow.race.lunch is none { _ = slow.advance(0.1, Controls {}) }
+  while fast.race.lunch is none { _ = fast.advance(1.0 / 144.0, Controls {}) }
+  expect slow.race.lunch == fast.race.lunch
+}
+
+test "a lunch is added to the winner's score, once" {
+  var game = Game(:duel, 1, lunches: Both { pink: 2, blue: 5 })
+  _ = game.advance(120.0, down_arrow)
+  expect game.lunches == Both { pink: 3, blue: 5 }
+}
+
+expect [-1, 0, 1, 2].map(skill_against) == [Skill.dozy, :dozy, :fair, :sharp]
