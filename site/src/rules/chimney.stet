@@ -121,7 +121,7 @@ pub fn Chimney.top(self) -> Joint { @spine()[@rings.size] }
 
 // A chimney hardens as it grows, though not as fast as its load does. So it needs balancing early,
 // and gets harder to balance by degrees.
-fn Chimney.hardness(self) -> F64 { (F64(@rings.size + 4) / 24.0).pow(hardening) }
+fn Chimney.hardness(self) -> F64 { (F64(max(@rings.size, 10) + 4) / 24.0).pow(hardening) }
 
 // Swings each hinge, for a tick, toward the bend at which it would bear what's above it.
 pub fn Chimney.sway(edit self, load: Load) {
@@ -155,7 +155,7 @@ pub fn Chimney.wriggle(edit self, flow: Int, time: F64) {
 
 // How near the ring is to snapping, which it does at 1. A noodle bends further before it goes.
 pub fn Chimney.strain(self, ring: Ring) -> F64 {
-  ring.bend.abs() * max(0.5, @hardness()) * (ring.width / ordinary_width).pow(1.4) / breaking_bend
+  ring.bend.abs() * @hardness() * (ring.width / ordinary_width).pow(1.4) / breaking_bend
 }
 
 // The ring that has been bent too far, if any. The bottom ring is bedrock, and never goes.

@@ -47,3 +47,8 @@ test "even two idle crabs are carried to lunch in the end, on their own rubble" 
 
   expect collapses >= 2
 }
+
+test "a crab can't snap a stump just by shuffling" {
+  var race = Race(1)
+  expect race.play(Order { shuffle: :left }, Order { shuffle: :right }, 50).is_empty()
+}
