@@ -1,0 +1,54 @@
+// The marks that help a player to judge things: the finish line, and advice over each crab.
+import browser
+import ../rules/race { Race, lunch_height }
+import ../rules/side { Side }
+import ../rules/vector { Vector }
+import ./inks
+import ./lettering
+import ./press { Press }
+import ./shapes
+
+// From this much lean, an arrow points the way to shuffle.
+const worrying_lean = 24.0
+
+pub fn draw_lunch_line(press: Press) {
+  for hand in [-1.0, 1.0] {
+    for dash in 0..8 {
+      x = hand * (60.0 + 21.0 * F64(dash))
+      press.stroke(
+        shapes.line([Vector(x, lunch_height), Vector(x + hand * 10.0, lunch_height)]),
+        tint: inks.red,
+        width: 3.5,
+      )
+    }
+
+    lettering.write(press, "Lunch", Vector(hand * 262.0, lunch_height), 14.0, inks.red)
+  }
+}
+
+type Advice = get_up | go_left | go_right
+
+fn advice(race: Race, side: Side) -> Advice? {
+  climber = race.climbers.of(side)
+  if race.lunch is not none or not climber.crab.is_riding() { return none }
+  if race.spring.seats == :both(side) { return :get_up }
+  if climber.lean().abs() < worrying_lean { return none }
+  if climber.lean() > 0.0 { :go_left } else { :go_right }
+}
+
+pub fn draw_advice(press: Press, race: Race, side: Side) {
+  top = race.climbers.of(side).chimney.top().at
+  given = advice(race, side) else return
+  match given {
+    :get_up => lettering.shout(press, "Get up!", top + Vector(0.0, 86.0), 24.0, inks.yellow)
+    :go_left => draw_arrow(press, side, top, -1.0, race.time)
+    :go_right => draw_arrow(press, side, top, 1.0, race.time)
+  }
+}
+
+fn draw_arrow(press: Press, side: Side, top: Vector, direction: F64, time: F64) {
+  at = top + Vector(direction * (64.0 + 4.0 * (12.0 * time).sin()), 62.0)
+  press.placed(at, stretch: Vector(direction, 1.0), () => {
+    press.outlined(Path2D("M0-6H14V-15L32 0L14 15V6H0Z"), inks.player(side))
+  })
+}

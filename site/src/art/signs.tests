@@ -1,0 +1,19 @@
+import ../rules/crab { Order }
+import ../rules/side { Both }
+
+fn advice_after(pink: Order, blue: Order, ticks: Int) -> (Advice?, Advice?) {
+  var game = Race(1)
+  for _ in 0..ticks { _ = game.advance(Both { pink, blue }, :blue) }
+  (advice(game, :pink), advice(game, :blue))
+}
+
+test "a crab that has tipped its chimney is sent back the other way" {
+  (left, right) = (Order { shuffle: :left }, Order { shuffle: :right })
+  expect advice_after(left, right, 10) is (none, none)
+  expect advice_after(left, right, 600) is (some(:go_right), some(:go_left))
+}
+
+test "only the crab that's about to be fired is told to get up" {
+  sit = Order { wants_to_sit: true }
+  expect advice_after(sit, sit, 60) is (none, some(:get_up))
+}
