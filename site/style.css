@@ -1,6 +1,179 @@
 @import "stet/look";
 
-@palette { color: #1173cf }
+@palette { color: #0b8be0 }
 
-main { position: fixed; inset: 0; }
+/* These are the inks of src/art/inks.stet. The dark is pink printed over blue. */
+:root {
+  --paper: #fbf5e4;
+  --pink: #ff4fa7;
+  --blue: #0b8be0;
+  --yellow: #ffdf2b;
+  --dark: #0b2983;
+  --font-sans: "Trebuchet MS", "Avenir Next", "DejaVu Sans", sans-serif;
+  background: var(--paper);
+}
+
+.pink { --ink: var(--pink); --pale-ink: #ff9acb; }
+.blue { --ink: var(--blue); --pale-ink: #7cc6f5; }
+.yellow { --ink: var(--yellow); --pale-ink: var(--yellow); }
+
+/* Text is sized by the window, so that it keeps its place in the picture. */
+main {
+  position: fixed;
+  inset: 0;
+  color: var(--dark);
+  font-size: max(11px, min(1.25vw, 2dvh));
+  line-height: 1.35;
+  outline: none;
+  user-select: none;
+  -webkit-user-select: none;
+}
+
 canvas { display: block; width: 100%; height: 100%; }
+h1, h2, p, dl, dd { margin: 0; color: inherit; font-size: 1em; }
+
+/* Lettering and buttons */
+
+.lettering {
+  display: block;
+  height: 2em;
+  max-width: 100%;
+  fill: none;
+  stroke-width: 2.1;
+  stroke-linecap: round;
+  stroke-linejoin: round;
+}
+.lettering g { stroke: var(--ink); mix-blend-mode: multiply; }
+.lettering .pink { translate: -0.4px -0.3px; }
+
+button {
+  height: auto;
+  min-height: 0;
+  padding: 0.65em 1.1em;
+  border: 0.17em solid var(--dark);
+  border-radius: 0.7em 0.5em 0.8em 0.45em;
+  background: var(--pale-ink, var(--paper));
+  box-shadow: 0.25em 0.25em 0 var(--dark);
+  color: var(--dark);
+  font-size: 1.1em;
+  font-weight: 700;
+}
+button:hover { rotate: -1deg; }
+button:active { translate: 0.15em 0.15em; box-shadow: 0.1em 0.1em 0 var(--dark); }
+button:focus-visible { outline: 0.14em dashed var(--dark); outline-offset: 0.35em; }
+
+.choices { display: flex; flex-wrap: wrap; gap: 1em; margin-top: 1.2em; }
+.tools { position: absolute; top: 1em; right: 1.2em; display: flex; gap: 0.8em; }
+.tools button { padding: max(0.5em, 8px); }
+
+/* Menus */
+
+.poster { position: absolute; top: 7%; left: max(1em, 50% - 38em); width: min(23em, 30vw); }
+.poster .lettering { width: 100%; height: auto; stroke-width: 2.4; }
+.poster .lettering .pink { translate: -0.7px -0.5px; }
+.poster p { margin-top: 0.5em; font-weight: 700; text-align: center; }
+.poster .choices { flex-direction: column; margin-inline: 10%; }
+
+.leaflet, dialog {
+  width: 21em;
+  padding: 1.2em 1.3em 1.4em;
+  border: 0.17em solid var(--dark);
+  border-radius: 0.4em;
+  background: var(--paper);
+  box-shadow: 0.4em 0.4em 0 var(--pink);
+  color: var(--dark);
+}
+.leaflet { position: absolute; top: max(10%, 4.6em); right: max(1em, 50% - 38.5em); rotate: 1.2deg; }
+dialog { width: 28em; font-size: inherit; }
+dialog::backdrop { background: rgb(11 41 131 / 45%); backdrop-filter: none; }
+
+.instructions { display: block; font-size: 0.92em; }
+.instructions dt {
+  display: flex;
+  align-items: center;
+  gap: 0.3em;
+  margin: 0.75em 0 0.15em;
+  color: inherit;
+  font-size: 1.1em;
+  font-weight: 700;
+}
+kbd {
+  min-width: 1.7em;
+  padding: 0;
+  border: 0.13em solid var(--dark);
+  background: var(--pale-ink);
+  color: inherit;
+  font: inherit;
+  font-size: 0.85em;
+  text-align: center;
+}
+kbd:first-of-type { margin-left: auto; }
+.score { margin: 0.3em 0; font-size: 1.6em; font-weight: 700; }
+
+/* The players' panels, which lie on the bedrock */
+
+.panels {
+  position: absolute;
+  inset: auto 0 0;
+  display: flex;
+  justify-content: space-between;
+  padding-inline: max(0em, 50% - 40em);
+}
+.panel {
+  display: flex;
+  align-items: center;
+  gap: 1.4em;
+  padding: 0.5em 1.6em 0.8em;
+  color: var(--paper);
+}
+.panel.pink { flex-direction: row-reverse; }
+.panel.blue { text-align: right; }
+.figures { font-variant-numeric: tabular-nums; white-space: nowrap; }
+.figures h2 { color: var(--pale-ink); font-size: 1.4em; font-weight: 700; }
+.figures small { color: inherit; font-size: 0.6em; }
+.activity { color: var(--yellow); font-weight: 700; }
+.lunches svg { display: inline; margin-right: 0.35em; vertical-align: -0.15em; }
+
+.pads { display: flex; gap: 0.5em; touch-action: none; }
+button.pad {
+  display: grid;
+  place-content: center;
+  gap: 0;
+  width: max(3.7em, 52px);
+  height: max(3.9em, 52px);
+  padding: 0;
+  border: none;
+  box-shadow: 0 0.3em 0 var(--ink);
+  line-height: 1.15;
+  rotate: none;
+  translate: none;
+  transition: none;
+}
+.pad b { font-size: 1.5em; }
+.pad small { color: inherit; font-size: 0.75em; }
+.pad:disabled { opacity: 0.55; }
+button.pad[aria-pressed="true"] { background: var(--yellow); box-shadow: none; translate: 0 0.3em; }
+
+/* In a low window the bedrock is thinner than the panels, so they bring their own. */
+@media (max-height: 540px) {
+  .panel { border-radius: 1em 1em 0 0; background: var(--dark); }
+}
+
+/* An upright window has no room beside the race, so everything else goes above or below it. */
+@media (max-aspect-ratio: 6 / 5), (max-width: 660px) {
+  main { display: flex; flex-direction: column; font-size: clamp(12px, 3.4vw, 17px); }
+  canvas { flex: 1 1 0; min-height: 0; }
+
+  main.demo { overflow: hidden auto; }
+  .demo canvas { flex: 1 0 56dvh; }
+  .poster { position: static; order: -1; width: auto; margin: 1em auto 1.4em; }
+  .poster h1 { width: 15em; margin: auto; }
+  .poster .choices { flex-direction: row; justify-content: center; margin-inline: 0; }
+  .poster button { font-size: 1em; }
+  .leaflet { position: static; width: min(92%, 34em); margin: -0.5em auto 1.5em; }
+  .result { position: absolute; inset: auto 0 12em; width: 22em; }
+
+  .panels { position: static; gap: 1.4em; padding: 0.3em 0.6em 0.6em; background: var(--dark); }
+  .panel, .panel.pink { flex: 1; flex-direction: column; align-items: stretch; gap: 0.6em; padding-inline: 0; }
+  button.pad { flex: 1; width: auto; height: 4.6em; }
+}

@@ -1,7 +1,49 @@
+// Sit on the Vent: two crabs race up two chimneys that share one hot spring.
+import icons { Icon }
+import ./menus
+import ./panel { Panel }
+import ./play/controls { Hold, key_at }
+import ./rules/side { Side }
+import ./session
 import ./stage { Stage }
 
 view Page() {
-  <main>
+  live is_demo = session.game.mode == :demo
+
+  <main class="light" class.demo={@is_demo} on.keydown={key_down(event)} on.keyup={key_up(event)}>
     <Stage/>
+    if @is_demo {
+      <menus.TitleScreen/>
+    } else {
+      <h1 class="sr-only">"Sit on the Vent"</h1>
+      <div class="panels">
+        for side in Side.all { <Panel side={side}/> }
+      </div>
+    }
+    if session.is_over and session.game.race.lunch is some(lunch) {
+      <menus.Result winner={lunch.winner}/>
+    }
+    if session.is_paused { <menus.PauseMenu/> }
+    <div class="tools">
+      if session.is_racing {
+        <button aria-label="Pause" on.click={session.pause()}><Icon name={icons.pause}/></button>
+      }
+    </div>
   </main>
+}
+
+fn key_down(event: KeyEvent) {
+  // The browser keeps its own shortcuts, such as Ctrl+S and Alt+Left.
+  if event.ctrl or event.alt or event.meta { return }
+  if event.key == "Escape" and not event.repeat {
+    event.prevent_default()
+    session.pause()
+  } else if key_at(event.code) is some(key) and session.game.mode != :demo {
+    event.prevent_default()
+    session.press(Hold { key })
+  }
+}
+
+fn key_up(event: KeyEvent) {
+  if key_at(event.code) is some(key) { session.release(Hold { key }) }
 }

@@ -1,9 +1,141 @@
-import test_tabs { css, open_tab, wait }
+import test_tabs { BrowserTab, becomes_true, css, open_tab, role, wait }
 
-test "each chimney is printed in its own ink" with test_tabs {
+with test_tabs
+
+// Starts a race and waits out its countdown. Few frames keep the tests quick.
+fn race(button: Str) -> BrowserTab {
   tab = open_tab("/")
-  wait(100ms)
-  (left, right) =
-    (tab.color_at(css("canvas"), 510.0, 645.0), tab.color_at(css("canvas"), 766.0, 645.0))
-  expect left.r > left.b and right.b > right.r
+  tab.set_frame_rate(5)
+  tab.click(button)
+  wait(2s)
+  tab
+}
+
+fn activities(tab: BrowserTab) -> List<Text> { tab.texts(css(".activity")) }
+
+fn heights(tab: BrowserTab) -> List<Text> { tab.texts(css(".height")) }
+
+test "sitting stops your chimney, and gives your rival's the whole blast" {
+  tab = race("Two players")
+  expect activities(tab) == ["Rising", "Rising"]
+  tab.key_down("s")
+  wait(2s)
+  expect activities(tab) == ["Thickening", "Full blast"]
+
+  // Each began at 0.36 m. A blast adds 0.48 m a second, less a few centimeters for its wriggle.
+  expect heights(tab) == ["0.3 of 4.7 m", "1.2 of 4.7 m"]
+  tab.key_up("s")
+  wait(400ms)
+  expect activities(tab) == ["Rising", "Rising"]
+}
+
+test "whoever sat first is fired, and is playing again two seconds later" {
+  (first, second, expected) =
+    each(("s", "down", "Fired, Thickening"), ("down", "s", "Thickening, Fired"))
+  tab = race("Two players")
+  tab.key_down(first)
+  tab.key_down(second)
+  wait(1200ms)
+  expect activities(tab) == ["Thickening", "Thickening"]
+  wait(600ms)
+  expect activities(tab).join(", ") == expected
+  wait(2s)
+  expect activities(tab) == ["Thickening", "Thickening"]
+}
+
+test "each key works its own pad" {
+  tab = race("Two players")
+  keys = [
+    ("a", "Pink left"), ("s", "Pink sit"), ("d", "Pink right"), ("left", "Blue left"),
+    ("down", "Blue sit"), ("right", "Blue right"),
+  ]
+  for (key, pad) in keys {
+    tab.key_down(key)
+    wait(200ms)
+    expect tab.name_of(css(".pad[aria-pressed=true]")) == pad
+    tab.key_up(key)
+  }
+}
+
+test "against the computer, the arrows steer pink, and blue's pads are out of use" {
+  tab = race("Play the computer")
+  tab.key_down("down")
+  wait(400ms)
+  expect activities(tab) == ["Thickening", "Full blast"]
+  expect tab.is_disabled("Blue sit") and tab.is_enabled("Pink sit")
+}
+
+test "two fingers can play at once, and an interrupted touch lets go" {
+  tab = race("Two players")
+  tab.finger_down("Pink sit", 20.0, 20.0)
+  tab.finger_down("Blue sit", 20.0, 20.0, finger: 2)
+  wait(400ms)
+  expect activities(tab) == ["Thickening", "Thickening"]
+  tab.cancel_touch()
+  wait(600ms)
+  expect activities(tab) == ["Rising", "Rising"]
+}
+
+test "a pad lets go when the pointer lifts somewhere else" {
+  tab = race("Two players")
+  tab.point_at("Pink sit", 20.0, 20.0)
+  tab.pointer_down()
+  tab.point_at(css("canvas"), 600.0, 300.0)
+  wait(400ms)
+  expect activities(tab) == ["Thickening", "Full blast"]
+  tab.pointer_up()
+  wait(400ms)
+  expect activities(tab) == ["Rising", "Rising"]
+}
+
+test "Escape stops the race, and Escape carries on" {
+  tab = race("Two players")
+  tab.press("escape")
+  wait(2s)
+  expect tab.is_visible("Carry on") and heights(tab) == ["0.3 of 4.7 m", "0.3 of 4.7 m"]
+  tab.press("escape")
+  wait(2s)
+  expect not tab.is_visible("Carry on") and heights(tab) == ["0.7 of 4.7 m", "0.7 of 4.7 m"]
+}
+
+test "leaving the tab pauses the race, and lets go of the keys" {
+  tab = race("Two players")
+  tab.key_down("s")
+  tab.hide()
+  tab.show()
+  tab.click("Carry on")
+  wait(400ms)
+  expect activities(tab) == ["Rising", "Rising"]
+}
+
+test "a win is scored, the score lasts through a rematch, and quitting clears it" {
+  set_time_limit(3m)
+  tab = race("Two players")
+  tab.resize(390, 700)
+  tab.key_down("s")
+  expect becomes_true(2m, () => tab.is_visible("Race again"))
+  expect tab.is_visible(role(:heading, "Blue gets lunch!"))
+  expect tab.texts(css(".score")) == ["Pink 0, Blue 1"]
+  expect activities(tab) == ["Hungry", "Eating"]
+
+  tab.press("enter")
+  expect tab.texts(css(".lunches")) == ["0 lunches", "1 lunch"]
+  expect heights(tab) == ["0.3 of 4.7 m", "0.3 of 4.7 m"]
+  for button in ["Pause", "Quit", "Two players"] { tab.click(button) }
+  expect tab.texts(css(".lunches")) == ["0 lunches", "0 lunches"]
+}
+
+test "the menus and the pads fit on a phone, either way up" {
+  (width, height) = each((360, 640), (667, 375), (844, 390))
+  tab = open_tab("/")
+  tab.resize(width, height)
+  for box in tab.bounding_boxes(css(".poster, .leaflet")) {
+    expect box.x >= 0.0 and box.x + box.width <= F64(width)
+  }
+
+  tab.click("Play the computer")
+  for box in tab.bounding_boxes(css(".pad")) {
+    expect box.width >= 44.0 and box.x >= 0.0
+    expect box.x + box.width <= F64(width) and box.y + box.height <= F64(height)
+  }
 }

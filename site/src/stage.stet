@@ -2,9 +2,7 @@
 import browser
 import ./art/press { Press }
 import ./art/scene
-import ./rules/crab { Order }
-import ./rules/race { Race }
-import ./rules/side { Both }
+import ./session
 
 // A longer gap between frames counts as this long, so that a stall doesn't skip part of the race.
 const longest_frame = 0.25
@@ -12,12 +10,10 @@ const longest_frame = 0.25
 // Each frame is drawn several times over, so a very large screen gets a coarser print.
 const most_pixels = 2_600_000.0
 
-var race = Race(1)
-
 pub view Stage() {
   <canvas
     role="img"
-    aria-label="Two chimneys on the seabed"
+    aria-label="Two crabs ride two chimneys up toward a sandwich in a submarine's basket"
     on.mount={await animate(element)}
   ></canvas>
 }
@@ -29,18 +25,14 @@ fn animate(canvas: HTMLCanvasElement) {
   var last_frame = await Window.next_frame()
   loop {
     now = await Window.next_frame()
-    until = @race.time + min((now - last_frame) / 1000.0, longest_frame)
-    while @race.time < until {
-      _ = @race.advance(Both { pink: Order {}, blue: Order {} }, :pink)
-    }
-
+    session.advance(min((now - last_frame) / 1000.0, longest_frame))
     last_frame = now
     if wanted_size(canvas) != size {
       size = wanted_size(canvas)
       press = fit(canvas, size)
     }
 
-    scene.draw(press, @race)
+    scene.draw(press, session.game.race)
     press.print(sheet)
   }
 }

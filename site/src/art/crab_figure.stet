@@ -8,7 +8,7 @@ import ./shapes
 
 pub table Face | mouth: Str              | eye_radius: F64 | pupil_radius: F64 {
   keen         | "M-6 0Q0-7 6 0"         | 7.0             | 3.2
-  smug         | "M-7-2Q4-7 10 2"        | 6.5             | 3.0
+  smug         | "M-7-2Q4-7 10 2"        | 8.0             | 2.6
   alarmed      | "M-5-6Q0 8 5-6Z"        | 9.0             | 2.0
   dazed        | "M-9-3l4 3 5-4 4 4 5-3" | 7.5             | 0.0
   delighted    | "M-10 2Q0-17 10 2Z"     | 8.0             | 4.6
@@ -82,5 +82,5 @@ fn draw_eye(press: Press, side: Side, pose: Pose) {
   press.outlined(shapes.circle(Vector {}, pose.face.eye_radius), inks.paper)
   press.fill(shapes.circle(pose.gaze * 2.2, pose.face.pupil_radius), inks.dark)
   if pose.face == :dazed { press.stroke(Path2D("M-3-3L3 3M-3 3L3-3")) }
-  if pose.face == :smug { press.outlined(Path2D("M-7 2Q0 12 7 2Z"), inks.player(side)) }
+  if pose.face == :smug { press.fill(Path2D("M-7 1Q0 14 7 1Z"), inks.player(side)) }
 }

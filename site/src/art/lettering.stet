@@ -13,7 +13,7 @@ pub fn write(press: Press, text: Str, at: Vector, size: F64, tint: Tint) {
 
 // The same, in fat letters that have an outline.
 pub fn shout(press: Press, text: Str, at: Vector, size: F64, tint: Tint) {
-  press.tube(strokes(text, at, size), tint, size * 0.19)
+  press.tube(strokes(text, at, size), tint, size * 0.22)
 }
 
 fn strokes(text: Str, at: Vector, size: F64) -> Path2D {

@@ -21,9 +21,9 @@ pub fn draw_lunch_line(press: Press) {
         width: 3.5,
       )
     }
-
-    lettering.write(press, "Lunch", Vector(hand * 262.0, lunch_height), 14.0, inks.red)
   }
+
+  lettering.write(press, "Lunch", Vector(0.0, lunch_height - 34.0), 14.0, inks.dark)
 }
 
 type Advice = get_up | go_left | go_right
@@ -40,7 +40,7 @@ pub fn draw_advice(press: Press, race: Race, side: Side) {
   top = race.climbers.of(side).chimney.top().at
   given = advice(race, side) else return
   match given {
-    :get_up => lettering.shout(press, "Get up!", top + Vector(0.0, 86.0), 24.0, inks.yellow)
+    :get_up => lettering.shout(press, "Get up!", top + Vector(0.0, 86.0), 28.0, inks.yellow)
     :go_left => draw_arrow(press, side, top, -1.0, race.time)
     :go_right => draw_arrow(press, side, top, 1.0, race.time)
   }

@@ -1,0 +1,53 @@
+// The page's state, and everything that changes it.
+import ./play/controls { Controls, Hold }
+import ./play/game { Game, Mode }
+
+// How long the winner has the screen to itself, before the result or the next demo.
+const gloating_seconds = 1.2
+const demo_gloating_seconds = 4.0
+
+pub var game = Game(:demo, fresh_seed())
+var controls = Controls {}
+pub var is_paused = false
+
+live seconds_since_lunch = @game.race.lunch.map(lunch => @game.race.time - lunch.time) else 0.0
+pub live is_over = @game.mode != :demo and @seconds_since_lunch > gloating_seconds
+pub live is_racing = @game.mode != :demo and not @is_over
+
+fn fresh_seed() -> Int { Random.below(1_000_000_000) }
+
+pub fn start(mode: Mode) {
+  @game = Game(mode, fresh_seed())
+  @controls = Controls {}
+  @is_paused = false
+}
+
+pub fn race_again() {
+  @game = Game(@game.mode, fresh_seed(), lunches: @game.lunches)
+}
+
+// The page may never hear that a key was let go while it was paused or in the background, so this
+// lets go of them all.
+pub fn pause() {
+  @controls = Controls {}
+  @is_paused = @is_racing
+}
+
+pub fn resume() { @is_paused = false }
+
+pub fn press(hold: Hold) { @controls.press(hold) }
+
+pub fn release(hold: Hold) { @controls.release(hold) }
+
+pub fn advance(seconds: F64) {
+  if @is_paused { return }
+  _ = @game.advance(seconds, @controls)
+  if @game.mode == :demo and @seconds_since_lunch > demo_gloating_seconds { start(:demo) }
+}
+
+task pause_when_away {
+  loop {
+    await Window.wait_for(["blur", "visibilitychange"])
+    pause()
+  }
+}
