@@ -38,6 +38,7 @@ h1, h2, p, dl, dd { margin: 0; color: inherit; font-size: 1em; }
   display: block;
   height: 2em;
   max-width: 100%;
+  overflow: visible;
   fill: none;
   stroke-width: 2.1;
   stroke-linecap: round;

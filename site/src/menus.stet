@@ -26,7 +26,7 @@ view Instructions() {
       <kbd class="pink">"A"</kbd><kbd class="pink">"D"</kbd>
       <kbd class="blue">"←"</kbd><kbd class="blue">"→"</kbd>
     </dt>
-    <dd>"Your chimney grows by itself. When it leans one way, go the other."</dd>
+    <dd>"Ride your chimney up to the dashed line. When it leans one way, go the other."</dd>
     <dt>"Hold to sit" <kbd class="pink">"S"</kbd><kbd class="blue">"↓"</kbd></dt>
     <dd>
       "Yours stops and thickens. Theirs gets the whole blast, and either snaps or reaches lunch."

@@ -1,5 +1,6 @@
 // The page's state, and everything that changes it.
 import ./play/controls { Controls, Hold }
+import ./play/effects { Effects }
 import ./play/game { Game, Mode }
 
 // How long the winner has the screen to itself, before the result or the next demo.
@@ -7,6 +8,7 @@ const gloating_seconds = 1.2
 const demo_gloating_seconds = 4.0
 
 pub var game = Game(:demo, fresh_seed())
+pub var effects = Effects {}
 var controls = Controls {}
 pub var is_paused = false
 
@@ -41,7 +43,8 @@ pub fn release(hold: Hold) { @controls.release(hold) }
 
 pub fn advance(seconds: F64) {
   if @is_paused { return }
-  _ = @game.advance(seconds, @controls)
+  events = @game.advance(seconds, @controls)
+  @effects.advance(seconds, @game.race, events)
   if @game.mode == :demo and @seconds_since_lunch > demo_gloating_seconds { start(:demo) }
 }
 

@@ -20,6 +20,7 @@ pub view Stage() {
 
 fn animate(canvas: HTMLCanvasElement) {
   sheet = canvas.get_context("2d", alpha: false) else return
+  prefers_calm = Window.matches_media("(prefers-reduced-motion: reduce)")
   var size = wanted_size(canvas)
   var press = fit(canvas, size)
   var last_frame = await Window.next_frame()
@@ -32,8 +33,8 @@ fn animate(canvas: HTMLCanvasElement) {
       press = fit(canvas, size)
     }
 
-    scene.draw(press, session.game.race)
-    press.print(sheet)
+    scene.draw(press, session.game, session.effects)
+    press.print(sheet, if prefers_calm { 0.0 } else { session.effects.jolt() })
   }
 }
 

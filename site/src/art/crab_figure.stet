@@ -28,6 +28,7 @@ pub data Pose {
 pub fn draw(press: Press, side: Side, pose: Pose) {
   shell = inks.player(side)
   body = Vector(0.0, if pose.is_sitting { 11.0 } else { 26.0 })
+  draw_halo(press, body, pose)
   press.tube(limbs(body, pose), shell, 3.0)
   for hand in [-1.0, 1.0] {
     pincer = Path2D("M0-3Q-13 2-10 17L-2 9L2 24Q19 9 0-3Z")
@@ -44,6 +45,17 @@ pub fn draw(press: Press, side: Side, pose: Pose) {
   for hand in [-1.0, 1.0] {
     press.placed(eye(body, hand), () => draw_eye(press, side, pose))
   }
+}
+
+// A margin of bare paper keeps the crab from getting lost in its own smoke.
+fn draw_halo(press: Press, body: Vector, pose: Pose) {
+  halo = shapes.oval(body + Vector(0.0, 6.0), 35.0, 17.0)
+  for hand in [-1.0, 1.0] {
+    halo.add_path(shapes.circle(eye(body, hand), 14.0))
+    halo.add_path(shapes.oval(wrist(body, pose, hand) + Vector(3.0 * hand, 9.0), 17.0, 19.0))
+  }
+
+  press.fill(halo, inks.paper)
 }
 
 fn wrist(body: Vector, pose: Pose, hand: F64) -> Vector {

@@ -94,14 +94,15 @@ pub fn Press.placed(
   for plate in @plates { plate.pen.restore() }
 }
 
-pub fn Press.print(self, sheet: CanvasRenderingContext2D) {
+// A `jolt` of up to 1 knocks the plates further apart.
+pub fn Press.print(self, sheet: CanvasRenderingContext2D, jolt: F64) {
   sheet.global_composite_operation = :source_over
   sheet.fill_style = inks.paper_color
   sheet.fill_rect(0, 0, sheet.canvas.width, sheet.canvas.height)
   sheet.global_composite_operation = :multiply
   for plate in @plates {
     plate.roughen(@whole_sheet())
-    slip = Vector(plate.ink.slip_x, plate.ink.slip_y) * @scale
+    slip = Vector(plate.ink.slip_x, plate.ink.slip_y) * @scale * (1.0 + 5.0 * jolt)
     sheet.draw_image(plate.pen.canvas, slip.x.round(), slip.y.round())
   }
 }

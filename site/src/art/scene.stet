@@ -1,21 +1,41 @@
 // The whole picture, from back to front.
+import ../play/effects { Effects }
+import ../play/game { Game, is_computer }
 import ../rules/race { Race }
 import ../rules/side { Side }
 import ./chimneys
 import ./crabs
+import ./flourishes
 import ./plumbing
 import ./press { Press }
 import ./sea
 import ./signs
 import ./submarine
 
-pub fn draw(press: Press, race: Race) {
-  sea.draw_water(press, race.time)
+pub fn draw(press: Press, game: Game, effects: Effects) {
+  draw_setting(press, game.race, effects)
+  draw_race(press, game.race)
+  for bang in effects.bangs { flourishes.draw_bang(press, bang) }
+  for side in Side.all {
+    if not is_computer(game.mode, side) { signs.draw_advice(press, game.race, side) }
+  }
+
+  flourishes.draw_countdown(press, game)
+}
+
+fn draw_setting(press: Press, race: Race, effects: Effects) {
+  sea.draw_water(press, effects.time)
   submarine.draw_beam(press, race.time)
+  sea.draw_fish(press, effects)
+  sea.draw_snow(press, effects, race.current())
+  flourishes.draw_smoke(press, effects.smoke)
   signs.draw_lunch_line(press)
   submarine.draw_rope(press, race)
   submarine.draw_hull(press, race.time)
   sea.draw_bedrock(press)
+}
+
+fn draw_race(press: Press, race: Race) {
   plumbing.draw(press, race.spring, race.time)
   chimneys.draw_cement(press, race.seabed)
   for side in Side.all { chimneys.draw_chimney(press, race.climbers.of(side).chimney) }
@@ -24,5 +44,4 @@ pub fn draw(press: Press, race: Race) {
   chimneys.draw_debris(press, race.debris)
   for side in Side.all { crabs.draw(press, race, side) }
   submarine.draw_basket(press, race, not Side.all.any(side => crabs.is_dining(race, side)))
-  for side in Side.all { signs.draw_advice(press, race, side) }
 }

@@ -1,5 +1,7 @@
-// The water, and the rock beneath it.
+// The water, the rock beneath it, and the drifting things that show the current.
 import browser
+import ../play/effects { Effects }
+import ../rules/vector { Vector }
 import ./inks { Tint }
 import ./press { Press, bottom }
 import ./shapes { scatter }
@@ -36,4 +38,44 @@ pub fn draw_bedrock(press: Press) {
   })
 
   press.fill(shapes.landscape(reach, bottom - 5.0, x => 6.0 * (x / 61.0).sin() - 20.0), inks.dark)
+}
+
+// Marine snow rides the current, and is drawn out into streaks by a gust.
+pub fn draw_snow(press: Press, effects: Effects, current: F64) {
+  flakes = Path2D()
+  for flake in 0..(press.corner.x / 14.0).to_int_clamped(0, 200) {
+    nearness = 0.5 + scatter(flake + 300)
+    x = wrapped(4000.0 * scatter(flake) + effects.drift * nearness, press.corner.x)
+    y = (2000.0 * scatter(flake + 600) - 9.0 * nearness * effects.time).floor_mod(press.corner.y)
+    tail = Vector(60.0 * current * current.abs() * nearness, 1.0)
+    flakes.add_path(shapes.line([Vector(x, y), Vector(x, y) - tail]))
+  }
+
+  press.stroke(flakes, tint: Tint { blue: 10 }, width: 2.0)
+}
+
+// A few fish swim on regardless, and are swept backward whenever the current is against them.
+pub fn draw_fish(press: Press, effects: Effects) {
+  for fish in 0..9 {
+    heading = if fish < 5 { 1.0 } else { -1.0 }
+    swum =
+      heading * (30.0 * effects.time - 520.0) + 150.0 * scatter(fish + 40) + 0.6 * effects.drift
+    y = 300.0 + 26.0 * F64(fish) + 6.0 * (effects.time + F64(fish)).sin()
+    wag = 0.08 * (7.0 * effects.time + F64(fish)).sin()
+    press.placed(
+      Vector(wrapped(swum, press.corner.x), y),
+      tilt: wag,
+      stretch: Vector(heading, 1.0),
+      () => {
+        press.fill(Path2D("M18 0Q4 16-12 2L-22 9V-9L-12-2Q4-16 18 0"), Tint { blue: 5 })
+        press.fill(shapes.circle(Vector(9.0, 1.5), 2.6), inks.paper)
+      },
+    )
+  }
+}
+
+// Whatever drifts off one side of the sheet comes back on the other.
+fn wrapped(x: F64, edge: F64) -> F64 {
+  reach = edge + 90.0
+  (x + reach).floor_mod(2.0 * reach) - reach
 }

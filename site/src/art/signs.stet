@@ -22,8 +22,6 @@ pub fn draw_lunch_line(press: Press) {
       )
     }
   }
-
-  lettering.write(press, "Lunch", Vector(0.0, lunch_height - 34.0), 14.0, inks.dark)
 }
 
 type Advice = get_up | go_left | go_right

@@ -26,7 +26,7 @@ pub fn draw_beam(press: Press, time: F64) {
     lamp - Vector(20.0, 0.0),
   ])
   press.fill(beam, inks.paper)
-  press.wash(beam, Tint { yellow: 2 })
+  press.wash(beam, Tint { yellow: 1 })
   press.overprint(beam, Tint { yellow: 1 })
 }
 

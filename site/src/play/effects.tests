@@ -1,0 +1,28 @@
+import ../rules/crab { Order }
+import ../rules/side { Both }
+import ../rules/ticks
+
+const sit = Order { wants_to_sit: true }
+
+fn effects_after(orders: Both<Order>, length: Int) -> Effects {
+  var game = Race(1), effects = Effects {}
+  for _ in 0..length {
+    events = game.advance(orders, :pink)
+    effects.advance(ticks.seconds, game, events)
+  }
+
+  effects
+}
+
+test "a sitter's smoke comes out of the other vent" {
+  shared = effects_after(Both { pink: Order {}, blue: Order {} }, 122).smoke.puffs
+  expect shared.size == 16 and shared.count(puff => puff.side == :blue) == 8
+  diverted = effects_after(Both { pink: sit, blue: Order {} }, 122).smoke.puffs
+  expect diverted.size == 16 and diverted.all(puff => puff.side == :blue)
+}
+
+test "a cork pops, and the inks settle again" {
+  popped = effects_after(Both { pink: sit, blue: sit }, 180)
+  expect popped.bangs.map(bang => bang.word) == ["Pop!"] and popped.jolt() == 1.0
+  expect effects_after(Both { pink: sit, blue: sit }, 290).jolt() == 0.0
+}
