@@ -111,6 +111,9 @@ kbd {
 kbd:first-of-type { margin-left: auto; }
 .score { margin: 0.3em 0; font-size: 1.6em; font-weight: 700; }
 
+/* In a wide window, the worms' words are in the picture. */
+.heckle { display: none; }
+
 /* The players' panels, which lie on the bedrock */
 
 .panels {
@@ -174,6 +177,15 @@ button.pad[aria-pressed="true"] { background: var(--yellow); box-shadow: none; t
   .leaflet { position: static; width: min(92%, 34em); margin: -0.5em auto 1.5em; }
   .result { position: absolute; inset: auto 0 12em; width: 22em; }
 
+  .heckle {
+    display: block;
+    height: 1.7em;
+    background: var(--dark);
+    color: var(--paper);
+    font-style: italic;
+    line-height: 2;
+    text-align: center;
+  }
   .panels { position: static; gap: 1.4em; padding: 0.3em 0.6em 0.6em; background: var(--dark); }
   .panel, .panel.pink { flex: 1; flex-direction: column; align-items: stretch; gap: 0.6em; padding-inline: 0; }
   button.pad { flex: 1; width: auto; height: 4.6em; }

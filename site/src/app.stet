@@ -9,6 +9,8 @@ import ./stage { Stage }
 
 view Page() {
   live is_demo = session.game.mode == :demo
+  live heckle =
+    session.effects.hecklers.remark().map(remark => "“{remark.lines.join(" ")}”") else ""
 
   <main class="light" class.demo={@is_demo} on.keydown={key_down(event)} on.keyup={key_up(event)}>
     <Stage/>
@@ -16,6 +18,7 @@ view Page() {
       <menus.TitleScreen/>
     } else {
       <h1 class="sr-only">"Sit on the Vent"</h1>
+      <p class="heckle">{@heckle}</p>
       <div class="panels">
         for side in Side.all { <Panel side={side}/> }
       </div>

@@ -139,3 +139,11 @@ test "the menus and the pads fit on a phone, either way up" {
     expect box.x + box.width <= F64(width) and box.y + box.height <= F64(height)
   }
 }
+
+test "on a phone, the worms heckle in a caption" {
+  tab = race("Two players")
+  tab.resize(390, 700)
+  tab.key_down("down")
+  wait(400ms)
+  expect tab.texts(css(".heckle")) == ["“Oh, how generous!”"]
+}

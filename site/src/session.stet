@@ -20,12 +20,14 @@ fn fresh_seed() -> Int { Random.below(1_000_000_000) }
 
 pub fn start(mode: Mode) {
   @game = Game(mode, fresh_seed())
+  @effects.clear()
   @controls = Controls {}
   @is_paused = false
 }
 
 pub fn race_again() {
   @game = Game(@game.mode, fresh_seed(), lunches: @game.lunches)
+  @effects.clear()
 }
 
 // The page may never hear that a key was let go while it was paused or in the background, so this

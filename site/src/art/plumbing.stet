@@ -47,7 +47,7 @@ fn draw_pipe(press: Press, side: Side, flow: Int, time: F64) {
 fn along_pipe(side: Side, share: F64) -> Vector {
   vent = Vector(F64(side.vent_x), -12.0)
   elbow = Vector(vent.x * 1.05, chamber.y - 8.0)
-  chamber.toward(elbow, share).toward(elbow.toward(vent, share), share)
+  shapes.along_curve(chamber, elbow, vent, share)
 }
 
 // The bulge is drawn in front of the rubble and swells past it, so that no heap can hide it.

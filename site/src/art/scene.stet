@@ -11,10 +11,17 @@ import ./press { Press }
 import ./sea
 import ./signs
 import ./submarine
+import ./worms
 
 pub fn draw(press: Press, game: Game, effects: Effects) {
   draw_setting(press, game.race, effects)
   draw_race(press, game.race)
+  for side in Side.all {
+    worms.draw_clump(press, side, effects.hecklers, effects.time, game.race.current())
+  }
+
+  // In the demo, the menus are where the bubbles would be.
+  if game.mode != :demo { worms.draw_bubble(press, effects.hecklers) }
   for bang in effects.bangs { flourishes.draw_bang(press, bang) }
   for side in Side.all {
     if not is_computer(game.mode, side) { signs.draw_advice(press, game.race, side) }

@@ -36,6 +36,11 @@ pub fn star(at: Vector, radii: Vector, points: Size, waist: F64) -> Path2D {
   }))
 }
 
+// A point on the curve from `start` to `end` that's pulled toward `bend`.
+pub fn along_curve(start: Vector, bend: Vector, end: Vector, share: F64) -> Vector {
+  start.toward(bend, share).toward(bend.toward(end, share), share)
+}
+
 // The area between `floor` and a skyline, from `-reach` to `reach`.
 pub fn landscape(reach: F64, floor: F64, height_at: fn(F64) -> F64) -> Path2D {
   step = 10.0

@@ -3,6 +3,7 @@ import ../rules/event { Event }
 import ../rules/race { Race }
 import ../rules/side { Side }
 import ../rules/vector { Vector }
+import ./heckles { Hecklers }
 import ./smoke { Smoke }
 
 pub const bang_seconds = 0.8
@@ -17,15 +18,24 @@ pub data Effects {
   drift: F64 = 0.0,
   smoke: Smoke = Smoke(),
   bangs: List<Bang> = [],
+  hecklers: Hecklers = Hecklers(),
 }
 
 pub fn Effects.advance(edit self, seconds: F64, race: Race, events: [Event]) {
   @time += seconds
   @drift += 190.0 * race.current() * seconds
   @smoke.advance(seconds, race)
+  @hecklers.watch(seconds, race, events)
   for edit bang in @bangs { bang.age += seconds }
   @bangs.retain(bang => bang.age < bang_seconds)
   @bangs.append(events.filter_map(bang_for))
+}
+
+// Clears away what's left of the last race.
+pub fn Effects.clear(edit self) {
+  @smoke = Smoke()
+  @bangs.clear()
+  @hecklers.hush()
 }
 
 fn bang_for(event: Event) -> Bang? {

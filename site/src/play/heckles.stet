@@ -1,0 +1,90 @@
+// What the tube worms shout, and when.
+import ../rules/event { Event }
+import ../rules/race { Race, lunch_height }
+import ../rules/side { Side }
+
+pub const remark_seconds = 2.8
+
+// Only big news interrupts a remark before there has been time to read it.
+const reading_seconds = 1.6
+const longest_silence = 4.0
+
+type Topic = sitting | standoff | cork | snap | clobber | win | gust | nearly | lull
+
+// A slash marks where the line breaks in a speech bubble, and a star stands for the crab's name.
+table script(topic: Topic) -> [Str] {
+  :sitting  => ["Oh, how/generous!", "Warm enough/for you, *?", "Bottoms down!", "Is that/a strategy?", "I smell/bisque.", "Too kind,/*!"]
+  :standoff => ["* sat first./I saw it.", "This ends/well.", "Cover your/gills!"]
+  :cork     => ["Champagne!", "Send us/a postcard!", "Crabs can fly!/Briefly.", "Mind the/submarine!"]
+  :snap     => ["Timber!", "Overcooked/noodle!", "Lovely rubble,/*!", "Call that/a chimney?", "Again! Again!", "Nice dive./Three points."]
+  :clobber  => ["Meet the/neighbors!", "Right in/the shell!", "Walk it off!/Sideways!"]
+  :win      => ["Save us/the crusts!", "Always liked/you, *.", "We don't even/have mouths."]
+  :gust     => ["Who left the/door open?", "Hold on to/your tubes!", "Bit drafty."]
+  :nearly   => ["* can smell/the mustard!", "Don't look/down, *!", "Ooh, nearly!"]
+  :lull     => ["I've seen/faster coral.", "Somebody sit/on something!", "Two centuries/I've waited.", "That bread's/getting soggy."]
+}
+
+// `side` is the crab that it's about, whose neighbors say it.
+pub data Remark { lines: List<Text>, side: Side }
+
+pub type Hecklers {
+  latest: Remark? = none,
+  pub readonly seconds_since_remark: F64 = remark_seconds,
+  // The worms go through a topic's lines in turn, so they seldom repeat themselves.
+  times_raised: Map<Topic, Int> = Map(),
+}
+
+pub fn Hecklers.new() -> Hecklers { Hecklers {} }
+
+pub fn Hecklers.remark(self) -> Remark? {
+  if @seconds_since_remark < remark_seconds { @latest } else { none }
+}
+
+pub fn Hecklers.hush(edit self) { @seconds_since_remark = remark_seconds }
+
+pub fn Hecklers.watch(edit self, seconds: F64, race: Race, events: [Event]) {
+  @seconds_since_remark += seconds
+  for (topic, side) in events.filter_map(topic_of) {
+    if @seconds_since_remark >= reading_seconds or topic is :standoff | :cork | :win {
+      @say(topic, side)
+    }
+  }
+
+  if @seconds_since_remark > remark_seconds + longest_silence and race.lunch is none {
+    @make_small_talk(race)
+  }
+}
+
+fn topic_of(event: Event) -> (Topic, Side)? {
+  match event {
+    :sat(side) => (:sitting, side)
+    :standoff(first) => (:standoff, first)
+    :corked(side, _) => (:cork, side)
+    :snapped(side, _) => (:snap, side)
+    :clobbered(side, _) => (:clobber, side)
+    :won(side) => (:win, side)
+    :rock_landed(_, _) => none
+  }
+}
+
+fn Hecklers.make_small_talk(edit self, race: Race) {
+  leader = if race.climbers.pink.height() > race.climbers.blue.height() {
+    Side.pink
+  } else {
+    Side.blue
+  }
+
+  if race.climbers.of(leader).height() > 0.8 * lunch_height {
+    @say(:nearly, leader)
+  } else {
+    @say(if race.current().abs() > 0.5 { :gust } else { :lull }, leader.rival())
+  }
+}
+
+fn Hecklers.say(edit self, topic: Topic, side: Side) {
+  edit times = @times_raised.get_or_insert(topic, 0)
+  words = script(topic)[times % script(topic).size].replace("*", side.title)
+  times += 1
+  @latest = Remark { lines: words.split('/').list().map(line => Text(line)), side }
+  @seconds_since_remark = 0.0
+}
