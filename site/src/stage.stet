@@ -1,6 +1,7 @@
 // The canvas, and the loop that plays and prints a frame at a time.
 import browser
 import ./art/press { Press }
+import ./art/rubble { RubbleLayer }
 import ./art/scene
 import ./session
 
@@ -9,6 +10,9 @@ const longest_frame = 0.25
 
 // Each frame is drawn several times over, so a very large screen gets a coarser print.
 const most_pixels = 2_600_000.0
+
+// All that has to be made again when the canvas changes size.
+data PrintShop { size: (F64, F64), press: Press, rubble: RubbleLayer }
 
 pub view Stage() {
   <canvas
@@ -21,20 +25,15 @@ pub view Stage() {
 fn animate(canvas: HTMLCanvasElement) {
   sheet = canvas.get_context("2d", alpha: false) else return
   prefers_calm = Window.matches_media("(prefers-reduced-motion: reduce)")
-  var size = wanted_size(canvas)
-  var press = fit(canvas, size)
+  var shop = fit(canvas)
   var last_frame = await Window.next_frame()
   loop {
     now = await Window.next_frame()
     session.advance(min((now - last_frame) / 1000.0, longest_frame))
     last_frame = now
-    if wanted_size(canvas) != size {
-      size = wanted_size(canvas)
-      press = fit(canvas, size)
-    }
-
-    scene.draw(press, session.game, session.effects)
-    press.print(sheet, if prefers_calm { 0.0 } else { session.effects.jolt() })
+    if wanted_size(canvas) != shop.size { shop = fit(canvas) }
+    scene.draw(shop.press, edit shop.rubble, session.game, session.effects)
+    shop.press.print(sheet, if prefers_calm { 0.0 } else { session.effects.jolt() })
   }
 }
 
@@ -44,9 +43,13 @@ fn wanted_size(canvas: HTMLCanvasElement) -> (F64, F64) {
   ((width * density).ceil(), (height * density).ceil())
 }
 
-fn fit(canvas: HTMLCanvasElement, size: (F64, F64)) -> Press {
-  (width, height) = size
+fn fit(canvas: HTMLCanvasElement) -> PrintShop {
+  (width, height) = wanted_size(canvas)
   canvas.width = width
   canvas.height = height
-  Press(width, height)
+  PrintShop {
+    size: (width, height),
+    press: Press(width, height),
+    rubble: RubbleLayer { layer: Press(width, height) },
+  }
 }

@@ -1,9 +1,6 @@
-// Chimneys, and the rocks that they break into.
+// A standing chimney, with the marks that show where it's strong and where it's giving way.
 import browser
 import ../rules/chimney { Chimney, Joint, stout_width }
-import ../rules/debris { Debris }
-import ../rules/seabed { Seabed }
-import ../rules/side { Side }
 import ../rules/vector { Vector }
 import ./inks { Tint }
 import ./press { Press }
@@ -90,30 +87,4 @@ fn draw_cracks(press: Press, chimney: Chimney, joints: [Joint]) {
 
     press.stroke(shapes.line(zigzag), tint: inks.yellow, width: min(5.0, 0.8 + 10.0 * excess))
   }
-}
-
-pub fn draw_cement(press: Press, seabed: Seabed) {
-  heaps = shapes.landscape(press.corner.x, -6.0, x => seabed.height_at(x) - 3.0)
-  press.outlined(heaps, Tint { pink: 5, blue: 5, yellow: 3 })
-}
-
-pub fn draw_rubble(press: Press, seabed: Seabed) {
-  for piece in seabed.rubble {
-    at = Vector(F64(piece.x), F64(piece.y))
-    draw_rock(press, piece.side, at, F64(piece.degrees).to_radians(), F64(piece.width))
-  }
-}
-
-pub fn draw_debris(press: Press, debris: Debris) {
-  for rock in debris.trunks.flat_map(trunk => trunk.rocks) + debris.rocks {
-    draw_rock(press, rock.side, rock.at, rock.tilt, rock.width)
-  }
-}
-
-fn draw_rock(press: Press, side: Side, at: Vector, tilt: F64, width: F64) {
-  outline = [
-    (-0.5, -3.0), (-0.42, 6.0), (0.05, 8.5), (0.44, 5.0), (0.52, -4.0), (0.2, -8.0), (-0.3, -7.0),
-  ]
-  corners = outline.map(((across, up)) => at + Vector(across * width, up).turned(tilt))
-  press.outlined(shapes.polygon(corners), inks.player(side))
 }

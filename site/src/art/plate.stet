@@ -72,6 +72,21 @@ pub fn Plate.roughen(self, area: Path2D) {
   @pen.fill(area)
 }
 
+pub fn Plate.clear(self) {
+  @in_pixels(() => @pen.clear_rect(0, 0, @pen.canvas.width, @pen.canvas.height))
+}
+
+pub fn Plate.overlay(self, other: Plate) {
+  @in_pixels(() => @pen.draw_image(other.pen.canvas, 0, 0))
+}
+
+fn Plate.in_pixels(self, draw: fn()) {
+  @pen.save()
+  @pen.reset_transform()
+  draw()
+  @pen.restore()
+}
+
 fn screen(ink: Ink, tone: Tone, scale: F64, background: Str) -> CanvasPattern {
   size = max(3.0, (dot_spacing * scale * F64(ink.dots).sqrt()).round())
   radius = if tone == solid { size } else { size * (F64(tone) / F64(solid * ink.dots) / pi).sqrt() }

@@ -61,7 +61,11 @@ pub fn Press.wash(self, shape: Path2D, tint: Tint) {
 }
 
 pub fn Press.stroke(self, shape: Path2D, tint: Tint = inks.dark, width: F64 = outline_width) {
-  for plate in @plates { plate.stroke(shape, tint.of(plate.ink), width) }
+  for plate in @plates {
+    // Lines are the slowest thing to draw, and a dark one is dark with or without yellow under it.
+    if tint == inks.dark and plate.ink == :yellow { continue }
+    plate.stroke(shape, tint.of(plate.ink), width)
+  }
 }
 
 pub fn Press.outlined(self, shape: Path2D, tint: Tint) {
@@ -92,6 +96,15 @@ pub fn Press.placed(
 
   draw()
   for plate in @plates { plate.pen.restore() }
+}
+
+pub fn Press.clear(self) {
+  for plate in @plates { plate.clear() }
+}
+
+// Copies in what has been drawn on another press of the same size.
+pub fn Press.overlay(self, other: Press) {
+  for i, plate in @plates { plate.overlay(other.plates[i]) }
 }
 
 // A `jolt` of up to 1 knocks the plates further apart.

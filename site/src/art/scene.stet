@@ -8,14 +8,15 @@ import ./crabs
 import ./flourishes
 import ./plumbing
 import ./press { Press }
+import ./rubble { RubbleLayer }
 import ./sea
 import ./signs
 import ./submarine
 import ./worms
 
-pub fn draw(press: Press, game: Game, effects: Effects) {
+pub fn draw(press: Press, edit settled: RubbleLayer, game: Game, effects: Effects) {
   draw_setting(press, game.race, effects)
-  draw_race(press, game.race)
+  draw_race(press, edit settled, game.race)
   for side in Side.all {
     worms.draw_clump(press, side, effects.hecklers, effects.time, game.race.current())
   }
@@ -42,13 +43,13 @@ fn draw_setting(press: Press, race: Race, effects: Effects) {
   sea.draw_bedrock(press)
 }
 
-fn draw_race(press: Press, race: Race) {
+fn draw_race(press: Press, edit settled: RubbleLayer, race: Race) {
   plumbing.draw(press, race.spring, race.time)
-  chimneys.draw_cement(press, race.seabed)
+  rubble.draw_cement(press, race.seabed)
   for side in Side.all { chimneys.draw_chimney(press, race.climbers.of(side).chimney) }
-  chimneys.draw_rubble(press, race.seabed)
+  settled.draw(press, race.seabed)
   plumbing.draw_bulge(press, race.spring, race.seabed, race.time)
-  chimneys.draw_debris(press, race.debris)
+  rubble.draw_debris(press, race.debris)
   for side in Side.all { crabs.draw(press, race, side) }
   submarine.draw_basket(press, race, not Side.all.any(side => crabs.is_dining(race, side)))
 }
