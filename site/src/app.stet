@@ -5,6 +5,7 @@ import ./panel { Panel }
 import ./play/controls { Hold, key_at }
 import ./rules/side { Side }
 import ./session
+import ./speaker
 import ./stage { Stage }
 
 view Page() {
@@ -31,6 +32,9 @@ view Page() {
       if session.is_racing {
         <button aria-label="Pause" on.click={session.pause()}><Icon name={icons.pause}/></button>
       }
+      <button aria-label="Sound" aria-pressed={speaker.is_on} on.click={speaker.toggle()}>
+        <Icon name={if speaker.is_on { icons.volume_2 } else { icons.volume_x }}/>
+      </button>
     </div>
   </main>
 }

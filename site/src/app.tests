@@ -147,3 +147,19 @@ test "on a phone, the worms heckle in a caption" {
   wait(400ms)
   expect tab.texts(css(".heckle")) == ["“Oh, how generous!”"]
 }
+
+test "the sound stays off after a reload" {
+  tab = open_tab("/")
+  expect tab.attribute("Sound", "aria-pressed") == "true"
+  tab.click("Sound")
+  tab.reload()
+  expect tab.attribute("Sound", "aria-pressed") == "false"
+}
+
+test "the page survives random use" {
+  set_time_limit(3m)
+  tab = open_tab("/")
+  tab.resize(390, 700)
+  tab.set_frame_rate(1)
+  tab.run_random_steps(30)
+}

@@ -2,6 +2,8 @@
 import ./play/controls { Controls, Hold }
 import ./play/effects { Effects }
 import ./play/game { Game, Mode }
+import ./play/noises
+import ./speaker
 
 // How long the winner has the screen to itself, before the result or the next demo.
 const gloating_seconds = 1.2
@@ -16,9 +18,13 @@ live seconds_since_lunch = @game.race.lunch.map(lunch => @game.race.time - lunch
 pub live is_over = @game.mode != :demo and @seconds_since_lunch > gloating_seconds
 pub live is_racing = @game.mode != :demo and not @is_over
 
+live is_running = @is_racing and not @is_paused
+live count = @game.count()
+
 fn fresh_seed() -> Int { Random.below(1_000_000_000) }
 
 pub fn start(mode: Mode) {
+  if mode != :demo { speaker.wake() }
   @game = Game(mode, fresh_seed())
   @effects.clear()
   @controls = Controls {}
@@ -47,6 +53,7 @@ pub fn advance(seconds: F64) {
   if @is_paused { return }
   events = @game.advance(seconds, @controls)
   @effects.advance(seconds, @game.race, events)
+  if @game.mode != :demo { speaker.play(events.flat_map(noises.for_event)) }
   if @game.mode == :demo and @seconds_since_lunch > demo_gloating_seconds { start(:demo) }
 }
 
@@ -54,5 +61,21 @@ task pause_when_away {
   loop {
     await Window.wait_for(["blur", "visibilitychange"])
     pause()
+  }
+}
+
+task sound_countdown {
+  run while @is_running
+  restart on @count
+
+  speaker.play([noises.for_count(@count)])
+}
+
+task sound_warnings {
+  run while @is_running
+
+  loop {
+    await sleep(110ms)
+    speaker.play(noises.warnings(@game.race))
   }
 }

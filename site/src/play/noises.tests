@@ -1,0 +1,14 @@
+import ../rules/crab { Order }
+import ../rules/side { Both }
+
+test "a calm race is quiet, and a standoff whistles higher and higher" {
+  sit = Order { wants_to_sit: true }
+  var game = Race(1), pitch = 0.0
+  expect warnings(game).is_empty()
+  for _ in 0..179 {
+    _ = game.advance(Both { pink: sit, blue: sit }, :pink)
+    whistle = warnings(game)[0].from
+    expect whistle > pitch
+    pitch = whistle
+  }
+}
