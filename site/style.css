@@ -5,6 +5,7 @@
 /* These are the inks of src/art/inks.stet. The dark is pink printed over blue. */
 :root {
   --paper: #fbf5e4;
+  --water: #e3eae1;
   --pink: #ff4fa7;
   --blue: #0b8be0;
   --yellow: #ffdf2b;
@@ -21,6 +22,7 @@
 main {
   position: fixed;
   inset: 0;
+  background: var(--water);
   color: var(--dark);
   font-size: max(11px, min(1.25vw, 2dvh));
   line-height: 1.35;

@@ -14,7 +14,7 @@ pub var effects = Effects {}
 var controls = Controls {}
 pub var is_paused = false
 
-live seconds_since_lunch = @game.race.lunch.map(lunch => @game.race.time - lunch.time) else 0.0
+live seconds_since_lunch = @game.race.seconds_since_lunch()
 pub live is_over = @game.mode != :demo and @seconds_since_lunch > gloating_seconds
 pub live is_racing = @game.mode != :demo and not @is_over
 

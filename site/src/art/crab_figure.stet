@@ -11,6 +11,7 @@ pub table Face | mouth: Str              | eye_radius: F64 | pupil_radius: F64 {
   smug         | "M-7-2Q4-7 10 2"        | 8.0             | 2.6
   alarmed      | "M-5-6Q0 8 5-6Z"        | 9.0             | 2.0
   dazed        | "M-9-3l4 3 5-4 4 4 5-3" | 7.5             | 0.0
+  glum         | "M-6-5Q0 2 6-5"         | 7.0             | 4.0
   delighted    | "M-10 2Q0-17 10 2Z"     | 8.0             | 4.6
 }
 

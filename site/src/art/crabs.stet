@@ -10,32 +10,29 @@ import ./crab_figure { Pose }
 import ./inks
 import ./press { Press }
 import ./shapes
-import ./submarine
+import ./submarine { leap_seconds }
 
 // A tumble is a fall, a moment on the crab's back, and a hop home. These are when the first two
 // end.
 const hits_ground = 0.38
 const gets_up = 0.66
 
-const leap_seconds = 0.7
-
 data Placement { at: Vector, tilt: F64, pose: Pose }
 
 pub fn draw(press: Press, race: Race, side: Side) {
   Placement { at, tilt, pose } = placement(race, side)
   press.placed(at, tilt: tilt, () => {
+    crab_figure.draw(press, side, pose)
     if is_dining(race, side) {
       press.placed(Vector(0.0, 58.0 + 6.0 * pose.lift), () => submarine.draw_sandwich(press))
     }
-
-    crab_figure.draw(press, side, pose)
   })
 
   if pose.face == :dazed { draw_stars(press, at, race.time) }
 }
 
 pub fn is_dining(race: Race, side: Side) -> Bool {
-  race.lunch is some(lunch) and lunch.winner == side and race.time - lunch.time >= leap_seconds
+  race.lunch?.winner == side and race.seconds_since_lunch() >= leap_seconds
 }
 
 fn placement(race: Race, side: Side) -> Placement {
@@ -64,7 +61,7 @@ fn riding(race: Race, side: Side) -> Placement {
 
   is_scared = race.spring.flow.of(side) >= spring.supply or climber.lean().abs() > 55.0
   pose = Pose {
-    face: if is_scared { :alarmed } else { :keen },
+    face: if is_scared { :alarmed } else if race.lunch is none { :keen } else { :glum },
     stride: 9.0 * crab.offset,
     lift: if is_scared {
       0.6 + 0.4 * (19.0 * race.time).sin()
@@ -116,8 +113,8 @@ fn tumbling(race: Race, crab: Crab, side: Side) -> Placement {
 }
 
 fn leaping(race: Race, lunch: Lunch) -> Placement {
-  share = min(1.0, (race.time - lunch.time) / leap_seconds)
-  seat = submarine.basket_at(race) - Vector(0.0, 12.0)
+  share = min(1.0, race.seconds_since_lunch() / leap_seconds)
+  seat = submarine.basket_at(race) - Vector(0.0, 6.0)
   pose = Pose { face: :delighted, lift: 1.0 + 0.4 * (9.0 * race.time).sin() }
   somersault(arc(lunch.takeoff, seat, 70.0, share), tau.copysign(-lunch.takeoff.x) * share, pose)
 }

@@ -6,7 +6,14 @@ import ./inks { Tint }
 import ./press { Press }
 import ./shapes
 
-const rope_length = 92.0
+// How long the winner takes to jump into the basket.
+pub const leap_seconds = 0.7
+
+// The rope pays out, with a bounce, under the winner's weight.
+fn rope_length(race: Race) -> F64 {
+  laden = max(0.0, race.seconds_since_lunch() - leap_seconds)
+  92.0 + 56.0 * (1.0 - (-4.0 * laden).exp() * (9.0 * laden).cos())
+}
 
 fn hull_at(time: F64) -> Vector { Vector(0.0, lunch_height + 132.0 + 3.0 * (1.3 * time).sin()) }
 
@@ -14,7 +21,7 @@ fn swing(race: Race) -> F64 { -0.16 * race.current() + 0.04 * (2.1 * race.time).
 
 // The middle of the basket's rim.
 pub fn basket_at(race: Race) -> Vector {
-  hull_at(race.time) - Vector(0.0, 30.0) - Vector.along(swing(race)) * rope_length
+  hull_at(race.time) - Vector(0.0, 30.0) - Vector.along(swing(race)) * rope_length(race)
 }
 
 pub fn draw_beam(press: Press, time: F64) {
@@ -66,7 +73,7 @@ fn draw_pilot(press: Press) {
 
 pub fn draw_rope(press: Press, race: Race) {
   press.placed(basket_at(race), tilt: swing(race), () => {
-    press.stroke(Path2D("M-44 0L0 66L44 0M0 66V{rope_length}"))
+    press.stroke(Path2D("M-44 0L0 66L44 0M0 66V{rope_length(race)}"))
   })
 }
 

@@ -47,6 +47,9 @@ pub fn Race.new(seed: Int) -> Race {
 
 pub fn Race.current(self) -> F64 { @weather.strength(@time) }
 
+// This is 0 until the race is won.
+pub fn Race.seconds_since_lunch(self) -> F64 { @time - (@lunch?.time else @time) }
+
 fn Race.recovery(self, side: Side) -> Int { @climbers.of(side).crab.recovery }
 
 // Plays one tick. If both crabs sit down during it, `quicker` says whose key was pressed first.

@@ -33,7 +33,7 @@ pub type Spring {
   claim @flow.pink >= 0 and @flow.blue >= 0
 
 pub fn Spring.new() -> Spring {
-  Spring { seats: :empty, pressure: 0, flow: Both { pink: 0, blue: 0 } }
+  Spring { seats: :empty, pressure: 0, flow: Both { pink: supply / 2, blue: supply / 2 } }
 }
 
 // Nobody can sit on a vent that's blowing off pressure. Otherwise the first sitter could bob up
