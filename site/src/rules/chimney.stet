@@ -21,6 +21,9 @@ const hardening = 1.9
 const damping = 5.0
 const breaking_bend = 0.085
 
+// Even the limpest noodle breaks where it has drooped this near to level.
+const breaking_lean = 1.5
+
 // How much stiffer a chimney gets for each rock in its footing.
 const firmness_per_rock = 0.012
 
@@ -162,8 +165,10 @@ pub fn Chimney.strain(self, ring: Ring) -> F64 {
 pub fn Chimney.failing_ring(self) -> Int? {
   claim if result is some(index) { 1 <= index < @rings.size }
 
+  var lean = 0.0
   for i in 1..@rings.size {
-    if @strain(@rings[i]) >= 1.0 { return i }
+    lean += @rings[i].bend
+    if @strain(@rings[i]) >= 1.0 or lean.abs() > breaking_lean { return i }
   }
 
   none

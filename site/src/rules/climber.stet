@@ -32,6 +32,7 @@ pub fn Climber.shuffle(edit self, order: Order, is_seated: Bool) {
 pub fn Climber.sway(edit self, current: F64) {
   claim @crab.recovery == old @crab.recovery
 
+  if @crab.is_clinging() and @chimney.failing_ring() is not none { return }
   drag = (current - updraft.copysign(F64(@chimney.side.vent_x))) * current_drag
   riding = Load { drag, twist: @crab.offset * crab_twist, top_weight: crab_weight }
   @chimney.sway(if @crab.is_riding() { riding } else { Load { drag } })

@@ -81,7 +81,12 @@ pub fn Race.advance(edit self, orders: Both<Order>, quicker: Side) -> List<Event
     if old @recovery(side) > 0 { @recovery(side) == old @recovery(side) - 1 }
   }
 
-  // The sandwich is only won once.
+  // The sandwich goes to a crab as soon as one can reach it, and is only won once.
+  claim if old @lunch is none and @lunch is some(won) { @can_reach_lunch(won.winner) }
+  claim every side: Side {
+    if @can_reach_lunch(side) { @lunch is not none }
+  }
+
   claim if old @lunch is some(won) { @lunch?.winner == won.winner }
 
   var events = List<Event>()

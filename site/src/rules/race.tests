@@ -52,3 +52,60 @@ test "a crab can't snap a stump just by shuffling" {
   var race = Race(1)
   expect race.play(Order { shuffle: :left }, Order { shuffle: :right }, 50).is_empty()
 }
+
+type Tenths = Int where 1 <= it <= 40
+
+data Turn { orders: Both<Order>, length: Tenths }
+
+test "however it's played, each collapse broadens its footing, and no crab is away for long" (
+  turns: [Turn; 10],
+  seed: u8,
+) {
+  var race = Race(seed), away = Both { pink: 0, blue: 0 }
+
+  // Each collapse's side, its footing at the time, and when its rubble should have landed.
+  var collapses = List<(Side, Int, F64)>()
+  for turn in turns {
+    for _ in 0..turn.length {
+      for event in race.play(turn.orders.pink, turn.orders.blue, 1) {
+        if event is :snapped(side, _) {
+          collapses.push((side, race.seabed.footings.of(side), race.time + 2.0))
+        }
+      }
+
+      for (side, footing, due) in collapses {
+        expect race.time < due or race.seabed.footings.of(side) > footing
+      }
+
+      for side in Side.all {
+        away.of(side) = if race.climbers.of(side).crab.is_riding() { 0 } else { away.of(side) + 1 }
+        expect away.of(side) <= 20 and race.climbers.of(side).height() > 0.0
+      }
+    }
+  }
+}
+
+test "a stout chimney stands up to a trunk that breaks an ordinary one" (is_stout: Bool) {
+  var race = Race(1)
+  for side in Side.all {
+    while race.climbers.of(side).height() < 310.0 { race.climbers.of(side).chimney.feed(1, 0.0) }
+  }
+
+  for _ in 0..(if is_stout { 20 * ticks.per_second } else { 0 }) {
+    race.climbers.blue.chimney.feed(0, 0.0)
+  }
+
+  race.debris.fell(edit race.climbers.pink.chimney, 3, edit race.rng)
+  events = race.play(stand, stand, 15)
+  expect events.any(event => event is :clobbered(:blue, _))
+  expect events.any(event => event is :snapped(:blue, _)) == not is_stout
+}
+
+test "the noodle from an early cork snaps before it can droop through the seabed" {
+  var race = Race(197)
+  _ = race.play(sit, sit, 15)
+  for tenth in 0..40 {
+    _ = race.play(stand, if tenth < 10 { sit } else { stand }, 1)
+    expect race.climbers.pink.height() > 0.0
+  }
+}
