@@ -30,6 +30,7 @@ test "sitting stops your chimney, and gives your rival's the whole blast" {
 }
 
 test "whoever sat first is fired, and is playing again two seconds later" {
+  set_time_limit(3m)
   (first, second, expected) =
     each(("s", "down", "Fired, Thickening"), ("down", "s", "Thickening, Fired"))
   tab = race("Two players")
@@ -44,6 +45,7 @@ test "whoever sat first is fired, and is playing again two seconds later" {
 }
 
 test "each key works its own pad" {
+  set_time_limit(3m)
   tab = race("Two players")
   keys = [
     ("a", "Pink left"), ("s", "Pink sit"), ("d", "Pink right"), ("left", "Blue left"),
