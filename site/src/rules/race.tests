@@ -109,3 +109,27 @@ test "the noodle from an early cork snaps before it can droop through the seabed
     expect race.climbers.pink.height() > 0.0
   }
 }
+
+test "rubble broadens the chimney that it lies beside" {
+  var race = Race(1)
+  for _ in 0..9 {
+    race.seabed.settle(seabed.Rubble { side: :pink, x: 130, y: 0, width: 30, degrees: 0 })
+  }
+
+  _ = race.play(stand, stand, 30)
+  expect race.climbers.pink.chimney.rings[0].width == 96.0
+  expect race.climbers.blue.chimney.rings[0].width == 96.0 + 22.0 * 3.0
+}
+
+test "a stray rock from the neighbor knocks a sitter off its vent" {
+  var race = Race(1)
+  race.debris.rocks.push(debris.Rock {
+    side: :pink,
+    at: Vector(130.0, 120.0),
+    tilt: 0.0,
+    width: 30.0,
+  })
+
+  expect race.play(stand, sit, 10) is [:sat(:blue), :clobbered(:blue, _), :rock_landed(:pink, _)]
+  expect race.spring.seats == :empty
+}
