@@ -52,6 +52,8 @@ pub fn Race.seconds_since_lunch(self) -> F64 { @time - (@lunch?.time else @time)
 
 fn Race.recovery(self, side: Side) -> Int { @climbers.of(side).crab.recovery }
 
+spec fn Race.is_riding(self, side: Side) -> Bool { @climbers.of(side).crab.is_riding() }
+
 // Plays one tick. If both crabs sit down during it, `quicker` says whose key was pressed first.
 pub fn Race.advance(edit self, orders: Both<Order>, quicker: Side) -> List<Event> {
   // Flow that's denied to one vent reaches the other, or builds as pressure.
@@ -79,6 +81,14 @@ pub fn Race.advance(edit self, orders: Both<Order>, quicker: Side) -> List<Event
   // Whatever else happens, each tick brings a thrown crab a tick nearer to the end of its recovery.
   claim every side: Side {
     if old @recovery(side) > 0 { @recovery(side) == old @recovery(side) - 1 }
+  }
+
+  // A recovery is at most two seconds of flight, and then half a second on the chimney. These use
+  // none of the crab's own constants, so that changing one of those can't change the rule.
+  spec half_second = ticks.per_second / 2
+  claim identical(@time, old @time + 0.5 / F64(half_second))
+  claim every side: Side {
+    @recovery(side) <= 5 * half_second and @is_riding(side) == (@recovery(side) <= half_second)
   }
 
   // The sandwich goes to a crab as soon as one can reach it, and is only won once.

@@ -133,3 +133,19 @@ test "a stray rock from the neighbor knocks a sitter off its vent" {
   expect race.play(stand, sit, 10) is [:sat(:blue), :clobbered(:blue, _), :rock_landed(:pink, _)]
   expect race.spring.seats == :empty
 }
+
+test "a crab that's pelted without end gets half a second on its chimney each time" (side: Side) {
+  var race = Race(1), ticks_riding = 0, rides = List<Int>()
+  for _ in 0..4 * ticks.per_second {
+    at = race.climbers.of(side).chimney.top().at
+    race.debris.rocks = [debris.Rock { side: side.rival(), at, tilt: 0.0, width: 30.0 }]
+    if race.advance(Both { pink: stand, blue: stand }, :pink) is [:clobbered(_, _)] {
+      rides.push(replace(edit ticks_riding, 0))
+    }
+
+    if race.climbers.of(side).crab.is_riding() { ticks_riding += 1 }
+  }
+
+  // Each ride is the tick in which the crab lands, and sixty more.
+  expect rides == [0, 61, 61] and race.time.is_near(4.0, 0.001)
+}
