@@ -54,8 +54,17 @@ fn Race.recovery(self, side: Side) -> Int { @climbers.of(side).crab.recovery }
 
 spec fn Race.is_riding(self, side: Side) -> Bool { @climbers.of(side).crab.is_riding() }
 
+// To sit down afresh, a crab has to have stretched, and the stored water has to have gone.
+spec fn Race.may_be_seated(self, side: Side) -> Bool {
+  @spring.seats.has(side) or (@climbers.of(side).crab.can_sit() and @spring.pressure == 0)
+}
+
 // Plays one tick. If both crabs sit down during it, `quicker` says whose key was pressed first.
 pub fn Race.advance(edit self, orders: Both<Order>, quicker: Side) -> List<Event> {
+  // Times are claimed by the race's clock, so that changing a constant can't change a rule.
+  spec half_second = ticks.per_second / 2
+  claim identical(@time, old @time + 0.5 / F64(half_second))
+
   // Flow that's denied to one vent reaches the other, or builds as pressure.
   claim @spring.flow.pink + @spring.flow.blue + @spring.pressure == old @spring.pressure + supply
 
@@ -66,6 +75,30 @@ pub fn Race.advance(edit self, orders: Both<Order>, quicker: Side) -> List<Event
 
   claim if @spring.seats is :one(sitter) and @spring.pressure < burst_pressure {
     @spring.flow.of(sitter.rival()) >= supply
+  }
+
+  // Open vents share alike, and pressure drains as soon as it has a way out.
+  claim if @spring.seats == :empty { @spring.flow.pink == @spring.flow.blue }
+  claim if @spring.seats is not :both(_) and @spring.pressure < burst_pressure {
+    @spring.pressure == 0 or @spring.pressure < old @spring.pressure
+  }
+
+  // Until lunch, a crab that's on its chimney and may be seated sits just when its player asks.
+  claim every side: Side {
+    @spring.seats.has(side)
+      == (orders.of(side).wants_to_sit
+        and @is_riding(side)
+        and old @lunch is none
+        and old @may_be_seated(side))
+  }
+
+  // "Whoever sat first" is the crab that was already seated, or else the quicker one, and stays the
+  // same for as long as both sit.
+  claim if @spring.seats is :both(first) { first == (old @spring.seats.earliest() else quicker) }
+
+  // Every standoff begins with a flat seabed, which takes a second and a half to fill.
+  claim if @spring.seats is :both(_) and old @spring.seats is not :both(_) {
+    old @spring.pressure == 0 and burst_pressure == 3 * half_second * supply
   }
 
   // When the seabed is full, whoever sat first is fired off, and the other keeps their seat.
@@ -83,10 +116,7 @@ pub fn Race.advance(edit self, orders: Both<Order>, quicker: Side) -> List<Event
     if old @recovery(side) > 0 { @recovery(side) == old @recovery(side) - 1 }
   }
 
-  // A recovery is at most two seconds of flight, and then half a second on the chimney. These use
-  // none of the crab's own constants, so that changing one of those can't change the rule.
-  spec half_second = ticks.per_second / 2
-  claim identical(@time, old @time + 0.5 / F64(half_second))
+  // A recovery is at most two seconds of flight, and then half a second on the chimney.
   claim every side: Side {
     @recovery(side) <= 5 * half_second and @is_riding(side) == (@recovery(side) <= half_second)
   }
@@ -103,8 +133,7 @@ pub fn Race.advance(edit self, orders: Both<Order>, quicker: Side) -> List<Event
   @time += ticks.seconds
   @suffer(:pink, edit events)
   @suffer(:blue, edit events)
-  @take_seat(quicker, orders.of(quicker), edit events)
-  @take_seat(quicker.rival(), orders.of(quicker.rival()), edit events)
+  @change_seats(orders, quicker, edit events)
   @move_crabs_and_water(orders, edit events)
   @build(:pink)
   @build(:blue)
@@ -113,14 +142,28 @@ pub fn Race.advance(edit self, orders: Both<Order>, quicker: Side) -> List<Event
   events
 }
 
-fn Race.take_seat(edit self, side: Side, order: Order, edit events: List<Event>) {
-  if not order.wants_to_sit or @lunch is not none {
-    @spring.stand(side)
-  } else if not @spring.seats.has(side) and @climbers.of(side).crab.can_sit() {
-    @spring.sit(side)
-    if @spring.seats.has(side) { events.push(:sat(side)) }
-    if @spring.seats is :both(first) { events.push(:standoff(first)) }
+// Crabs get up before any sits down, so that two who trade places have no standoff.
+fn Race.change_seats(edit self, orders: Both<Order>, quicker: Side, edit events: List<Event>) {
+  claim @spring.pressure == old @spring.pressure
+  claim every side: Side {
+    @spring.seats.has(side) == (@is_told_to_sit(orders.of(side)) and old @may_be_seated(side))
   }
+
+  claim if @spring.seats is :both(first) { first == (old @spring.seats.earliest() else quicker) }
+
+  if not @is_told_to_sit(orders.pink) { @spring.stand(:pink) }
+  if not @is_told_to_sit(orders.blue) { @spring.stand(:blue) }
+  if @is_told_to_sit(orders.of(quicker)) { @take_seat(quicker, edit events) }
+  if @is_told_to_sit(orders.of(quicker.rival())) { @take_seat(quicker.rival(), edit events) }
+}
+
+fn Race.is_told_to_sit(self, order: Order) -> Bool { order.wants_to_sit and @lunch is none }
+
+fn Race.take_seat(edit self, side: Side, edit events: List<Event>) {
+  if @spring.seats.has(side) or not @climbers.of(side).crab.can_sit() { return }
+  @spring.sit(side)
+  if @spring.seats.has(side) { events.push(:sat(side)) }
+  if @spring.seats is :both(first) { events.push(:standoff(first)) }
 }
 
 fn Race.move_crabs_and_water(edit self, orders: Both<Order>, edit events: List<Event>) {
@@ -130,6 +173,10 @@ fn Race.move_crabs_and_water(edit self, orders: Both<Order>, edit events: List<E
 
   claim every side: Side {
     if old @recovery(side) > 0 { @recovery(side) == old @recovery(side) - 1 }
+  }
+
+  claim every side: Side {
+    @spring.seats.has(side) == (old @spring.seats.has(side) and @is_riding(side))
   }
 
   @climbers.pink.shuffle(orders.pink, @spring.seats.has(:pink))
@@ -165,7 +212,15 @@ fn land_debris(edit debris: Debris, edit seabed: Seabed, edit rng: Rng, edit eve
 
 fn Race.suffer(edit self, side: Side, edit events: List<Event>) {
   claim every either: Side {
-    if old @recovery(either) > 0 { @recovery(either) == old @recovery(either) }
+    if old @recovery(either) > 0 {
+      @recovery(either) == old @recovery(either)
+    } else {
+      @recovery(either) == 0 or @recovery(either) > grace + 1
+    }
+  }
+
+  claim every either: Side {
+    @may_be_seated(either) == (old @may_be_seated(either) and @is_riding(either))
   }
 
   edit climber = @climbers.of(side)

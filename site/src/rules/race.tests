@@ -149,3 +149,27 @@ test "a crab that's pelted without end gets half a second on its chimney each ti
   // Each ride is the tick in which the crab lands, and sixty more.
   expect rides == [0, 61, 61] and race.time.is_near(4.0, 0.001)
 }
+
+test "the crab that sat a tick sooner is fired, whoever is called quicker after that" (
+  first: Side,
+  quicker: Side,
+) {
+  var race = Race(1), orders = Both { pink: stand, blue: stand }
+  orders.of(first) = sit
+  expect race.advance(orders, quicker) == [:sat(first)]
+  orders.of(first.rival()) = sit
+  expect race.advance(orders, quicker) == [:sat(first.rival()), :standoff(first)]
+  for _ in 0..178 { expect race.advance(orders, quicker).is_empty() }
+  expect race.advance(orders, quicker) is [:corked(fired, _)] and fired == first
+}
+
+test "there's no standoff if one crab sits down just as the other gets up" (
+  first: Side,
+  quicker: Side,
+) {
+  var race = Race(1), orders = Both { pink: stand, blue: stand }
+  orders.of(first) = sit
+  _ = race.advance(orders, first)
+  swapped = Both { pink: orders.blue, blue: orders.pink }
+  expect race.advance(swapped, quicker) == [:sat(first.rival())]
+}

@@ -22,6 +22,14 @@ pub fn Seats.has(self, side: Side) -> Bool {
   }
 }
 
+// The crab that has been seated for longest.
+pub spec fn Seats.earliest(self) -> Side? {
+  match self {
+    :empty => none
+    :one(side) | :both(side) => side
+  }
+}
+
 pub type Spring {
   pub readonly seats: Seats,
   pub readonly pressure: Int,
