@@ -59,6 +59,11 @@ spec fn Race.may_be_seated(self, side: Side) -> Bool {
   @spring.seats.has(side) or (@climbers.of(side).crab.can_sit() and @spring.pressure == 0)
 }
 
+// The claims keep their own copy of `can_reach_lunch`, so that a slip there can't change them too.
+spec fn Race.is_at_the_line(self, side: Side) -> Bool {
+  @is_riding(side) and @climbers.of(side).height() >= lunch_height
+}
+
 // Plays one tick. If both crabs sit down during it, `quicker` says whose key was pressed first.
 pub fn Race.advance(edit self, orders: Both<Order>, quicker: Side) -> List<Event> {
   // Times are claimed by the race's clock, so that changing a constant can't change a rule.
@@ -122,12 +127,17 @@ pub fn Race.advance(edit self, orders: Both<Order>, quicker: Side) -> List<Event
   }
 
   // The sandwich goes to a crab as soon as one can reach it, and is only won once.
-  claim if old @lunch is none and @lunch is some(won) { @can_reach_lunch(won.winner) }
+  claim if old @lunch is none and @lunch is some(won) { @is_at_the_line(won.winner) }
   claim every side: Side {
-    if @can_reach_lunch(side) { @lunch is not none }
+    if @is_at_the_line(side) { @lunch is not none }
   }
 
-  claim if old @lunch is some(won) { @lunch?.winner == won.winner }
+  claim if old @lunch is not none { identical(@lunch, old @lunch) }
+
+  // If both get there in the same tick, it goes to the higher, or to pink in a dead heat.
+  claim if old @lunch is none and @is_at_the_line(:pink) and @is_at_the_line(:blue) {
+    (@lunch?.winner == :blue) == (@climbers.blue.height() > @climbers.pink.height())
+  }
 
   var events = List<Event>()
   @time += ticks.seconds

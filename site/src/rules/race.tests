@@ -173,3 +173,40 @@ test "there's no standoff if one crab sits down just as the other gets up" (
   swapped = Both { pink: orders.blue, blue: orders.pink }
   expect race.advance(swapped, quicker) == [:sat(first.rival())]
 }
+
+// A race whose chimneys stand straight, and have only just reached these heights.
+fn race_from(pink: F64, blue: F64, seed: Int = 1) -> Race {
+  var race = Race(seed)
+  while race.climbers.pink.height() < pink { race.climbers.pink.chimney.feed(1, 0.0) }
+  while race.climbers.blue.height() < blue { race.climbers.blue.chimney.feed(1, 0.0) }
+  race
+}
+
+fn finish_from(pink: F64, blue: F64) -> List<Event> {
+  var race = race_from(pink, blue)
+  race.advance(Both { pink: stand, blue: stand }, each(Side.all))
+}
+
+test finish_from {
+  469.0, 469.0 => []
+  470.0, 469.0 => [:won(:pink)]
+  469.0, 470.0 => [:won(:blue)]
+  471.0, 470.0 => [:won(:pink)]
+  470.0, 471.0 => [:won(:blue)]
+}
+
+test "a crab whose chimney gets to the line without it wins only when it's back" (side: Side) {
+  var race = Race(1)
+  top = race.climbers.of(side).chimney.top()
+  expect race.climbers.of(side).crab.throw(:cork, top)
+  _ = race.play(stand, stand, 18)
+  while race.climbers.of(side).height() < 480.0 { race.climbers.of(side).chimney.feed(1, 0.0) }
+  expect race.play(stand, stand, 1).is_empty()
+  expect race.play(stand, stand, 1) == [:won(side)]
+}
+
+test "once the race is won, nobody sits and nothing grows" {
+  var race = race_from(470.0, 100.0)
+  expect race.play(stand, sit, 10) == [:sat(:blue), :won(:pink)]
+  expect race.spring.seats == :empty and race.climbers.blue.height().is_near(100.0, 0.2)
+}
