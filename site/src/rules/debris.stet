@@ -82,6 +82,15 @@ pub fn Debris.fall(edit self, ground: Seabed, edit rng: Rng) -> List<Rubble> {
     rock.tilt += rock.spin * ticks.seconds
   }
 
+  @take_landed(ground)
+}
+
+fn Debris.take_landed(edit self, ground: Seabed) -> List<Rubble> {
+  // The rocks that have come down to the ground become rubble where they are. The rest fall on.
+  spec down = old @rocks.filter(rock => rock.is_down_on(ground))
+  claim result.size == down.size and every i, piece in result { down[i].lies_as(piece) }
+  claim identical(@rocks, old @rocks.filter(rock => not rock.is_down_on(ground)))
+
   landed = @rocks.filter(rock => rock.has_landed(ground)).map(rock => rock.as_rubble(ground))
   @rocks.retain(rock => not rock.has_landed(ground))
   landed
@@ -91,7 +100,23 @@ fn Rock.has_landed(self, ground: Seabed) -> Bool {
   @velocity.y < 0.0 and @at.y <= ground.height_at(@at.x)
 }
 
+// The claims keep their own copy of `has_landed`, so that a slip there can't change them too.
+spec fn Rock.is_down_on(self, ground: Seabed) -> Bool {
+  @velocity.y < 0.0 and @at.y <= ground.height_at(@at.x)
+}
+
+// Whether `piece` lies within a unit of this rock. A rock that has sunk past the bare seabed lies
+// on it. This says nothing of one that's beyond the seabed's edge, or absurdly high.
+spec fn Rock.lies_as(self, piece: Rubble) -> Bool {
+  piece.side == @side
+    and (if @at.x.abs() <= 800.0 { (F64(piece.x) - @at.x).abs() <= 1.0 })
+    and (if 0.0 <= @at.y <= 1e6 { F64(piece.y) <= @at.y < F64(piece.y) + 1.0 })
+    and (if @at.y < 0.0 { piece.y == 0 })
+}
+
 fn Rock.as_rubble(self, ground: Seabed) -> Rubble {
+  claim if @is_down_on(ground) { @lies_as(result) }
+
   Rubble {
     side: @side,
     x: place(@at.x),

@@ -45,3 +45,26 @@ test "a short chimney can't reach its neighbor" {
   var short = leaning(:pink, 15, 400.0)
   expect fell_pink(edit short, 3, 1).1.is_empty()
 }
+
+test "a dropped rock lies on top of whatever heap is below it, as it fell" (x: seabed.Place) {
+  // Seven rocks make a heap of 32, and a rock falls less than 3 in its last tick.
+  (heaped, height) = each((0, 0), (7, 32), (21, 96))
+  var ground = Seabed(), rng = random.new(1), landed = List<Rubble>()
+  for _ in 0..heaped {
+    ground.settle(Rubble { side: :pink, x, y: 0, width: 30, degrees: 0 })
+  }
+
+  rock = Rock { side: :blue, at: Vector(F64(x), 150.0), tilt: 1.0, width: 22.0 }
+  var debris = Debris { rocks: [rock] }
+  for _ in 0..2 * ticks.per_second { landed.append(debris.fall(ground, edit rng)) }
+
+  expect landed.size == 1 and max(0, height - 3) <= landed[0].y <= height
+  expect landed[0] == Rubble { side: :blue, x, y: landed[0].y, width: 22, degrees: 57 }
+}
+
+// A cork just under the line grows the tallest chimneys, which had up to 53 rings in 320 races.
+test "the tallest chimney falls short of the seabed's edge" (index: RingIndex, seed: u16) {
+  var pink = leaning(:pink, 55, -400.0)
+  (ground, _) = fell_pink(edit pink, index, seed)
+  expect ground.rubble.all(piece => piece.x.abs() < seabed.edge)
+}

@@ -6,7 +6,7 @@ import ./crab { Order, grace }
 import ./current { Current }
 import ./debris { Debris }
 import ./event { Event }
-import ./seabed { Seabed }
+import ./seabed { Rubble, Seabed }
 import ./side { Both, Side }
 import ./spring { Spring, burst_pressure, supply }
 import ./ticks
@@ -147,7 +147,8 @@ pub fn Race.advance(edit self, orders: Both<Order>, quicker: Side) -> List<Event
   @move_crabs_and_water(orders, edit events)
   @build(:pink)
   @build(:blue)
-  land_debris(edit @debris, edit @seabed, edit @rng, edit events)
+  landed = @debris.fall(@seabed, edit @rng)
+  settle_rubble(landed, edit @seabed, edit events)
   @serve_lunch(edit events)
   events
 }
@@ -208,12 +209,11 @@ fn Race.build(edit self, side: Side) {
   climber.sway(current)
 }
 
-fn land_debris(edit debris: Debris, edit seabed: Seabed, edit rng: Rng, edit events: List<Event>) {
-  claim seabed.builds_on(old seabed)
+fn settle_rubble(landed: [Rubble], edit seabed: Seabed, edit events: List<Event>) {
+  claim seabed.builds_on(old seabed) and seabed.rubble == old seabed.rubble + landed
 
-  landed = debris.fall(seabed, edit rng)
-  for piece in landed {
-    invariant seabed.builds_on(old seabed)
+  for done, piece in landed {
+    invariant seabed.builds_on(old seabed) and seabed.rubble == old seabed.rubble + landed[..done]
 
     seabed.settle(piece)
     events.push(:rock_landed(piece.side, Vector(F64(piece.x), F64(piece.y))))

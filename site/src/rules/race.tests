@@ -210,3 +210,29 @@ test "once the race is won, nobody sits and nothing grows" {
   expect race.play(stand, sit, 10) == [:sat(:blue), :won(:pink)]
   expect race.spring.seats == :empty and race.climbers.blue.height().is_near(100.0, 0.2)
 }
+
+fn Race.rocks_in_the_water(self) -> List<debris.Rock> {
+  @debris.trunks.flat_map(trunk => trunk.rocks) + @debris.rocks
+}
+
+test "in a race, each rock settles where it was last seen, and none goes missing" (seed: Seed) {
+  var race = Race(seed)
+  while race.seabed.rubble.size < 50 {
+    before = copy race
+    events = race.advance(Both { pink: stand, blue: stand }, :pink)
+    expect race.time < 60.0
+
+    // A snap makes new rocks, which nobody has seen yet.
+    if events.any(event => event is :snapped(_, _)) { continue }
+    (falling, settled) =
+      (before.rocks_in_the_water(), race.seabed.rubble[before.seabed.rubble.size..])
+    expect race.rocks_in_the_water().size + settled.size == falling.size
+    for piece in settled {
+      at = Vector(F64(piece.x), F64(piece.y))
+      expect falling.any(rock => rock.side == piece.side and (rock.at - at).length() < 5.0)
+      expect at.y <= before.seabed.height_at(at.x)
+    }
+  }
+
+  expect race.seabed.rubble.any(piece => piece.y > 10)
+}
