@@ -19,6 +19,29 @@ fn wins_against(skill: Skill?) -> Int {
   wins
 }
 
-test "balancing beats doing nothing" { expect wins_against(none) >= 10 }
+test "a bot that both sits and shuffles beats an idle crab" { expect wins_against(none) >= 10 }
 
 test "a sharp bot beats a dozy one" { expect wins_against(Skill.dozy) >= 8 }
+
+// How high a crab gets before its first fall, if nobody sits and its rival is idle.
+fn first_climb(side: Side, seed: Int, is_balancing: Bool) -> F64 {
+  var game = Race(seed), bot = Bot(side, :sharp, seed), highest = 0.0
+  var orders = Both { pink: Order {}, blue: Order {} }
+  while game.lunch is none and game.climbers.of(side).crab.is_riding() {
+    if is_balancing { orders.of(side).shuffle = bot.decide(game).shuffle }
+    _ = game.advance(orders, :pink)
+    highest = max(highest, game.climbers.of(side).height())
+  }
+
+  highest
+}
+
+// That isn't enough to win a race, as README.md explains.
+test "balancing alone gets a crab higher before its first fall, by half as much again" (
+  side: Side,
+) {
+  idle = List.filled_by(12, seed => first_climb(side, seed, false))
+  balanced = List.filled_by(12, seed => first_climb(side, seed, true))
+  for seed in 0..12 { expect balanced[seed] > idle[seed] }
+  expect balanced.sum() > 1.5 * idle.sum()
+}

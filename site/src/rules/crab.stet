@@ -43,6 +43,7 @@ pub type Crab {
   ticks_until_seat: Int = 0,
 }
   claim 0 <= @recovery <= longest_flight + grace
+  claim 0 <= @ticks_until_seat <= stretch
 
 pub fn Crab.new() -> Crab { Crab {} }
 
@@ -86,6 +87,18 @@ pub fn Crab.advance(edit self, shuffle: Shuffle, is_seated: Bool, top: Joint) {
   @ticks_until_seat = if is_seated { stretch } else { max(0, @ticks_until_seat - 1) }
   @landing = @landing.toward(top.at, 0.2)
   @recovery = max(0, @recovery - 1)
+}
+
+// A crab can't balance while it sits or flies: it does just what it would with no key held.
+pub proof fn shuffling_needs_feet(crab: Crab, shuffle: Shuffle, is_seated: Bool, top: Joint) {
+  require is_seated or not crab.is_riding()
+  claim identical(advanced(crab, shuffle, is_seated, top), advanced(crab, :still, is_seated, top))
+}
+
+// A claim can't edit a crab, so it compares copies.
+fn advanced(take crab: Crab, shuffle: Shuffle, is_seated: Bool, top: Joint) -> Crab {
+  crab.advance(shuffle, is_seated, top)
+  crab
 }
 
 // An accident either leaves a crab's recovery alone, or throws a crab that had fully recovered.

@@ -154,10 +154,9 @@ test "the crab that sat a tick sooner is fired, whoever is called quicker after 
   first: Side,
   quicker: Side,
 ) {
-  var race = Race(1), orders = Both { pink: stand, blue: stand }
-  orders.of(first) = sit
-  expect race.advance(orders, quicker) == [:sat(first)]
-  orders.of(first.rival()) = sit
+  var race = Race(1)
+  expect race.advance(alone(first, sit), quicker) == [:sat(first)]
+  orders = Both { pink: sit, blue: sit }
   expect race.advance(orders, quicker) == [:sat(first.rival()), :standoff(first)]
   for _ in 0..178 { expect race.advance(orders, quicker).is_empty() }
   expect race.advance(orders, quicker) is [:corked(fired, _)] and fired == first
@@ -167,11 +166,9 @@ test "there's no standoff if one crab sits down just as the other gets up" (
   first: Side,
   quicker: Side,
 ) {
-  var race = Race(1), orders = Both { pink: stand, blue: stand }
-  orders.of(first) = sit
-  _ = race.advance(orders, first)
-  swapped = Both { pink: orders.blue, blue: orders.pink }
-  expect race.advance(swapped, quicker) == [:sat(first.rival())]
+  var race = Race(1)
+  _ = race.advance(alone(first, sit), first)
+  expect race.advance(alone(first.rival(), sit), quicker) == [:sat(first.rival())]
 }
 
 // A race whose chimneys stand straight, and have only just reached these heights.
@@ -235,4 +232,44 @@ test "in a race, each rock settles where it was last seen, and none goes missing
   }
 
   expect race.seabed.rubble.any(piece => piece.y > 10)
+}
+
+// The orders when only this side's player touches the keys.
+fn alone(side: Side, order: Order) -> Both<Order> {
+  var orders = Both { pink: stand, blue: stand }
+  orders.of(side) = order
+  orders
+}
+
+// Two chimneys of middling height, after a second and a half of these orders.
+fn climbers_after(orders: Both<Order>, seed: Int) -> Both<Climber> {
+  var race = race_from(150.0, 150.0, seed: seed)
+  _ = race.play(orders.pink, orders.blue, 15)
+  race.climbers
+}
+
+test "a crab's weight tips its own chimney the way that it shuffles" (side: Side, seed: Seed) {
+  idle = climbers_after(alone(side, stand), seed)
+  for (shuffle, tip) in [(crab.Shuffle.left, -85.0), (:right, 85.0)] {
+    tipped = climbers_after(alone(side, Order { shuffle }), seed)
+    expect (tipped.of(side).lean() - idle.of(side).lean()).is_near(tip, 10.0)
+    expect tipped.of(side.rival()) == idle.of(side.rival())
+  }
+}
+
+test "a seated crab can't balance" (side: Side, shuffle: crab.Shuffle) {
+  seated = climbers_after(alone(side, Order { shuffle, wants_to_sit: true }), 1)
+  expect seated.of(side).crab.offset == 0.0 and seated == climbers_after(alone(side, sit), 1)
+}
+
+test "a gust bends both chimneys the way that it blows, and the updraft draws them together" (
+  seed: Seed,
+) {
+  // The first gust peaks ten seconds into a race.
+  var race = race_from(150.0, 150.0, seed: seed)
+  race.time = 8.5
+  _ = race.play(stand, stand, 20)
+  (pink, blue) = (race.climbers.pink.lean(), race.climbers.blue.lean())
+  expect [pink, blue].all(lean => 10.0 < lean * race.current().sign() < 45.0)
+  expect 10.0 < pink - blue < 20.0
 }
