@@ -1,13 +1,21 @@
 // These read the picture back from the canvas.
 import test_tabs { BrowserTab, css, open_tab, wait }
+import ./art/inks { Ink }
+import ./rules/side { Side }
 
 with test_tabs
 
 type Hue = pink | blue | hot | dark | pale
 
 // Starts a race in a window where a unit of the scene is one pixel, and waits out the countdown.
-fn race() -> BrowserTab {
+// If it `is_calm`, a bang doesn't knock the inks out of place.
+fn race(is_calm: Bool = false) -> BrowserTab {
   tab = open_tab("/")
+  if is_calm {
+    tab.set_reduced_motion(true)
+    tab.reload()
+  }
+
   tab.resize(1000, 810)
   tab.set_frame_rate(4)
   tab.click("Two players")
@@ -78,4 +86,121 @@ test "rubble stays in the picture through a resize, and a new race has a clear s
   for button in ["Pause", "Quit", "Two players"] { tab.click(button) }
   wait(500ms)
   expect middle_ground(tab) == bare
+}
+
+// The inks on one pixel. Each of them takes most of the light out of one channel.
+fn inks_at(tab: BrowserTab, x: Int, y: Int) -> List<Ink> {
+  color = tab.color_at(css("canvas"), F64(500 + x), F64(660 - y))
+  Ink.all.filter(ink => match ink {
+    :yellow => color.b < 90
+    :pink => color.g < 100
+    :blue => color.r < 120
+  })
+}
+
+// Which of a chimney's lowest rings have yellow in the middle. They have to be nearly upright.
+fn yellowed_rings(tab: BrowserTab, side: Side, rings: [Int]) -> List<Int> {
+  rings.filter(ring => {
+    across = List.filled_by(11, i => (2 * i - 10, 7))
+    upward = List.filled_by(5, i => (0, 2 + i))
+    (across + upward).any(((x, y)) => inks_at(tab, side.vent_x + x, 12 * ring + y).has(:yellow))
+  })
+}
+
+test "a ring gets its gold studs when sitting has made it stout, and no sooner" {
+  set_time_limit(3m)
+  tab = race(is_calm: true)
+  wait(3s)
+
+  // Pink leans away, so that its noodles miss blue.
+  tab.key_down("a")
+  tab.key_down("down")
+
+  // Sitting adds 2.6 a second, and 46 is stout. Ring 2 starts at 41.5, and those above at about 30.
+  rings = [1, 2, 3, 4, 5]
+  wait(1500ms)
+  expect yellowed_rings(tab, :blue, rings) == [1]
+  wait(500ms)
+  expect yellowed_rings(tab, :blue, rings) == [1, 2]
+  wait(5500ms)
+  expect yellowed_rings(tab, :blue, rings) == rings
+}
+
+test "yellow cracks give a second's warning of a snap, and a sound chimney has none" {
+  set_time_limit(3m)
+  tab = race()
+  tab.key_down("right")
+  wait(2s)
+
+  // These rings are too thin to have studs.
+  var cracked_frames = List<Bool>()
+  while tab.texts(css(".activity")) == ["Rising", "Rising"] {
+    expect yellowed_rings(tab, :pink, [3, 4]).is_empty()
+    cracked_frames.push(not yellowed_rings(tab, :blue, [3, 4]).is_empty())
+    wait(250ms)
+  }
+
+  expect tab.texts(css(".activity")) == ["Rising", "Tumbling"]
+  expect cracked_frames is [false, false, .., true, true, true, true]
+}
+
+// How many level blue lines, of ten pixels or more, cross a few columns of open water.
+fn streak_count(tab: BrowserTab) -> Int {
+  [-470, -420, -370, 370, 420, 470].sum(x => {
+    List.filled_by(190, i => 270 + 2 * i).count(y => {
+      [-1, 1].any(
+        way => List.filled_by(10, i => x + way * i).all(at => inks_at(tab, at, y) == [:blue])
+      )
+    })
+  })
+}
+
+test "the water is streaked in a gust, and not before it" {
+  set_time_limit(3m)
+  tab = race()
+  wait(7s)
+  expect streak_count(tab) == 0
+  wait(3s)
+  expect streak_count(tab) >= 2
+}
+
+// The inks on a hundred pixels that are spread over the water above a young chimney's crab.
+fn plume(tab: BrowserTab, side: Side) -> List<List<Ink>> {
+  List.filled_by(100, i => inks_at(tab, side.vent_x - 32 + 7 * (i % 10), 150 + 5 * (i / 10)))
+}
+
+fn coverage(pixels: [List<Ink>], wanted: [Ink]) -> Int {
+  pixels.count(found => wanted.all(ink => found.has(ink)))
+}
+
+test "each open vent smokes in its own ink, printed over the others" {
+  set_time_limit(3m)
+  tab = race()
+  wait(2s)
+  (pink, blue) = (plume(tab, :pink), plume(tab, :blue))
+  expect coverage(pink, [:pink]) > coverage(pink, [:blue]) + 15
+  expect coverage(blue, [:blue]) > coverage(blue, [:pink]) + 15
+
+  // Soot is both inks on one spot. The yellow dots of the submarine's beam show through the smoke.
+  expect coverage(pink + blue, [:pink, :blue]) > 20
+  expect coverage(pink, [:pink, :yellow]) > 0 and coverage(blue, [:blue, :yellow]) > 0
+
+  tab.key_down("s")
+  wait(2s)
+  expect coverage(plume(tab, :pink), [:pink]) == 0
+}
+
+test "the dashed line is at the height of lunch, in inks that are grainy and out of register" {
+  set_time_limit(3m)
+  tab = race()
+  column = List.filled_by(30, i => 455 + i).filter(y => inks_at(tab, 170, y).has(:pink))
+  expect not column.is_empty() and column.all(y => (y - 470).abs() <= 3)
+
+  // A red dash is pink over yellow, and each of those sticks out at one end.
+  dash = List.filled_by(21, i => inks_at(tab, 160 + i, 471)).filter(found => not found.is_empty())
+  expect dash is [[:pink], .., [:yellow]] and coverage(dash, [:pink, :yellow]) >= 6
+
+  // The bedrock is solid pink and blue, but for the specks where an ink didn't take.
+  bedrock = List.filled_by(400, i => inks_at(tab, 250 + i % 200, -60 - 10 * (i / 200)))
+  expect 360 < coverage(bedrock, [:pink, :blue]) < 400
 }
