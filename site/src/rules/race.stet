@@ -110,6 +110,7 @@ pub fn Race.advance(edit self, orders: Both<Order>, quicker: Side) -> List<Event
   claim if @spring.pressure == burst_pressure {
     old @spring.seats is :both(first)
       and not @climbers.of(first).crab.is_riding()
+      and @climbers.of(first).crab.pratfall == :cork
       and @spring.seats == :one(first.rival())
   }
 

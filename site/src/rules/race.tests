@@ -273,3 +273,30 @@ test "a gust bends both chimneys the way that it blows, and the updraft draws th
   expect [pink, blue].all(lean => 10.0 < lean * race.current().sign() < 45.0)
   expect 10.0 < pink - blue < 20.0
 }
+
+fn Race.length(self, side: Side) -> F64 {
+  @climbers.of(side).chimney.rings.sum(ring => ring.length)
+}
+
+test "all the stored water becomes noodle, whether a crab gives way or is fired" (side: Side) {
+  // Each tenth of a second's water adds 4.8: the standoff's, and then five tenths more.
+  (standoff_tenths, growth) = each((10, 72.0), (15, 96.0))
+  var race = Race(1)
+  for _ in 0..12 * standoff_tenths { _ = race.advance(Both { pink: sit, blue: sit }, side) }
+  orders = alone(side.rival(), sit)
+  _ = race.play(orders.pink, orders.blue, 5)
+
+  expect race.climbers.of(side).crab.is_riding() == (standoff_tenths < 15)
+  expect race.length(side).is_near(36.0 + growth, 0.01) and race.length(side.rival()) == 36.0
+
+  // These rings are laid before the shorter standoff's water runs out.
+  expect race.climbers.of(side).chimney.rings[4..9].all(ring => ring.width < 18.0)
+}
+
+test "a blasted chimney wobbles, and one with a fair share hardly does" {
+  var blasted = Race(1), shared = Race(1)
+  _ = blasted.play(sit, stand, 20)
+  _ = shared.play(stand, stand, 50)
+  expect blasted.climbers.blue.chimney.rings.any(ring => ring.ripple.abs() > 0.3)
+  expect shared.climbers.blue.chimney.rings.all(ring => ring.ripple.abs() < 0.1)
+}
