@@ -51,3 +51,13 @@ test "a crack runs down to the rings that were thickened by sitting" {
 }
 
 test "a blast carries a crab a good way up before it snaps" { expect rings_at_snap(2, 0.0) > 15 }
+
+test "a footing stiffens even the rings that are too high for it to widen" {
+  var bare = fed(Chimney(:pink), 1, 10)
+  var footed = copy bare
+  footed.cement(20.0)
+  bare.sway(Load { twist: 400.0 })
+  footed.sway(Load { twist: 400.0 })
+  expect footed.rings[16].width == bare.rings[16].width
+  expect 0.0 < footed.rings[16].bend < bare.rings[16].bend
+}

@@ -68,3 +68,9 @@ test "the tallest chimney falls short of the seabed's edge" (index: RingIndex, s
   (ground, _) = fell_pink(edit pink, index, seed)
   expect ground.rubble.all(piece => piece.x.abs() < seabed.edge)
 }
+
+test "the lowest broken ring drops straight onto its own vent" (index: RingIndex, seed: u16) {
+  var pink = leaning(:pink, 30, 0.0)
+  (ground, _) = fell_pink(edit pink, index, seed)
+  expect ground.rubble.any(piece => piece.x == -130)
+}

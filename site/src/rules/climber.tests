@@ -1,0 +1,62 @@
+import ./debris { Rock, Trunk }
+import ./vector { Vector }
+import ./ticks
+
+// A blue chimney of ten rings, which sitting has only just made this wide.
+fn thickened_to(width: F64) -> Climber {
+  var climber = Climber(:blue)
+  while climber.chimney.rings.size < 10 { climber.chimney.feed(1, 0.0) }
+  while climber.chimney.rings[5].width < width { climber.chimney.feed(0, 0.0) }
+  climber
+}
+
+// Has a pink trunk graze ring 5, out of reach of the rings beside it.
+fn Climber.take_a_trunk(edit self) {
+  rock = Rock { side: :pink, at: Vector(103.0, 60.0), tilt: 0.0, width: 30.0 }
+  trunk = Trunk { side: :pink, pivot: Vector(-130.0, 24.0), spin: 1.0, rocks: [rock] }
+  var falling = Debris { trunks: [trunk] }, rng = random.new(1), events = List<Event>()
+  @take_blows(edit falling, edit rng, edit events)
+  expect not falling.trunks.any(other => other.side == :pink)
+}
+
+test "a ring takes a blow from just the width at which it gets its studs" {
+  var stout = thickened_to(46.0), slighter = thickened_to(45.9)
+  stout.take_a_trunk()
+  slighter.take_a_trunk()
+  expect stout.chimney.rings.size == 10 and slighter.chimney.rings.size == 3
+  expect not stout.crab.is_riding() and not slighter.crab.is_riding()
+
+  // The blow came from the left.
+  expect stout.chimney.rings.all(ring => ring.swing > 0.0)
+}
+
+test "a ring stops a crack from that same width" {
+  expect thickened_to(46.0).chimney.stump_size(8) == 8
+  expect thickened_to(45.9).chimney.stump_size(8) == 3
+}
+
+test "a crab that has just got back doesn't have its chimney knocked from under it" {
+  var climber = thickened_to(30.0)
+  expect climber.crab.throw(:tumble, climber.chimney.top())
+  while not climber.crab.is_riding() { climber.shuffle(Order {}, false) }
+  climber.take_a_trunk()
+  expect climber.crab.is_riding() and climber.chimney.rings.size == 10
+}
+
+test "a chimney that's bent too far snaps, and its crab tumbles" {
+  var climber = thickened_to(30.0)
+  for _ in 0..ticks.per_second { climber.chimney.sway(Load { twist: 2000.0 }) }
+
+  var falling = Debris {}, rng = random.new(1), events = List<Event>()
+  climber.bear_strain(edit falling, edit rng, edit events)
+  expect events is [:snapped(:blue, _)] and climber.chimney.rings.size == 2
+  expect not climber.crab.is_riding() and climber.crab.pratfall == :tumble
+}
+
+test "only the neighbor's rocks knock a crab off" (side: Side) {
+  var climber = thickened_to(30.0)
+  rock = Rock { side, at: climber.chimney.top().at, tilt: 0.0, width: 30.0 }
+  var falling = Debris { rocks: [rock] }, rng = random.new(1), events = List<Event>()
+  climber.take_blows(edit falling, edit rng, edit events)
+  expect climber.crab.is_riding() == (side == :blue)
+}
