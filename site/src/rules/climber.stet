@@ -30,7 +30,7 @@ pub fn Climber.shuffle(edit self, order: Order, is_seated: Bool) {
 }
 
 pub fn Climber.sway(edit self, current: F64) {
-  claim @crab.recovery == old @crab.recovery
+  claim identical(@crab, old @crab)
 
   if @crab.is_clinging() and @chimney.failing_ring() is not none { return }
   drag = (current - updraft.copysign(F64(@chimney.side.vent_x))) * current_drag

@@ -180,7 +180,7 @@ fn Race.take_seat(edit self, side: Side, edit events: List<Event>) {
 
 fn Race.move_crabs_and_water(edit self, orders: Both<Order>, edit events: List<Event>) {
   claim if old @spring.seats is :both(first) and @spring.pressure == burst_pressure {
-    not @climbers.of(first).crab.is_riding()
+    not @climbers.of(first).crab.is_riding() and @climbers.of(first).crab.pratfall == :cork
   }
 
   claim every side: Side {
@@ -200,7 +200,8 @@ fn Race.move_crabs_and_water(edit self, orders: Both<Order>, edit events: List<E
 }
 
 fn Race.build(edit self, side: Side) {
-  claim @recovery(:pink) == old @recovery(:pink) and @recovery(:blue) == old @recovery(:blue)
+  claim identical(@climbers.pink.crab, old @climbers.pink.crab)
+  claim identical(@climbers.blue.crab, old @climbers.blue.crab)
 
   (flow, current) = (@spring.flow.of(side), @current())
   edit climber = @climbers.of(side)
