@@ -26,3 +26,21 @@ test "a cork pops, and the inks settle again" {
   expect popped.bangs.map(bang => bang.word) == ["Pop!"] and popped.jolt() == 1.0
   expect effects_after(Both { pink: sit, blue: sit }, 290).jolt() == 0.0
 }
+
+test "the streaks and the smoke go the way that a gust pushes the chimneys" {
+  var game = Race(each(0..4)), effects = Effects {}
+  while game.time < 10.0 {
+    _ = game.advance(Both { pink: Order {}, blue: Order {} }, :pink)
+  }
+
+  // The race stands still at the height of its gust, while the smoke settles into the water's pace.
+  for _ in 0..35 { effects.advance(0.1, game, []) }
+  [pink, blue] = Side.all.filter_map(side => {
+    effects.smoke.puffs.first_where(puff => puff.side == side)?.velocity.x
+  }) else panic("both vents are open")
+
+  expect effects.drift * game.current() > 0.0 and (pink + blue) * game.current() > 0.0
+
+  // The plumes draw together, which is how they come to overprint.
+  expect pink - blue > 50.0
+}

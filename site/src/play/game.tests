@@ -1,4 +1,4 @@
-import ./controls { Hold }
+import ./controls { Hold, Key }
 
 const down_arrow = Controls { holds: [Hold { key: :down }] }
 
@@ -31,3 +31,27 @@ test "a lunch is added to the winner's score, once" {
 }
 
 expect [-1, 0, 1, 2].map(skill_against) == [Skill.dozy, :dozy, :fair, :sharp]
+
+test "of two sit keys that go down between frames, the earlier sat first" {
+  (first, second) = each((Key.s, Key.down), (Key.down, Key.s))
+  controls = Controls { holds: [Hold { key: first }, Hold { key: second }] }
+  var game = Game(:duel, 1)
+  expect game.advance(2.1, controls) == [:sat(first.side), :sat(second.side), :standoff(first.side)]
+}
+
+test "a lone player who sits in the same tick as the computer sat first" {
+  var game = Game(:solo, 1)
+  loop {
+    var next = copy game
+    if next.advance(ticks.seconds, Controls {}).has(:sat(:blue)) { break }
+    game = next
+    expect game.race.time < 10.0
+  }
+
+  expect game.advance(ticks.seconds, down_arrow) == [:sat(:pink), :sat(:blue), :standoff(:pink)]
+}
+
+test "the computer plays better when it's behind, and not when it's ahead" {
+  expect Game(:solo, 1, lunches: Both { pink: 3, blue: 1 }).bots.blue.skill == :sharp
+  expect Game(:solo, 1, lunches: Both { pink: 1, blue: 3 }).bots.blue.skill == :dozy
+}

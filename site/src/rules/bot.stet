@@ -16,7 +16,7 @@ pub table Skill | foresight: F64 {
 
 pub type Bot {
   side: Side,
-  skill: Skill,
+  pub readonly skill: Skill,
   rng: Rng,
   order: Order = Order {},
   next_order: Order = Order {},
