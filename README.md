@@ -34,28 +34,53 @@ set of keys, and it plays better once you're ahead on lunches.
 ## The rules that it keeps
 
 These are proved for every tick of a race, whatever the players do. Most of the claims are on
-`Race.advance`, in site/src/rules/race.stet.
+`Race.advance`, in site/src/rules/race.stet, and their times are by the race's clock.
 
-- **No water is lost.** All of it comes out of a vent or is stored as pressure. A vent that's sat on
-  gets none, and then an open one gets at least the whole spring. Pressure drains once it has a way
-  out.
-- **A full seabed fires whoever sat first,** and the other crab keeps its seat.
-- **Rubble stays where it lands.** No settled piece is ever moved or removed, and no footing shrinks.
-  A piece that settles near a vent adds to that vent's footing.
-- **A thrown crab is back on its chimney within two seconds** of the race's clock. No second blow can
-  delay that, and it can't be thrown again for half a second more.
+- **No water is lost.** All of it comes out of a vent or is stored as pressure. Open vents share it
+  alike. A vent that's sat on gets none, and then an open one gets at least the whole spring.
+  Pressure falls in every tick that it has a way out. How fast it falls is only tested, and so is
+  turning water into chimney.
+- **A crab sits just when its player asks,** if it's on its chimney and the race isn't won. To sit
+  down afresh, it also has to have stretched, and the stored water has to have gone. That a stretch
+  ends, after 0.6 seconds, is only tested.
+- **After a second and a half of both sitting, whoever sat first is fired,** and the other crab keeps
+  its seat. The first is the one that was already seated, or the quicker if both sat in one tick, and
+  it never changes while both sit. Telling from the keys who was quicker is only tested.
+- **Shuffling does nothing to a crab that's seated or in flight.** That's proved of the crab alone.
+  That the race tells it when it's seated is only tested.
+- **Rubble stays where it lands.** A falling rock becomes rubble just when it reaches the ground,
+  within a centimeter each way of where it is, but no lower than the bare seabed. No settled piece is
+  ever moved or removed, and no footing shrinks. A piece that settles near a vent adds to that vent's
+  footing. It's only tested how high the ground is, how near is near, that the race hands each landed
+  rock to the seabed, and that no rock gets past the seabed's edge, 8 m out, where it would be pulled
+  back in.
+- **A thrown crab is back on its chimney within two seconds.** No second blow can delay that, and it
+  can't be thrown again for half a second more.
 - **The sandwich goes to a crab that's on its chimney at the height of the line,** as soon as there is
-  one, and the winner never changes. Measuring that height is only tested.
+  one, and the winner never changes. If both get there in the same tick it goes to the higher, or to
+  pink if they're exactly level. Measuring a crab's height is only tested, and so is the line's.
+
+The proofs say nothing of a tick that panics. Any index, sum or `require` that the compiler couldn't
+show to be safe is checked at run time, but none of the rules above is.
 
 These are only tested:
 
-- The physics: growing, thickening, swaying, snapping, clobbering, and where a rock comes down.
+- The physics: growing, thickening, wobbling, swaying, snapping, clobbering, what a stout ring stops,
+  and the path of a falling rock.
+- That a gust bends both chimneys its own way, and that a crab's weight tips its own chimney.
 - That each collapse adds to its own footing, and that a broader footing carries a taller chimney.
   A worse-played or blasted attempt can still end lower than the one before.
-- That keys and pads reach the right crab, in the order that they were pressed, and that a crab obeys
-  them. Also the countdown, pausing, the score and the computer's play.
-- That the picture shows the flow, the pressure, the chimneys and the rubble. Tests read those back
-  from the canvas.
+- That keys and pads reach the right crab, in the order that they were pressed, and that a standing
+  crab shuffles as it's told. Also the countdown, pausing, the score and the computer's play.
+- That the picture shows the flow, the pressure, the chimneys, the rubble, the cracks, the studs, a
+  gust's streaks and the dashed line, and that its inks are grainy, out of register and overprinted
+  as smoke. Tests read those back from the canvas, each in one race. None reads back the crabs, the
+  advice over them, the worms or the submarine.
+
+**Balancing gets you higher, but doesn't win by itself.** Over seeds 0 to 199, a sharp blue bot that
+only shuffled climbed 3.8 m on average before its first fall, where an idle crab climbed 2.4 m. Yet it
+beat an idle pink crab in only 78 of those 200 races. Tests check the higher climb, and that the bot
+wins when it sits too.
 
 The balance was tuned on races between computer players, and nobody has listened to the sound.
 Without a GPU, a full-size window ran at only 15 to 20 frames a second. The race keeps its pace down
