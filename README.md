@@ -43,30 +43,30 @@ These are proved for every tick of a race, whatever the players do. Most of the 
 - **A crab sits just when its player asks,** if it's on its chimney and the race isn't won. To sit
   down afresh, it also has to have stretched, and the stored water has to have gone. That a stretch
   ends, after 0.6 seconds, is only tested.
-- **After a second and a half of both sitting, whoever sat first is fired,** and the other crab keeps
-  its seat. The first is the one that was already seated, or the quicker if both sat in one tick, and
-  it never changes while both sit. Telling from the keys who was quicker is only tested.
+- **After a second and a half of both sitting, whoever sat first is fired,** and the other crab
+  keeps its seat. The first is the one that was already seated, or the quicker if both sat in one
+  tick, and it never changes while both sit. Telling from the keys who was quicker is only tested.
 - **Shuffling does nothing to a crab that's seated or in flight.** That's proved of the crab alone.
   That the race tells it when it's seated is only tested.
 - **Rubble stays where it lands.** A falling rock becomes rubble just when it reaches the ground,
-  within a centimeter each way of where it is, but no lower than the bare seabed. No settled piece is
-  ever moved or removed, and no footing shrinks. A piece that settles near a vent adds to that vent's
-  footing. It's only tested how high the ground is, how near is near, that the race hands each landed
-  rock to the seabed, and that no rock gets past the seabed's edge, 8 m out, where it would be pulled
-  back in.
+  within a centimeter each way of where it is, but no lower than the bare seabed. No settled piece
+  is ever moved or removed, and no footing shrinks. A piece that settles near a vent adds to that
+  vent's footing. It's only tested how high the ground is, how near is near, that the race hands
+  each landed rock to the seabed, and that no rock gets past the seabed's edge, 8 m out, where it
+  would be pulled back in.
 - **A thrown crab is back on its chimney within two seconds.** No second blow can delay that, and it
   can't be thrown again for half a second more.
-- **The sandwich goes to a crab that's on its chimney at the height of the line,** as soon as there is
-  one, and the winner never changes. If both get there in the same tick it goes to the higher, or to
-  pink if they're exactly level. Measuring a crab's height is only tested, and so is the line's.
+- **The sandwich goes to a crab that's on its chimney at the height of the line,** as soon as there
+  is one, and the winner never changes. If both get there in the same tick it goes to the higher, or
+  to pink if they're exactly level. Measuring a crab's height is only tested, and so is the line's.
 
 The proofs say nothing of a tick that panics. Any index, sum or `require` that the compiler couldn't
 show to be safe is checked at run time, but none of the rules above is.
 
 These are only tested:
 
-- The physics: growing, thickening, wobbling, swaying, snapping, clobbering, what a stout ring stops,
-  and the path of a falling rock.
+- The physics: growing, thickening, wobbling, swaying, snapping, clobbering, what a stout ring
+  stops, and the path of a falling rock.
 - That a gust bends both chimneys its own way, and that a crab's weight tips its own chimney.
 - That each collapse adds to its own footing, and that a broader footing carries a taller chimney.
   A worse-played or blasted attempt can still end lower than the one before.

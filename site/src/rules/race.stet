@@ -214,9 +214,7 @@ fn Race.build(edit self, side: Side) {
 fn settle_rubble(landed: [Rubble], edit seabed: Seabed, edit events: List<Event>) {
   claim seabed.builds_on(old seabed) and seabed.rubble == old seabed.rubble + landed
 
-  for done, piece in landed {
-    invariant seabed.builds_on(old seabed) and seabed.rubble == old seabed.rubble + landed[..done]
-
+  for piece in landed {
     seabed.settle(piece)
     events.push(:rock_landed(piece.side, Vector(F64(piece.x), F64(piece.y))))
   }
