@@ -300,3 +300,11 @@ test "a blasted chimney wobbles, and one with a fair share hardly does" {
   expect blasted.climbers.blue.chimney.rings.any(ring => ring.ripple.abs() > 0.3)
   expect shared.climbers.blue.chimney.rings.all(ring => ring.ripple.abs() < 0.1)
 }
+
+test "a crab that sits on its noodle stops rising" {
+  var race = Race(1)
+  _ = race.play(sit, stand, 25)
+  sat_at = race.climbers.blue.height()
+  expect race.play(stand, sit, 5) == [:sat(:blue)]
+  expect race.climbers.blue.height() <= sat_at
+}
