@@ -61,3 +61,22 @@ test "a footing stiffens even the rings that are too high for it to widen" {
   expect footed.rings[16].width == bare.rings[16].width
   expect 0.0 < footed.rings[16].bend < bare.rings[16].bend
 }
+
+type Flow = Int where 0 <= it <= 8
+
+test "however it wobbles, a chimney that doesn't lean rises only by what the water adds" (
+  flows: [Flow; 8],
+) {
+  var chimney = Chimney(:pink), time = 0.0, height = 36.0
+  for flow in flows {
+    for _ in 0..ticks.per_second / 2 {
+      time += ticks.seconds
+      chimney.feed(flow, 0.0)
+      chimney.cement(4.0)
+      chimney.wriggle(flow, time)
+    }
+
+    height += if flow == 1 { 9.5 } else { 12.0 * F64(flow) }
+    expect chimney.top().at.y.is_near(height, 0.01)
+  }
+}
