@@ -62,8 +62,9 @@ test "each chimney is in its own ink, and only the open one is drawn taller" {
   expect across.count(x => hue_at(tab, x + 130.0, 112.0) == :pale) == 13
 }
 
+// All the ground between the chimneys, in steps that are too small to miss a rock.
 fn middle_ground(tab: BrowserTab) -> List<Hue> {
-  List.filled_by(7, i => hue_at(tab, 12.0 * F64(i - 3), 6.0))
+  [6.0, 12.0, 18.0].flat_map(y => List.filled_by(37, i => hue_at(tab, 4.0 * F64(i - 18), y)))
 }
 
 test "rubble stays in the picture through a resize, and a new race has a clear seabed" {
