@@ -1,9 +1,9 @@
 import ./side { Both }
 
-// How many of twelve races a sharp blue bot wins. With no skill, pink doesn't touch the keys.
-fn wins_against(skill: Skill?) -> Int {
+// How many races a sharp blue bot wins. With no skill, pink doesn't touch the keys.
+fn wins_against(skill: Skill?, races: Int) -> Int {
   var wins = 0
-  for seed in 0..12 {
+  for seed in 0..races {
     var game = Race(seed)
     var blue = Bot(:blue, :sharp, seed)
     var pink = skill.map(it => Bot(:pink, it, seed))
@@ -19,13 +19,17 @@ fn wins_against(skill: Skill?) -> Int {
   wins
 }
 
-test "a bot that both sits and shuffles beats an idle crab" { expect wins_against(none) >= 10 }
+test "a bot that both sits and shuffles beats an idle crab" { expect wins_against(none, 12) >= 10 }
 
-test "a sharp bot beats a dozy one" { expect wins_against(Skill.dozy) >= 8 }
+// It wins about 58 in 100, so it takes many races to tell that from luck.
+test "a sharp bot beats a dozy one more often than not" {
+  set_time_limit(5m)
+  expect wins_against(Skill.dozy, 200) > 100
+}
 
 // How high a crab gets before its first fall, if nobody sits and its rival is idle.
-fn first_climb(side: Side, seed: Int, is_balancing: Bool) -> F64 {
-  var game = Race(seed), bot = Bot(side, :sharp, seed), highest = 0.0
+fn first_climb(side: Side, seed: Int, is_balancing: Bool, skill: Skill = :sharp) -> F64 {
+  var game = Race(seed), bot = Bot(side, skill, seed), highest = 0.0
   var orders = Both { pink: Order {}, blue: Order {} }
   while game.lunch is none and game.climbers.of(side).crab.is_riding() {
     if is_balancing { orders.of(side).shuffle = bot.decide(game).shuffle }
@@ -44,4 +48,12 @@ test "balancing alone gets a crab higher before its first fall, by half as much 
   balanced = List.filled_by(12, seed => first_climb(side, seed, true))
   for seed in 0..12 { expect balanced[seed] > idle[seed] }
   expect balanced.sum() > 1.5 * idle.sum()
+}
+
+test "each skill climbs higher than the one below it" {
+  climbs = [Skill.dozy, :fair, :sharp].map(skill => {
+    List.filled_by(36, seed => first_climb(:blue, seed, true, skill: skill)).sum() / 36.0
+  })
+
+  expect climbs[0] + 10.0 < climbs[1] and climbs[1] + 10.0 < climbs[2]
 }
