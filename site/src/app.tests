@@ -22,8 +22,8 @@ test "sitting stops your chimney, and gives your rival's the whole blast" {
   wait(2s)
   expect activities(tab) == ["Thickening", "Full blast"]
 
-  // Each began at 0.36 m. A blast adds 0.48 m a second, less a few centimeters for its wriggle.
-  expect heights(tab) == ["0.3 of 4.7 m", "1.2 of 4.7 m"]
+  // Each began at 0.36 m. A blast adds 0.48 m a second.
+  expect heights(tab) == ["0.3 of 4.7 m", "1.3 of 4.7 m"]
   tab.key_up("s")
   wait(400ms)
   expect activities(tab) == ["Rising", "Rising"]

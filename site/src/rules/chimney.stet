@@ -113,7 +113,9 @@ pub fn Chimney.spine(self) -> List<Joint> {
     lean += ring.bend * grown
     ripple += (ring.ripple - ripple) * grown
     joints.push(Joint { at, tilt: lean + ripple })
-    at += Vector.along(lean + ripple) * ring.length
+
+    // A ripple only moves a ring sideways. If it took up height, a chimney would rise as it calmed.
+    at += Vector((lean + ripple).sin(), lean.cos()) * ring.length
   }
 
   joints.push(Joint { at, tilt: lean + ripple })
