@@ -308,3 +308,11 @@ test "a crab that sits on its noodle stops rising" {
   expect race.play(stand, sit, 5) == [:sat(:blue)]
   expect race.climbers.blue.height() <= sat_at
 }
+
+test "a winner that's in the basket isn't clobbered by a rock that hits its chimney" {
+  var race = race_from(470.0, 100.0)
+  expect race.play(stand, stand, 10) == [:won(:pink)]
+  at = race.climbers.pink.chimney.top().at
+  race.debris.rocks.push(debris.Rock { side: :blue, at, tilt: 0.0, width: 30.0 })
+  expect race.play(stand, stand, 1) == []
+}
