@@ -135,6 +135,9 @@ pub fn Race.advance(edit self, orders: Both<Order>, quicker: Side) -> List<Event
 
   claim if old @lunch is not none { identical(@lunch, old @lunch) }
 
+  // The winner has jumped for the basket, where nothing can throw it.
+  claim if old @lunch is some(won) { @recovery(won.winner) <= old @recovery(won.winner) }
+
   // If both get there in the same tick, it goes to the higher, or to pink in a dead heat.
   claim if old @lunch is none and @is_at_the_line(:pink) and @is_at_the_line(:blue) {
     (@lunch?.winner == :blue) == (@climbers.blue.height() > @climbers.pink.height())

@@ -316,3 +316,25 @@ test "a winner that's in the basket isn't clobbered by a rock that hits its chim
   race.debris.rocks.push(debris.Rock { side: :blue, at, tilt: 0.0, width: 30.0 })
   expect race.play(stand, stand, 1) == []
 }
+
+test "whatever is pressed after a win, the winner isn't thrown, and can't tip its empty chimney" (
+  winner: Side,
+  turns: [Turn; 3],
+  seed: u8,
+) {
+  var heights = Both { pink: 400.0, blue: 400.0 }
+  heights.of(winner) = 470.0
+  var race = race_from(heights.pink, heights.blue, seed: seed)
+  expect race.play(stand, stand, 1) == [:won(winner)]
+
+  var hands_off = copy race
+  for turn in turns {
+    losers_keys = alone(winner.rival(), turn.orders.of(winner.rival()))
+    for _ in 0..turn.length {
+      _ = race.play(turn.orders.pink, turn.orders.blue, 1)
+      _ = hands_off.play(losers_keys.pink, losers_keys.blue, 1)
+      expect race.recovery(winner) == 0
+      expect race.climbers.of(winner).chimney == hands_off.climbers.of(winner).chimney
+    }
+  }
+}
