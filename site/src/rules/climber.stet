@@ -35,7 +35,7 @@ pub fn Climber.sway(edit self, current: F64) {
   if @crab.is_clinging() and @chimney.failing_ring() is not none { return }
   drag = (current - updraft.copysign(F64(@chimney.side.vent_x))) * current_drag
   riding = Load { drag, twist: @crab.offset * crab_twist, top_weight: crab_weight }
-  @chimney.sway(if @crab.is_riding() { riding } else { Load { drag } })
+  @chimney.sway(if @crab.is_riding() and not @crab.has_left { riding } else { Load { drag } })
 }
 
 // Snaps the chimney if it has bent too far.
@@ -77,7 +77,7 @@ fn Climber.collapse(
   edit rng: Rng,
   edit events: List<Event>,
 ) {
-  claim @crab.recovery == old @crab.recovery
+  claim identical(@crab, old @crab)
 
   events.push(:snapped(@chimney.side, @chimney.spine()[ring].at))
   debris.fell(edit @chimney, ring, edit rng)

@@ -40,6 +40,8 @@ pub type Crab {
   pub readonly pratfall: Pratfall = :tumble,
   pub readonly takeoff: Vector = Vector {},
   pub readonly landing: Vector = Vector {},
+  // Whether it has jumped for the basket, and so left its chimney for good.
+  pub readonly has_left: Bool = false,
   ticks_until_seat: Int = 0,
 }
   claim 0 <= @recovery <= longest_flight + grace
@@ -52,7 +54,7 @@ pub fn Crab.is_riding(self) -> Bool { @recovery <= grace }
 pub fn Crab.can_sit(self) -> Bool { @is_riding() and @ticks_until_seat == 0 }
 
 // A crab that has just got back clings so hard that its chimney holds too.
-pub fn Crab.is_clinging(self) -> Bool { 0 < @recovery <= grace }
+pub fn Crab.is_clinging(self) -> Bool { 0 < @recovery <= grace and not @has_left }
 
 // How far through its flight the crab is, from 0 to 1.
 pub fn Crab.flight_progress(self) -> F64 { 1.0 - F64(@recovery - grace) / F64(@pratfall.length) }
@@ -62,12 +64,16 @@ pub fn Crab.perch(self, top: Joint) -> Vector {
   top.at + Vector(@offset * reach, 0.0).turned(top.tilt)
 }
 
-// Returns false for a crab that hasn't got over its last fall, which a second blow doesn't prolong.
+pub fn Crab.leave(edit self) { @has_left = true }
+
+// Returns false for a crab that has left, or that hasn't got over its last fall, which a second blow
+// doesn't prolong.
 pub fn Crab.throw(edit self, pratfall: Pratfall, top: Joint) -> Bool {
-  claim result == (old @recovery == 0)
+  claim result == (old @recovery == 0 and not old @has_left)
+  claim @has_left == old @has_left
   claim if result { not @is_riding() } else { @recovery == old @recovery }
 
-  if @recovery > 0 { return false }
+  if @recovery > 0 or @has_left { return false }
   self = Crab { pratfall, recovery: pratfall.length + grace, takeoff: @perch(top), landing: top.at }
   true
 }
@@ -103,5 +109,6 @@ fn advanced(take crab: Crab, shuffle: Shuffle, is_seated: Bool, top: Joint) -> C
 
 // An accident either leaves a crab's recovery alone, or throws a crab that had fully recovered.
 pub spec fn Crab.is_same_or_just_thrown(self, earlier: Crab) -> Bool {
-  @recovery == earlier.recovery or (earlier.recovery == 0 and not @is_riding())
+  @has_left == earlier.has_left
+    and (@recovery == earlier.recovery or (earlier.recovery == 0 and not @has_left and not @is_riding()))
 }

@@ -32,6 +32,8 @@ pub type Race {
   claim every side: Side {
     if @spring.seats.has(side) { @climbers.of(side).crab.is_riding() }
   }
+  // Only the winner leaves its chimney.
+  claim every side: Side { @climbers.of(side).crab.has_left == (@lunch?.winner == side) }
   // A crab's grace runs out as the pressure builds, so it can't save the crab from being fired.
   claim every side: Side {
     if @spring.seats is :both(_) {
@@ -182,6 +184,7 @@ fn Race.take_seat(edit self, side: Side, edit events: List<Event>) {
 }
 
 fn Race.move_crabs_and_water(edit self, orders: Both<Order>, edit events: List<Event>) {
+  proved require @lunch is none or @spring.seats == :empty
   claim if old @spring.seats is :both(first) and @spring.pressure == burst_pressure {
     not @climbers.of(first).crab.is_riding() and @climbers.of(first).crab.pratfall == :cork
   }
@@ -247,11 +250,25 @@ fn Race.can_reach_lunch(self, side: Side) -> Bool {
   @climbers.of(side).crab.is_riding() and @climbers.of(side).height() >= lunch_height
 }
 
+fn Race.first_to_lunch(self) -> Side? {
+  claim if result is some(side) {
+    @is_at_the_line(side)
+  } else {
+    not @is_at_the_line(:pink) and not @is_at_the_line(:blue)
+  }
+
+  claim if @is_at_the_line(:pink) and @is_at_the_line(:blue) {
+    (result == :blue) == (@climbers.blue.height() > @climbers.pink.height())
+  }
+
+  Side.all.filter(side => @can_reach_lunch(side)).max_by(side => @climbers.of(side).height())
+}
+
 fn Race.serve_lunch(edit self, edit events: List<Event>) {
   if @lunch is not none { return }
-  diners = Side.all.filter(side => @can_reach_lunch(side))
-  winner = diners.max_by(side => @climbers.of(side).height()) else return
+  winner = @first_to_lunch() else return
   climber = @climbers.of(winner)
   @lunch = Lunch { winner, time: @time, takeoff: climber.crab.perch(climber.chimney.top()) }
+  @climbers.of(winner).crab.leave()
   events.push(:won(winner))
 }
