@@ -1,23 +1,35 @@
 import ../rules/bot { Bot }
-import ../rules/crab { Order }
 import ../rules/side { Both }
 
-test "a crab never jumps from one place to another, whatever befalls it" {
-  seed = each(0..4)
+// The furthest that either crab moves in a tick, in a race between two bots. A stubborn one never
+// lets go of its sit key.
+fn longest_step(seed: Int, is_stubborn: Both<Bool>) -> F64 {
   var game = Race(seed), pink = Bot(:pink, :dozy, seed), blue = Bot(:blue, :sharp, seed)
+  var longest = 0.0
   while not Side.all.any(side => is_dining(game, side)) {
-    before = placement(game, :pink).at
-    _ = game.advance(Both { pink: pink.decide(game), blue: blue.decide(game) }, :pink)
-    expect (placement(game, :pink).at - before).length() < 25.0
+    before = Both { pink: placement(game, :pink).at, blue: placement(game, :blue).at }
+    var orders = Both { pink: pink.decide(game), blue: blue.decide(game) }
+    for side in Side.all {
+      if is_stubborn.of(side) { orders.of(side).wants_to_sit = true }
+    }
+
+    _ = game.advance(orders, :pink)
+    for side in Side.all {
+      longest = max(longest, (placement(game, side).at - before.of(side)).length())
+    }
   }
+
+  longest
+}
+
+test "a crab never jumps from one place to another in an ordinary race" {
+  expect longest_step(each(0..4), Both { pink: false, blue: false }) < 25.0
 }
 
 test "a corked crab doesn't jump across the screen when its noodle snaps late" {
-  sit = Order { wants_to_sit: true }
-  var game = Race(150)
-  while game.time < 35.0 {
-    before = placement(game, :pink).at
-    _ = game.advance(Both { pink: sit, blue: sit }, :pink)
-    expect (placement(game, :pink).at - before).length() < 25.0
-  }
+  expect longest_step(150, Both { pink: true, blue: true }) < 25.0
+}
+
+test "a crab never jumps, whatever befalls it" (seed: u8, is_stubborn: Both<Bool>) {
+  expect longest_step(seed, is_stubborn) < 25.0
 }
