@@ -38,6 +38,7 @@ pub fn is_dining(race: Race, side: Side) -> Bool {
 fn placement(race: Race, side: Side) -> Placement {
   crab = race.climbers.of(side).crab
   if race.lunch is some(lunch) and lunch.winner == side { return leaping(race, lunch) }
+  if crab.is_clinging() { return alighting(race, side) }
   if crab.is_riding() { return riding(race, side) }
   if crab.pratfall == :cork { corked(race, crab) } else { tumbling(race, crab, side) }
 }
@@ -72,6 +73,12 @@ fn riding(race: Race, side: Side) -> Placement {
   }
 
   Placement { at: crab.perch(top), tilt: top.tilt + 0.15 * crab.offset, pose }
+}
+
+// A crab whose chimney fell at the last moment still has some way to come down.
+fn alighting(race: Race, side: Side) -> Placement {
+  (climber, perched) = (race.climbers.of(side), riding(race, side))
+  Placement { ..perched, at: perched.at + climber.crab.landing - climber.chimney.top().at }
 }
 
 fn flailing(time: F64) -> Pose {

@@ -16,6 +16,10 @@ const stretch: Int = ticks.per_second * 3 / 5
 const reach = 27.0
 const shuffles_per_second = 6.0
 
+// If a chimney falls while its crab is in flight, the crab changes course at this much a second.
+// That's enough to come down from the tallest one before its grace is over.
+const homing_speed = 1100.0
+
 pub table Shuffle | direction: F64 {
   left            | -1.0
   still           | 0.0
@@ -91,7 +95,7 @@ pub fn Crab.advance(edit self, shuffle: Shuffle, is_seated: Bool, top: Joint) {
   }
 
   @ticks_until_seat = if is_seated { stretch } else { max(0, @ticks_until_seat - 1) }
-  @landing = @landing.toward(top.at, 0.2)
+  @landing = @landing.step_toward(top.at, homing_speed * ticks.seconds)
   @recovery = max(0, @recovery - 1)
 }
 

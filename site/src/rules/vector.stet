@@ -15,3 +15,9 @@ pub fn Vector.turned(self, angle: F64) -> Vector {
 
 // The point that's `share` of the way from here to `other`.
 pub fn Vector.toward(self, other: Vector, share: F64) -> Vector { self + (other - self) * share }
+
+// The point that's `distance` nearer to `other`, or `other` itself if it's within that.
+pub fn Vector.step_toward(self, other: Vector, distance: F64) -> Vector {
+  gap = (other - self).length()
+  if gap <= distance { other } else { @toward(other, distance / gap) }
+}
