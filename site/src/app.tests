@@ -100,6 +100,25 @@ test "Escape stops the race, and Escape carries on" {
   expect not tab.is_visible("Carry on") and heights(tab) == ["0.7 of 4.7 m", "0.7 of 4.7 m"]
 }
 
+test "a pause doesn't unseat a crab whose player is still holding its key" {
+  tab = race("Two players")
+  tab.key_down("s")
+  wait(400ms)
+  tab.press("escape")
+  tab.press("escape")
+  wait(400ms)
+  expect activities(tab) == ["Thickening", "Full blast"]
+}
+
+test "holding Escape down leaves the race paused" {
+  tab = race("Two players")
+  tab.key_down("escape")
+  for _ in 0..3 {
+    tab.key_repeat("escape")
+    expect tab.is_visible("Carry on")
+  }
+}
+
 test "leaving the tab pauses the race, and lets go of the keys" {
   tab = race("Two players")
   tab.key_down("s")
