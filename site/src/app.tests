@@ -110,6 +110,40 @@ test "a pause doesn't unseat a crab whose player is still holding its key" {
   expect activities(tab) == ["Thickening", "Full blast"]
 }
 
+type Input = key | finger | mouse
+
+fn hold_sit(tab: BrowserTab, input: Input, is_held: Bool) {
+  match input {
+    :key => if is_held { tab.key_down("down") } else { tab.key_up("down") }
+    :finger => if is_held { tab.finger_down("Blue sit", 20.0, 20.0) } else { tab.finger_up() }
+    :mouse => if is_held {
+      tab.point_at("Blue sit", 20.0, 20.0)
+      tab.pointer_down()
+    } else {
+      tab.pointer_up()
+    }
+  }
+}
+
+test "after a pause, a crab does what its player is asking by then" {
+  set_time_limit(3m)
+  input = each(Input.all)
+  tab = race("Two players")
+  for (before, after) in [(true, true), (true, false), (false, true), (false, false)] {
+    // The pads are behind the menu, so only a key can go down in a pause.
+    if after and not before and input != :key { continue }
+    if before { hold_sit(tab, input, true) }
+    tab.press("escape")
+    if after != before { hold_sit(tab, input, after) }
+    expect tab.is_visible("Carry on")
+    tab.press("enter")
+    wait(200ms)
+    expect (before, after, tab.attribute("Blue sit", "aria-pressed") == "true")
+      == (before, after, after)
+    if after { hold_sit(tab, input, false) }
+  }
+}
+
 test "holding Escape down leaves the race paused" {
   tab = race("Two players")
   tab.key_down("escape")
