@@ -1,8 +1,8 @@
 // Sit on the Vent: two crabs race up two chimneys that share one hot spring.
 import icons { Icon }
+import ./keyboard { key_down, key_up }
 import ./menus
 import ./panel { Panel }
-import ./play/controls { Hold, key_at }
 import ./rules/side { Side }
 import ./session
 import ./speaker
@@ -37,20 +37,4 @@ view Page() {
       </button>
     </div>
   </main>
-}
-
-fn key_down(event: KeyEvent) {
-  // The browser keeps its own shortcuts, such as Ctrl+S and Alt+Left.
-  if event.ctrl or event.alt or event.meta { return }
-  if event.key == "Escape" and not event.repeat {
-    event.prevent_default()
-    session.pause()
-  } else if key_at(event.code) is some(key) and session.game.mode != :demo {
-    event.prevent_default()
-    session.press(Hold { key })
-  }
-}
-
-fn key_up(event: KeyEvent) {
-  if key_at(event.code) is some(key) { session.release(Hold { key }) }
 }

@@ -136,8 +136,9 @@ test "after a pause, a crab does what its player is asking by then" {
     tab.press("escape")
     if after != before { hold_sit(tab, input, after) }
     expect tab.is_visible("Carry on")
-    tab.press("enter")
+    tab.press("escape")
     wait(200ms)
+    expect not tab.is_visible("Carry on")
     expect (before, after, tab.attribute("Blue sit", "aria-pressed") == "true")
       == (before, after, after)
     if after { hold_sit(tab, input, false) }

@@ -1,6 +1,7 @@
 // What's shown before a race, in a pause and after it.
 import widgets/dialog
 import ./art/alphabet
+import ./keyboard { key_down }
 import ./rules/side { Side }
 import ./session
 
@@ -38,8 +39,9 @@ view Instructions() {
   </dl>
 }
 
+// A key's press never leaves a dialog, so this one has to listen for itself.
 pub view PauseMenu() {
-  <dialog.Dialog aria-label="Paused" on.close={session.resume()}>
+  <dialog.Dialog aria-label="Paused" on.close={session.resume()} on.keydown={key_down(event)}>
     <h2 aria-label="Paused"><Lettering text="Paused"/></h2>
     <Instructions/>
     <div class="choices">

@@ -36,12 +36,7 @@ pub fn race_again() {
   @effects.clear()
 }
 
-// The page may never hear that a key was let go while it was paused or in the background, so this
-// lets go of them all.
-pub fn pause() {
-  @controls = Controls {}
-  @is_paused = @is_racing
-}
+pub fn pause() { @is_paused = @is_racing }
 
 pub fn resume() { @is_paused = false }
 
@@ -61,6 +56,9 @@ task pause_when_away {
   loop {
     await Window.wait_for(["blur", "visibilitychange"])
     pause()
+
+    // The page won't hear of a key that's let go in another window.
+    @controls = Controls {}
   }
 }
 
