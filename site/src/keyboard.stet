@@ -12,10 +12,10 @@ pub fn key_down(event: KeyEvent) {
   } else if key_at(event.code) is some(key) and session.game.mode != :demo {
     // The arrows still have to scroll the pause menu.
     if not session.is_paused { event.prevent_default() }
-    session.press(Hold { key })
+    session.press(Hold { key }, event.time_stamp)
   }
 }
 
 pub fn key_up(event: KeyEvent) {
-  if key_at(event.code) is some(key) { session.release(Hold { key }) }
+  if key_at(event.code) is some(key) { session.release(Hold { key }, event.time_stamp) }
 }

@@ -1,7 +1,8 @@
 // The page's state, and everything that changes it.
-import ./play/controls { Controls, Hold }
+import ./play/controls { Hold }
 import ./play/effects { Effects }
 import ./play/game { Game, Mode }
+import ./play/inputs { Change, Inputs }
 import ./play/noises
 import ./speaker
 
@@ -11,7 +12,7 @@ const demo_gloating_seconds = 4.0
 
 pub var game = Game(:demo, fresh_seed())
 pub var effects = Effects {}
-var controls = Controls {}
+var inputs = Inputs()
 pub var is_paused = false
 
 live seconds_since_lunch = @game.race.seconds_since_lunch()
@@ -27,7 +28,7 @@ pub fn start(mode: Mode) {
   if mode != :demo { speaker.wake() }
   @game = Game(mode, fresh_seed())
   @effects.clear()
-  @controls = Controls {}
+  @inputs = Inputs()
   @is_paused = false
 }
 
@@ -40,13 +41,13 @@ pub fn pause() { @is_paused = @is_racing }
 
 pub fn resume() { @is_paused = false }
 
-pub fn press(hold: Hold) { @controls.press(hold) }
+pub fn press(hold: Hold, at: F64) { @inputs.hear(Change { hold, is_down: true, at }) }
 
-pub fn release(hold: Hold) { @controls.release(hold) }
+pub fn release(hold: Hold, at: F64) { @inputs.hear(Change { hold, is_down: false, at }) }
 
-pub fn advance(seconds: F64) {
+pub fn advance(seconds: F64, now: F64) {
   if @is_paused { return }
-  events = @game.advance(seconds, @controls)
+  events = @inputs.play(edit @game, seconds, now)
   @effects.advance(seconds, @game.race, events)
   if @game.mode != :demo { speaker.play(events.flat_map(noises.for_event)) }
   if @game.mode == :demo and @seconds_since_lunch > demo_gloating_seconds { start(:demo) }
@@ -58,7 +59,7 @@ task pause_when_away {
     pause()
 
     // The page won't hear of a key that's let go in another window.
-    @controls = Controls {}
+    @inputs = Inputs()
   }
 }
 

@@ -29,7 +29,7 @@ fn animate(canvas: HTMLCanvasElement) {
   var last_frame = await Window.next_frame()
   loop {
     now = await Window.next_frame()
-    session.advance(min((now - last_frame) / 1000.0, longest_frame))
+    session.advance(min((now - last_frame) / 1000.0, longest_frame), now)
     last_frame = now
     if wanted_size(canvas) != shop.size { shop = fit(canvas) }
     scene.draw(shop.press, edit shop.rubble, session.game, session.effects)
