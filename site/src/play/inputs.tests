@@ -1,0 +1,23 @@
+import ./controls { Key }
+
+// A duel after its countdown and one second more, in which one key was held for a while. The times
+// are in milliseconds.
+fn game_after(frame: Int, key: Key, from: Int, to: Int) -> Game {
+  var game = Game(:duel, 1), inputs = Inputs(), last_frame = 0
+  for now in 1..=3000 {
+    if now == 2000 + from or now == 2000 + to {
+      inputs.hear(Change { hold: Hold { key }, is_down: now == 2000 + from, at: F64(now) })
+    }
+
+    if now % frame == 0 or now == 3000 {
+      _ = inputs.play(edit game, F64(now - last_frame) / 1000.0, F64(now))
+      last_frame = now
+    }
+  }
+
+  game
+}
+
+test "a tap that begins and ends between two frames isn't lost" {
+  expect game_after(60, :d, 945, 995).race.climbers.pink.crab.offset > 0.2
+}
