@@ -21,3 +21,17 @@ fn game_after(frame: Int, key: Key, from: Int, to: Int) -> Game {
 test "a tap that begins and ends between two frames isn't lost" {
   expect game_after(60, :d, 945, 995).race.climbers.pink.crab.offset > 0.2
 }
+
+type Frame = Int where 4 <= it <= 250
+type Wait = Int where 1 <= it <= 499
+
+test "a key counts for as long as it's held, at any frame rate" (
+  frame: Frame,
+  from: Wait,
+  held: Wait,
+) {
+  blue = game_after(frame, :s, from, from + held).race.climbers.blue.chimney
+
+  // Blue grows 19 a second, and 29 more while pink sits. Each can be out by a tick.
+  expect blue.rings.sum(ring => ring.length).is_near(36.0 + 19.0 + 29.0 * F64(held) / 1000.0, 0.41)
+}
