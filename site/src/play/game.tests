@@ -51,6 +51,26 @@ test "a lone player who sits in the same tick as the computer sat first" {
   expect game.advance(ticks.seconds, down_arrow) == [:sat(:pink), :sat(:blue), :standoff(:pink)]
 }
 
+// Tries a lone player's sit key in each tick that the computer sits. For each standoff that this
+// starts, it returns whether the computer's key was already down, and who was said to be first.
+fn photo_finishes(seed: Int) -> List<(Bool, Side)> {
+  var game = Game(:solo, seed), finishes = List<(Bool, Side)>()
+  while game.race.lunch is none {
+    var pressed = copy game
+    was_waiting = game.orders.blue.wants_to_sit
+    if not game.advance(ticks.seconds, Controls {}).has(:sat(:blue)) { continue }
+    for event in pressed.advance(ticks.seconds, down_arrow) {
+      if event is :standoff(first) { finishes.push((was_waiting, first)) }
+    }
+  }
+
+  finishes
+}
+
+test "a lone player didn't sit first if the computer's key was already down" {
+  expect photo_finishes(2).has((true, Side.blue))
+}
+
 test "the computer plays better when it's behind, and not when it's ahead" {
   expect Game(:solo, 1, lunches: Both { pink: 3, blue: 1 }).bots.blue.skill == :sharp
   expect Game(:solo, 1, lunches: Both { pink: 1, blue: 3 }).bots.blue.skill == :dozy
