@@ -71,6 +71,12 @@ test "a lone player didn't sit first if the computer's key was already down" {
   expect photo_finishes(2).has((true, Side.blue))
 }
 
+test "if both sit in one tick, the computer is first just when its key went down sooner" (
+  seed: u8,
+) {
+  for (was_waiting, first) in photo_finishes(seed) { expect (first == :blue) == was_waiting }
+}
+
 test "the computer plays better when it's behind, and not when it's ahead" {
   expect Game(:solo, 1, lunches: Both { pink: 3, blue: 1 }).bots.blue.skill == :sharp
   expect Game(:solo, 1, lunches: Both { pink: 1, blue: 3 }).bots.blue.skill == :dozy
