@@ -24,6 +24,8 @@ pub type Game {
   pub readonly lunches: Both<Int>,
   // What each crab was last asked to do.
   pub readonly orders: Both<Order> = Both { pink: Order {}, blue: Order {} },
+  // Whose sit key has been down for longer.
+  quicker: Side = :pink,
   bots: Both<Bot>,
   ticks_until_start: Int,
   // Time that has passed, but doesn't yet make up a tick.
@@ -55,14 +57,13 @@ pub fn Game.advance(edit self, seconds: F64, controls: Controls) -> List<Event> 
   while @spare_seconds >= ticks.seconds {
     @spare_seconds -= ticks.seconds
     for side in Side.all { @take_order(side, controls) }
+    @quicker = @first_to_ask(controls)
     if @ticks_until_start > 0 {
       @ticks_until_start -= 1
       continue
     }
 
-    // The computer's keys come down at the end of a tick, so a lone player's are always quicker.
-    quicker = if @mode == :duel { controls.first_to_sit() else Side.pink } else { Side.pink }
-    events.append(@race.advance(@orders, quicker))
+    events.append(@race.advance(@orders, @quicker))
   }
 
   for event in events {
@@ -70,6 +71,15 @@ pub fn Game.advance(edit self, seconds: F64, controls: Controls) -> List<Event> 
   }
 
   events
+}
+
+fn Game.first_to_ask(self, controls: Controls) -> Side {
+  if @mode == :duel { return controls.first_to_sit() else Side.pink }
+  if @orders.pink.wants_to_sit and @orders.blue.wants_to_sit { return @quicker }
+
+  // The computer's keys come down at the end of a tick, so pink is first if they ask in the same
+  // one.
+  if @orders.blue.wants_to_sit { :blue } else { :pink }
 }
 
 fn Game.take_order(edit self, side: Side, controls: Controls) {
