@@ -196,6 +196,12 @@ test "the menus and the pads fit on a phone, either way up" {
   }
 }
 
+test "a small phone on its side gives most of its height to the race" {
+  tab = race("Two players")
+  tab.resize(640, 360)
+  expect tab.bounding_box(css("canvas")).height > 180.0
+}
+
 test "on a phone, the worms heckle in a caption" {
   tab = race("Two players")
   tab.resize(390, 700)
