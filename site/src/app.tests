@@ -202,6 +202,37 @@ test "a small phone on its side gives most of its height to the race" {
   expect tab.bounding_box(css("canvas")).height > 180.0
 }
 
+test "in any window, the race has most of the height, and the panels and the result fit" {
+  set_time_limit(5m)
+  tab = race("Play the computer")
+  tab.resize(390, 700)
+  expect becomes_true(2m, () => tab.is_visible("Race again"))
+  for (short, long) in [
+    (320, 480), (320, 568), (360, 640), (375, 667), (400, 500), (480, 560), (600, 660), (768, 1024),
+  ] {
+    for (width, height) in [(short, long), (long, short)] {
+      tab.resize(width, height)
+      expect (width, height, layout_faults(tab, F64(width), F64(height))) == (width, height, [])
+    }
+  }
+}
+
+fn layout_faults(tab: BrowserTab, width: F64, height: F64) -> List<Text> {
+  var faults = List<Text>()
+  if tab.bounding_box(css("canvas")).height <= height / 2.0 { faults.push("a small canvas") }
+  if tab.bounding_boxes(css(".pad")).any(box => box.width < 44.0) { faults.push("a small pad") }
+  boxes = tab.bounding_boxes(css(".pad, .figures, .result h2, .result button, .tools"))
+  for i, box in boxes {
+    if box.x < 0.0 or box.y < 0.0 or box.x + box.width > width or box.y + box.height > height {
+      faults.push("box {i} is cut off")
+    }
+
+    if boxes[..i].any(other => other.overlaps(box)) { faults.push("box {i} overlaps another") }
+  }
+
+  faults
+}
+
 test "on a phone, the worms heckle in a caption" {
   tab = race("Two players")
   tab.resize(390, 700)
