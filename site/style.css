@@ -31,6 +31,7 @@ main {
   -webkit-user-select: none;
 }
 
+main.demo { overflow: hidden auto; }
 canvas { display: block; width: 100%; height: 100%; }
 h1, h2, p, dl, dd { margin: 0; color: inherit; font-size: 1em; }
 
@@ -165,12 +166,20 @@ button.pad[aria-pressed="true"] { background: var(--yellow); box-shadow: none; t
   .panel { border-radius: 1em 1em 0 0; background: var(--dark); }
 }
 
+/* A small phone on its side has only just room for both panels. */
+@media (max-width: 660px) and (min-aspect-ratio: 6 / 5) {
+  .panel { gap: 0.5em; padding: 0.3em 0.5em 0.5em; }
+  .figures { line-height: 1.15; }
+  .figures h2 { font-size: 1.15em; }
+  .pads { gap: 0.3em; }
+  button.pad { width: 44px; height: 44px; }
+}
+
 /* An upright window has no room beside the race, so everything else goes above or below it. */
-@media (max-aspect-ratio: 6 / 5), (max-width: 660px) {
-  main { display: flex; flex-direction: column; font-size: clamp(12px, 3.4vw, 17px); }
+@media (max-aspect-ratio: 6 / 5) {
+  main { display: flex; flex-direction: column; font-size: clamp(12px, min(3.4vw, 2.4dvh), 17px); }
   canvas { flex: 1 1 0; min-height: 0; }
 
-  main.demo { overflow: hidden auto; }
   .demo canvas { flex: 1 0 56dvh; }
   .poster { position: static; order: -1; width: auto; margin: 1em auto 1.4em; }
   .poster h1 { width: 15em; margin: auto; }

@@ -202,6 +202,13 @@ test "a small phone on its side gives most of its height to the race" {
   expect tab.bounding_box(css("canvas")).height > 180.0
 }
 
+test "in a low window, the instructions can be scrolled to their end" {
+  tab = open_tab("/")
+  tab.resize(568, 320)
+  tab.scroll_by(css(".poster"), 0.0, 300.0)
+  expect tab.bounding_boxes(css("dd")).all(box => box.y + box.height <= 320.0)
+}
+
 test "in any window, the race has most of the height, and the panels and the result fit" {
   set_time_limit(5m)
   tab = race("Play the computer")
