@@ -41,10 +41,17 @@ view Pad(stands_for: Key, is_bot: Bool) {
     aria-label="{stands_for.side.title} {stands_for.move.name}"
     aria-pressed={@is_down}
     disabled={is_bot}
-    on.pointerdown={if not is_bot { session.press(Hold { key: stands_for, pointer: event.id }, event.time_stamp) }}
+    on.pointerdown={
+      if not is_bot {
+        session.press(Hold { key: stands_for, pointer: event.id }, event.time_stamp)
+      }
+    }
     on.pointermove={}
     on.pointerup={session.release(Hold { key: stands_for, pointer: event.id }, event.time_stamp)}
-    on.pointercancel={session.release(Hold { key: stands_for, pointer: event.id }, event.time_stamp)}
+    on.pointercancel={session.release(
+      Hold { key: stands_for, pointer: event.id },
+      event.time_stamp,
+    )}
     on.contextmenu.prevent={}
   >
     <b>{stands_for.cap}</b>

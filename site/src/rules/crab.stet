@@ -70,8 +70,8 @@ pub fn Crab.perch(self, top: Joint) -> Vector {
 
 pub fn Crab.leave(edit self) { @has_left = true }
 
-// Returns false for a crab that has left, or that hasn't got over its last fall, which a second blow
-// doesn't prolong.
+// Returns false for a crab that has left, or that hasn't got over its last fall, which a second
+// blow doesn't prolong.
 pub fn Crab.throw(edit self, pratfall: Pratfall, top: Joint) -> Bool {
   claim result == (old @recovery == 0 and not old @has_left)
   claim @has_left == old @has_left
@@ -114,5 +114,6 @@ fn advanced(take crab: Crab, shuffle: Shuffle, is_seated: Bool, top: Joint) -> C
 // An accident either leaves a crab's recovery alone, or throws a crab that had fully recovered.
 pub spec fn Crab.is_same_or_just_thrown(self, earlier: Crab) -> Bool {
   @has_left == earlier.has_left
-    and (@recovery == earlier.recovery or (earlier.recovery == 0 and not @has_left and not @is_riding()))
+    and (@recovery == earlier.recovery
+      or (earlier.recovery == 0 and not @has_left and not @is_riding()))
 }
