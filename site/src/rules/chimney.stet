@@ -66,10 +66,15 @@ fn skirt_width(footing: F64, index: Int) -> F64 {
   (96.0 + 22.0 * footing.sqrt()) * share * share
 }
 
+// Whether this has the same rings as `earlier`, each just as long as it was.
+pub spec fn Chimney.is_as_long_as(self, earlier: Chimney) -> Bool {
+  @rings.size == earlier.rings.size
+    and every i in 0..@rings.size { identical(@rings[i].length, earlier.rings[i].length) }
+}
+
 // Grows for a tick. `lump`, from -1 to 1, makes a new ring a little thinner or thicker.
 pub fn Chimney.feed(edit self, flow: Int, lump: F64) {
-  // A plugged chimney gains no ring.
-  claim if flow == 0 { @rings.size == old @rings.size }
+  claim if flow == 0 { @is_as_long_as(old self) }
 
   if flow == 0 {
     @thicken()

@@ -30,7 +30,7 @@ pub fn Climber.shuffle(edit self, order: Order, is_seated: Bool) {
 }
 
 pub fn Climber.sway(edit self, current: F64) {
-  claim identical(@crab, old @crab)
+  claim identical(@crab, old @crab) and @chimney.is_as_long_as(old @chimney)
 
   if @crab.is_clinging() and @chimney.failing_ring() is not none { return }
   drag = (current - updraft.copysign(F64(@chimney.side.vent_x))) * current_drag
@@ -46,6 +46,7 @@ pub fn Climber.bear_strain(
   edit events: List<Event>,
 ) {
   claim @crab.is_same_or_just_thrown(old @crab)
+  claim if @crab.is_riding() and not @crab.has_left { @chimney.is_as_long_as(old @chimney) }
 
   if @crab.is_clinging() { return }
   ring = @chimney.failing_ring() else return
@@ -57,6 +58,7 @@ pub fn Climber.bear_strain(
 // that it hits, unless that ring is stout.
 pub fn Climber.take_blows(edit self, edit debris: Debris, edit rng: Rng, edit events: List<Event>) {
   claim @crab.is_same_or_just_thrown(old @crab)
+  claim if @crab.is_riding() and not @crab.has_left { @chimney.is_as_long_as(old @chimney) }
 
   (side, top) = (@chimney.side, @chimney.top())
   struck = debris.crash_into(@chimney, edit rng)

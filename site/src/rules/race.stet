@@ -99,6 +99,13 @@ pub fn Race.advance(edit self, orders: Both<Order>, quicker: Side) -> List<Event
         and old @may_be_seated(side))
   }
 
+  // A chimney that's sat on doesn't grow.
+  claim every side: Side {
+    if @spring.seats.has(side) {
+      @climbers.of(side).chimney.is_as_long_as(old @climbers.of(side).chimney)
+    }
+  }
+
   // "Whoever sat first" is the crab that was already seated, or else the quicker one, and stays the
   // same for as long as both sit.
   claim if @spring.seats is :both(first) { first == (old @spring.seats.earliest() else quicker) }
@@ -208,6 +215,11 @@ fn Race.move_crabs_and_water(edit self, orders: Both<Order>, edit events: List<E
 fn Race.build(edit self, side: Side) {
   claim identical(@climbers.pink.crab, old @climbers.pink.crab)
   claim identical(@climbers.blue.crab, old @climbers.blue.crab)
+  claim every either: Side {
+    if @spring.flow.of(either) == 0 {
+      @climbers.of(either).chimney.is_as_long_as(old @climbers.of(either).chimney)
+    }
+  }
 
   (flow, current) = (@spring.flow.of(side), @current())
   edit climber = @climbers.of(side)
@@ -237,6 +249,12 @@ fn Race.suffer(edit self, side: Side, edit events: List<Event>) {
 
   claim every either: Side {
     @may_be_seated(either) == (old @may_be_seated(either) and @is_riding(either))
+  }
+
+  claim every either: Side {
+    if @spring.seats.has(either) and @lunch is none {
+      @climbers.of(either).chimney.is_as_long_as(old @climbers.of(either).chimney)
+    }
   }
 
   edit climber = @climbers.of(side)
