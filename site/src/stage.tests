@@ -205,3 +205,35 @@ test "the dashed line is at the height of lunch, in inks that are grainy and out
   bedrock = List.filled_by(400, i => inks_at(tab, 250 + i % 200, -60 - 10 * (i / 200)))
   expect 360 < coverage(bedrock, [:pink, :blue]) < 400
 }
+
+// The inks on a hundred pixels that are spread over a box of the scene.
+fn patch(tab: BrowserTab, left: Int, low: Int, width: Int, height: Int) -> List<List<Ink>> {
+  List.filled_by(100, i => inks_at(tab, left + width * (i % 10) / 10, low + height * (i / 10) / 10))
+}
+
+test "each crab is drawn on its vent in its own ink, and only the first sitter is told to get up" {
+  set_time_limit(3m)
+  tab = race()
+  tab.key_down("down")
+  tab.key_down("s")
+  wait(750ms)
+  expect patch(tab, -155, 50, 50, 8).count(found => found == [:pink]) > 50
+  expect patch(tab, 105, 50, 50, 8).count(found => found == [:blue]) > 50
+
+  // The beam has some yellow of its own.
+  yellow = Side.all.map(side => coverage(patch(tab, side.vent_x - 65, 108, 130, 28), [:yellow]))
+  expect yellow[1] > yellow[0] + 15
+}
+
+test "the submarine dangles its sandwich, and the worms heckle from a bubble" {
+  set_time_limit(3m)
+  tab = race()
+  expect hue_at(tab, 5.0, 615.0) == :hot
+  expect coverage(patch(tab, -20, 490, 40, 12), [:yellow]) > 70
+  expect coverage(patch(tab, -430, 125, 60, 40), [:pink, :yellow]) > 15
+
+  silence = coverage(patch(tab, -430, 220, 100, 45), [:blue])
+  tab.key_down("s")
+  wait(500ms)
+  expect coverage(patch(tab, -430, 220, 100, 45), [:blue]) > silence + 10
+}
