@@ -12,3 +12,13 @@ test "a calm race is quiet, and a standoff whistles higher and higher" {
     pitch = whistle
   }
 }
+
+test "a chimney creaks for the last half second before it snaps, and not while it's sound" {
+  orders = Both { pink: Order {}, blue: Order { shuffle: :right } }
+  var game = Race(1), creaks = List<Bool>()
+  while game.advance(orders, :pink).is_empty() {
+    creaks.push(warnings(game).any(note => note.is_raspy))
+  }
+
+  expect not creaks[..creaks.size / 2].has(true) and not creaks[creaks.size - 60..].has(false)
+}

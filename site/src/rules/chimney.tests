@@ -80,3 +80,8 @@ test "however it wobbles, a chimney that doesn't lean rises only by what the wat
     expect chimney.top().at.y.is_near(height, 0.01)
   }
 }
+
+test "no amount of sitting makes a chimney stout above two meters" {
+  chimney = fed(fed(Chimney(:pink), 1, 20), 0, 60)
+  for i, ring in chimney.rings { expect (ring.width >= stout_width) == (i < 16) }
+}

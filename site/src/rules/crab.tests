@@ -30,3 +30,12 @@ test "a crab is back within two seconds, even if it's hit all the while" (pratfa
 
   expect 120 < flight <= 240 and crab.can_sit() and crab.offset == 0.0
 }
+
+test "a crab that's left alone drifts back to the middle in half a second" {
+  var crab = Crab()
+  for _ in 0..60 { crab.advance(:right, false, top) }
+  for offset in [0.5, 0.0, 0.0] {
+    for _ in 0..30 { crab.advance(:still, false, top) }
+    expect crab.offset.is_near(offset, 0.001)
+  }
+}

@@ -24,3 +24,9 @@ test "the current stays in range, and never changes with a jump" (phase: u8, ten
   expect current.strength(time).abs() <= 1.0
   expect current.strength(time).is_near(current.strength(time + 0.1), 0.1)
 }
+
+test "no three gusts in a row blow the same way" (phase: u8, first: u8) {
+  current = Current { phase: F64(phase) }
+  peaks = List.filled_by(3, i => current.strength(10.0 + 12.0 * F64(Int(first) + i)))
+  expect peaks.any(peak => peak > 0.39) and peaks.any(peak => peak < -0.39)
+}
