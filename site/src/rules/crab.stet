@@ -46,7 +46,7 @@ pub type Crab {
   pub readonly landing: Vector = Vector {},
   // Whether it has jumped for the basket, and so left its chimney for good.
   pub readonly has_left: Bool = false,
-  ticks_until_seat: Int = 0,
+  pub readonly ticks_until_seat: Int = 0,
 }
   claim 0 <= @recovery <= longest_flight + grace
   claim 0 <= @ticks_until_seat <= stretch
@@ -84,6 +84,13 @@ pub fn Crab.throw(edit self, pratfall: Pratfall, top: Joint) -> Bool {
 
 pub fn Crab.advance(edit self, shuffle: Shuffle, is_seated: Bool, top: Joint) {
   claim @recovery == max(0, old @recovery - 1)
+
+  // A crab that gets up stretches for 0.6 seconds.
+  claim if is_seated {
+    10 * @ticks_until_seat == 6 * ticks.per_second
+  } else {
+    @ticks_until_seat == max(0, old @ticks_until_seat - 1)
+  }
 
   stride = shuffles_per_second * ticks.seconds
   if is_seated {

@@ -56,9 +56,13 @@ fn Race.recovery(self, side: Side) -> Int { @climbers.of(side).crab.recovery }
 
 spec fn Race.is_riding(self, side: Side) -> Bool { @climbers.of(side).crab.is_riding() }
 
+spec fn Race.has_stretched(self, side: Side) -> Bool {
+  @climbers.of(side).crab.ticks_until_seat == 0
+}
+
 // To sit down afresh, a crab has to have stretched, and the stored water has to have gone.
 spec fn Race.may_be_seated(self, side: Side) -> Bool {
-  @spring.seats.has(side) or (@climbers.of(side).crab.can_sit() and @spring.pressure == 0)
+  @spring.seats.has(side) or (@is_riding(side) and @has_stretched(side) and @spring.pressure == 0)
 }
 
 // The claims keep their own copy of `can_reach_lunch`, so that a slip there can't change them too.

@@ -171,6 +171,14 @@ test "there's no standoff if one crab sits down just as the other gets up" (
   expect race.advance(alone(first.rival(), sit), quicker) == [:sat(first.rival())]
 }
 
+test "a crab that gets up can sit again after 0.6 seconds, and no sooner" (side: Side) {
+  var race = Race(1)
+  expect race.advance(alone(side, sit), side) == [:sat(side)]
+  _ = race.advance(alone(side, stand), side)
+  for _ in 1..72 { expect race.advance(alone(side, sit), side).is_empty() }
+  expect race.advance(alone(side, sit), side) == [:sat(side)]
+}
+
 // A race whose chimneys stand straight, and have only just reached these heights.
 fn race_from(pink: F64, blue: F64, seed: Int = 1) -> Race {
   var race = Race(seed)
