@@ -15,13 +15,14 @@ pub fn Inputs.hear(edit self, change: Change) { @waiting.push(change) }
 // Plays the `seconds` that led up to `now`, with each change at the moment that it was made.
 pub fn Inputs.play(edit self, edit game: Game, seconds: F64, now: F64) -> List<Event> {
   var events = List<Event>(), unplayed = seconds
-  for change in replace(edit @waiting, []) {
+  for change in @waiting.filter(change => change.at <= now) {
     // A change that's older than these seconds, as one from a pause is, counts from their start.
-    age = ((now - change.at) / 1000.0).clamp(0.0, unplayed)
+    age = min((now - change.at) / 1000.0, unplayed)
     events.append(game.advance(unplayed - age, @controls))
     unplayed = age
     if change.is_down { @controls.press(change.hold) } else { @controls.release(change.hold) }
   }
 
+  @waiting.retain(change => change.at > now)
   events + game.advance(unplayed, @controls)
 }

@@ -35,3 +35,11 @@ test "a key counts for as long as it's held, at any frame rate" (
   // Blue grows 19 a second, and 29 more while pink sits. Each can be out by a tick.
   expect blue.rings.sum(ring => ring.length).is_near(36.0 + 19.0 + 29.0 * F64(held) / 1000.0, 0.41)
 }
+
+test "a tap that's made while a frame is running late counts in the next one" {
+  var game = Game(:duel, 1), inputs = Inputs()
+  inputs.hear(Change { hold: Hold { key: :s }, is_down: true, at: 2110.0 })
+  inputs.hear(Change { hold: Hold { key: :s }, is_down: false, at: 2150.0 })
+  expect inputs.play(edit game, 2.1, 2100.0).is_empty()
+  expect inputs.play(edit game, 0.1, 2200.0) == [:sat(:pink)]
+}
