@@ -10,6 +10,30 @@ one keyboard or touch screen, or for one against the computer. A race takes abou
 
 It's written in Stet, whose pages are experimental. It has only been tried in Chromium.
 
+## Questions for the owner
+
+The claims permit each of these, and SPEC.md doesn't settle them.
+
+1. **Should being fired be a way to win?** The stored water goes up the fired crab's chimney, which
+   can pass the line while the crab is in the air. It then wins as it lands. That ended all 400
+   trial races in which both held their sit keys, 58 of 400 with random sitting, and 6 of 400 between
+   sharp bots. The burst could snap the chimney instead.
+2. **Is 4.1 seconds still "within moments"?** A fired crab can land on a noodle that's already
+   failing. That holds for the crab's half second of grace and then throws it again, which happened
+   32 times in 400 races between sharp bots. Very rarely, it reaches the line while it holds. It
+   could fall at once instead, and the crab come down on the stump.
+3. **Should balancing beat doing nothing?** Over seeds 0 to 199, a sharp blue bot that only shuffled
+   climbed 3.8 m on average before its first fall, where an idle crab climbed 2.4 m. Yet it beat an
+   idle pink crab in only 74 of those races. Rubble could count for less.
+4. **Should rubble bury a chimney?** A heap can rise above a stump. The crab is drawn in front and
+   plays on, but the rocks hide its chimney and any cracks. When one player kept falling toward the
+   other, a crab was over 30 cm deep in 52 of 200 races, and at worst 1.2 m. The heap could raise
+   the vent instead, which would reward being fallen on.
+5. **May a crab win sitting down?** Its chimney doesn't grow, but a leaning one can swing upright.
+   That added up to 13 cm, and ended 2 of 1,200 races. A crab could have to stand to jump.
+6. **Should pink win a dead heat?** The heights have to be exactly equal. Both crabs reached the
+   line in the same tick in just one of 6,000 races. They could share the sandwich instead.
+
 ## How to play
 
 |      | Shuffle | Hold to sit |
@@ -17,8 +41,9 @@ It's written in Stet, whose pages are experimental. It has only been tried in Ch
 | Pink | A, D | S |
 | Blue | ←, → | ↓ |
 
-The pads on the screen do the same, and Escape pauses. Against the computer you're pink, with either
-set of keys, and it plays better once you're ahead on lunches.
+The pads on the screen do the same, and Escape pauses. A key stays held through a pause, unless you
+leave the window. Against the computer you're pink, with either set of keys, and it plays better
+once you're ahead on lunches.
 
 - **Ride your chimney up to the dashed line.** When it leans one way, shuffle the other. Yellow
   cracks mean that it's about to go, and streaks in the water mean a gust.
@@ -28,6 +53,7 @@ set of keys, and it plays better once you're ahead on lunches.
   up sooner, and the stored water comes up your chimney. Nobody can sit down until it has all gone.
 - **A falling chimney** knocks the other crab off, and breaks the ring that it hits. Rings with gold
   studs are stout enough to take the blow, and they stop a crack from running further down.
+  Nothing breaks under a crab that has been back for less than half a second.
 - **Rubble** cements into the footing of any vent near it, whoever dropped it. A rematch is on a
   fresh seabed.
 
@@ -42,7 +68,9 @@ These are proved for every tick of a race, whatever the players do. Most of the 
   turning water into chimney.
 - **A crab sits just when its player asks,** if it's on its chimney and the race isn't won. To sit
   down afresh, it also has to have stretched, and the stored water has to have gone. That a stretch
-  ends, after 0.6 seconds, is only tested.
+  takes 0.6 seconds is proved of the crab alone, and only tested in a race.
+- **A chimney that's sat on doesn't grow.** It's only tested that it thickens, and that it gains no
+  height as its wobble dies away.
 - **After a second and a half of both sitting, whoever sat first is fired,** and the other crab
   keeps its seat. The first is the one that was already seated, or the quicker if both sat in one
   tick, and it never changes while both sit. Telling from the keys who was quicker is only tested.
@@ -57,8 +85,9 @@ These are proved for every tick of a race, whatever the players do. Most of the 
 - **A thrown crab is back on its chimney within two seconds.** No second blow can delay that, and it
   can't be thrown again for half a second more.
 - **The sandwich goes to a crab that's on its chimney at the height of the line,** as soon as there
-  is one, and the winner never changes. If both get there in the same tick it goes to the higher, or
-  to pink if they're exactly level. Measuring a crab's height is only tested, and so is the line's.
+  is one, and the winner never changes and is never thrown again. If both get there in the same tick
+  it goes to the higher, or to pink if they're exactly level. Measuring a crab's height is only
+  tested, and so is the line's.
 
 The proofs say nothing of a tick that panics. Any index, sum or `require` that the compiler couldn't
 show to be safe is checked at run time, but none of the rules above is.
@@ -70,17 +99,16 @@ These are only tested:
 - That a gust bends both chimneys its own way, and that a crab's weight tips its own chimney.
 - That each collapse adds to its own footing, and that a broader footing carries a taller chimney.
   A worse-played or blasted attempt can still end lower than the one before.
-- That keys and pads reach the right crab, in the order that they were pressed, and that a standing
-  crab shuffles as it's told. Also the countdown, pausing, the score and the computer's play.
+- That keys and pads reach the right crab, in the order that they were pressed and for as long as
+  they're held, and that a standing crab shuffles as it's told. Also the countdown, pausing, the
+  score and the computer's play.
+- That no crab jumps from one place to another, and that the page fits windows from 320 by 480
+  pixels, either way up.
 - That the picture shows the flow, the pressure, the chimneys, the rubble, the cracks, the studs, a
   gust's streaks and the dashed line, and that its inks are grainy, out of register and overprinted
-  as smoke. Tests read those back from the canvas, each in one race. None reads back the crabs, the
-  advice over them, the worms or the submarine.
-
-**Balancing gets you higher, but doesn't win by itself.** Over seeds 0 to 199, a sharp blue bot that
-only shuffled climbed 3.8 m on average before its first fall, where an idle crab climbed 2.4 m. Yet it
-beat an idle pink crab in only 78 of those 200 races. Tests check the higher climb, and that the bot
-wins when it sits too.
+  as smoke. Tests read those back from the canvas, each in one race. They also read the seated crabs,
+  "Get up!", the submarine, its sandwich, and the worms and their bubble. None reads back a crab in
+  flight or at lunch, or the arrows that say which way to shuffle.
 
 The balance was tuned on races between computer players, and nobody has listened to the sound.
 Without a GPU, a full-size window ran at only 15 to 20 frames a second. The race keeps its pace down
@@ -94,7 +122,8 @@ Everything is in site/src.
 - **play/** surrounds it with controls, a score, smoke, heckles and noises, also as plain values.
 - **art/** draws on three plates, in pink, blue and yellow, and prints them over each other a little
   out of register. There's no black ink: the smoke and the outlines are pink over blue.
-- session.stet has the page's state, and the other files beside it have its views and its speaker.
+- session.stet has the page's state, and the other files beside it have its views, its keyboard and
+  its speaker.
 
 Of Stet's own parts it uses the starter's look, the icons and widgets/dialog. It leaves
 widgets/shortcuts, which reports presses, because these keys are held. It leaves widgets/toasts,

@@ -62,7 +62,7 @@ test "a dropped rock lies on top of whatever heap is below it, as it fell" (x: s
   expect landed[0] == Rubble { side: :blue, x, y: landed[0].y, width: 22, degrees: 57 }
 }
 
-// A cork just under the line grows the tallest chimneys, which had up to 53 rings in 320 races.
+// A cork just under the line grows the tallest chimneys, which had up to 54 rings in 600 races.
 test "the tallest chimney falls short of the seabed's edge" (index: RingIndex, seed: u16) {
   var pink = leaning(:pink, 55, -400.0)
   (ground, _) = fell_pink(edit pink, index, seed)
