@@ -10,30 +10,6 @@ one keyboard or touch screen, or for one against the computer. A race takes abou
 
 It's written in Stet, whose pages are experimental. It has only been tried in Chromium.
 
-## Questions for the owner
-
-The claims permit each of these, and SPEC.md doesn't settle them.
-
-1. **Should being fired be a way to win?** The stored water goes up the fired crab's chimney, which
-   can pass the line while the crab is in the air. It then wins as it lands. That ended all 400
-   trial races in which both held their sit keys, 58 of 400 with random sitting, and 6 of 400 between
-   sharp bots. The burst could snap the chimney instead.
-2. **Is 4.1 seconds still "within moments"?** A fired crab can land on a noodle that's already
-   failing. That holds for the crab's half second of grace and then throws it again, which happened
-   32 times in 400 races between sharp bots. Very rarely, it reaches the line while it holds. It
-   could fall at once instead, and the crab come down on the stump.
-3. **Should balancing beat doing nothing?** Over seeds 0 to 199, a sharp blue bot that only shuffled
-   climbed 3.8 m on average before its first fall, where an idle crab climbed 2.4 m. Yet it beat an
-   idle pink crab in only 74 of those races. Rubble could count for less.
-4. **Should rubble bury a chimney?** A heap can rise above a stump. The crab is drawn in front and
-   plays on, but the rocks hide its chimney and any cracks. When one player kept falling toward the
-   other, a crab was over 30 cm deep in 52 of 200 races, and at worst 1.2 m. The heap could raise
-   the vent instead, which would reward being fallen on.
-5. **May a crab win sitting down?** Its chimney doesn't grow, but a leaning one can swing upright.
-   That added up to 13 cm, and ended 2 of 1,200 races. A crab could have to stand to jump.
-6. **Should pink win a dead heat?** The heights have to be exactly equal. Both crabs reached the
-   line in the same tick in just one of 6,000 races. They could share the sandwich instead.
-
 ## How to play
 
 |      | Shuffle | Hold to sit |
@@ -56,6 +32,12 @@ once you're ahead on lunches.
   Nothing breaks under a crab that has been back for less than half a second.
 - **Rubble** cements into the footing of any vent near it, whoever dropped it. A rematch is on a
   fresh seabed.
+- **Being fired can win.** The stored water goes up the fired crab's chimney, since its rival chose
+  to stay seated. If that takes the chimney past the line, the crab wins as it lands.
+- **A crab that lands on a failing noodle** may be thrown again after its half second, or win while
+  the noodle holds.
+- **A seated crab wins** if its leaning chimney swings up to the line.
+- **Pink wins an exact dead heat.**
 
 ## The rules that it keeps
 
