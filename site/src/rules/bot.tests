@@ -1,30 +1,67 @@
+import ./event { Event }
 import ./side { Both }
 
-// How many races a sharp blue bot wins. With no skill, pink doesn't touch the keys.
-fn wins_against(skill: Skill?, races: Int) -> Int {
-  var wins = 0
-  for seed in 0..races {
-    var game = Race(seed)
-    var blue = Bot(:blue, :sharp, seed)
-    var pink = skill.map(it => Bot(:pink, it, seed))
-    while game.lunch is none {
-      order = if edit pink is some(bot) { bot.decide(game) } else { Order {} }
-      _ = game.advance(Both { pink: order, blue: blue.decide(game) }, :pink)
-    }
+// A player touches no key, or steers as a bot does but never sits, or is a whole bot.
+type Player = idle | steering(Skill) | computer(Skill)
 
-    expect 15.0 < game.time < 120.0
-    if game.lunch?.winner == :blue { wins += 1 }
+fn Player.bot(self, side: Side, seed: Int) -> Bot? {
+  match self {
+    :idle => none
+    :steering(skill) | :computer(skill) => Bot(side, skill, seed)
   }
-
-  wins
 }
 
-test "a bot that both sits and shuffles beats an idle crab" { expect wins_against(none, 12) >= 10 }
+data Outcome { winner: Side, seconds: F64, events: List<Event> }
+
+// Plays a whole race, with `player` on `side`.
+fn outcome(side: Side, player: Player, rival: Player, seed: Int) -> Outcome {
+  var players = Both { pink: rival, blue: rival }
+  players.of(side) = player
+  var bots = Both { pink: players.pink.bot(:pink, seed), blue: players.blue.bot(:blue, seed) }
+  var game = Race(seed), events = List<Event>()
+  loop {
+    var orders = Both { pink: Order {}, blue: Order {} }
+    for either in Side.all {
+      if edit bots.of(either) is some(bot) { orders.of(either) = bot.decide(game) }
+      if players.of(either) is :steering(_) { orders.of(either).wants_to_sit = false }
+    }
+
+    events.append(game.advance(orders, :pink))
+    if game.lunch is some(won) {
+      return Outcome { winner: won.winner, seconds: won.time, events }
+    }
+  }
+}
+
+fn wins(side: Side, player: Player, rival: Player, races: Size = 200) -> Int {
+  outcomes = List.filled_by(races, seed => outcome(side, player, rival, seed))
+  for ended in outcomes { expect 15.0 < ended.seconds < 120.0 }
+  outcomes.count(ended => ended.winner == side)
+}
+
+test "a bot that both sits and shuffles beats an idle crab" {
+  expect wins(:blue, :computer(:sharp), :idle, races: 12) >= 10
+}
 
 // It wins about 58 in 100, so it takes many races to tell that from luck.
 test "a sharp bot beats a dozy one more often than not" {
   set_time_limit(5m)
-  expect wins_against(Skill.dozy, 200) > 100
+  expect wins(:blue, :computer(:sharp), :computer(:dozy)) > 100
+}
+
+test "sharp steering alone beats an idle crab in at least 140 races of 200" {
+  set_time_limit(5m)
+  expect wins(each(Side.all), :steering(:sharp), :idle) >= 140
+}
+
+test "fair steering alone beats an idle crab in at least 120 races of 200" {
+  set_time_limit(5m)
+  expect wins(each(Side.all), :steering(:fair), :idle) >= 120
+}
+
+test "a sharp bot beats its own steering without the sitting in at least 110 races of 200" {
+  set_time_limit(5m)
+  expect wins(each(Side.all), :computer(:sharp), :steering(:sharp)) >= 110
 }
 
 // How high a crab gets before its first fall, if nobody sits and its rival is idle.
