@@ -64,6 +64,19 @@ test "a sharp bot beats its own steering without the sitting in at least 110 rac
   expect wins(each(Side.all), :computer(:sharp), :steering(:sharp)) >= 110
 }
 
+test "races between sharp bots are full of slapstick, and take 35 to 70 seconds on average" {
+  set_time_limit(5m)
+  races = List.filled_by(200, seed => outcome(:pink, :computer(:sharp), :computer(:sharp), seed))
+  expect races.count(ended => ended.events.any(event => event is :snapped(_, _))) >= 180
+  expect races.count(ended => ended.events.any(event => event is :clobbered(_, _))) >= 100
+  expect 35.0 <= races.sum(ended => ended.seconds) / 200.0 <= 70.0
+}
+
+test "two idle crabs finish within three minutes" {
+  set_time_limit(5m)
+  for seed in 0..200 { expect outcome(:pink, :idle, :idle, seed).seconds <= 180.0 }
+}
+
 // How high a crab gets before its first fall, if nobody sits and its rival is idle.
 fn first_climb(side: Side, seed: Int, is_balancing: Bool, skill: Skill = :sharp) -> F64 {
   var game = Race(seed), bot = Bot(side, skill, seed), highest = 0.0

@@ -60,6 +60,11 @@ pub fn Climber.take_blows(edit self, edit debris: Debris, edit rng: Rng, edit ev
   claim @crab.is_same_or_just_thrown(old @crab)
   claim if @crab.is_riding() and not @crab.has_left { @chimney.is_as_long_as(old @chimney) }
 
+  // A chimney with no noodle in it loses nothing to a blow.
+  claim if old @chimney.rings.all(ring => ring.width >= 25.0) {
+    @chimney.is_as_long_as(old @chimney)
+  }
+
   (side, top) = (@chimney.side, @chimney.top())
   struck = debris.crash_into(@chimney, edit rng)
   if struck is none and not debris.is_pelting(side.rival(), @crab.perch(top)) { return }

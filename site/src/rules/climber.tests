@@ -10,9 +10,9 @@ fn thickened_to(width: F64) -> Climber {
   climber
 }
 
-// Has a pink trunk graze ring 5, out of reach of the rings beside it.
-fn Climber.take_a_trunk(edit self) {
-  rock = Rock { side: :pink, at: Vector(103.0, 60.0), tilt: 0.0, width: 30.0 }
+// Has a pink trunk graze a ring, out of reach of the rings beside it.
+fn Climber.take_a_trunk(edit self, ring: Int = 5) {
+  rock = Rock { side: :pink, at: Vector(103.0, 12.0 * F64(ring)), tilt: 0.0, width: 30.0 }
   trunk = Trunk { side: :pink, pivot: Vector(-130.0, 24.0), spin: 1.0, rocks: [rock] }
   var falling = Debris { trunks: [trunk] }, rng = random.new(1), events = List<Event>()
   @take_blows(edit falling, edit rng, edit events)
@@ -28,6 +28,21 @@ test "a ring takes a blow from just the width at which it gets its studs" {
 
   // The blow came from the left.
   expect stout.chimney.rings.all(ring => ring.swing > 0.0)
+}
+
+type Flow = Int where 1 <= it <= 8
+type GrownRing = Int where 3 <= it < 30
+
+test "wherever a trunk hits, it knocks the crab off, and breaks only what a blast laid down" (
+  flow: Flow,
+  lump: i8,
+  ring: GrownRing,
+) {
+  var climber = Climber(:blue)
+  while climber.chimney.rings.size < 30 { climber.chimney.feed(flow, F64(lump) / 128.0) }
+  climber.take_a_trunk(ring: ring)
+  expect not climber.crab.is_riding()
+  expect climber.chimney.rings.size == if flow == 1 { 30 } else { 2 }
 }
 
 test "a ring stops a crack from that same width" {
