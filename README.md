@@ -2,7 +2,7 @@
 
 Two crabs ride two black smokers up to a sandwich. Both chimneys share one hot spring, so the way to
 attack is to help: sit on your vent, and your rival gets far too much growth. It's for two people at
-one keyboard or touch screen, or for one against the computer. A race takes about a minute.
+one keyboard or touch screen, or for one against the computer. A race takes up to a minute or so.
 
     stet run --watch    # serves it at http://127.0.0.1:8080
     stet test           # the page's tests need Chromium
@@ -27,9 +27,11 @@ once you're ahead on lunches.
   sit, and once you stand it's a moment before you can sit again.
 - **If you both sit,** the seabed bulges for a second and a half, and fires whoever sat first. Stand
   up sooner, and the stored water comes up your chimney. Nobody can sit down until it has all gone.
-- **A falling chimney** knocks the other crab off, and breaks the ring that it hits. Rings with gold
-  studs are stout enough to take the blow, and they stop a crack from running further down.
-  Nothing breaks under a crab that has been back for less than half a second.
+- **A falling chimney** knocks the other crab off, but only breaks the ring that it hits if that's a
+  noodle. A noodle is what a blast lays down, until sitting or rubble has made it 25 cm wide. Any
+  other ring takes the blow, though the jolt can still topple a chimney that's tall or leaning.
+- **Rings with gold studs** are stout, and stop a crack from running further down. Nothing breaks
+  under a crab that has been back for less than half a second.
 - **Rubble** cements into the footing of any vent near it, whoever dropped it. A rematch is on a
   fresh seabed.
 - **Being fired can win.** The stored water goes up the fired crab's chimney, since its rival chose

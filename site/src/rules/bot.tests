@@ -43,10 +43,10 @@ test "a bot that both sits and shuffles beats an idle crab" {
   expect wins(:blue, :computer(:sharp), :idle, races: 12) >= 10
 }
 
-// It wins about 58 in 100, so it takes many races to tell that from luck.
+// The edge is slight: over more seeds, it wins about 52 in 100 as blue, and 58 as pink.
 test "a sharp bot beats a dozy one more often than not" {
   set_time_limit(5m)
-  expect wins(:blue, :computer(:sharp), :computer(:dozy)) > 100
+  expect wins(each(Side.all), :computer(:sharp), :computer(:dozy)) > 100
 }
 
 test "sharp steering alone beats an idle crab in at least 140 races of 200" {
@@ -90,7 +90,6 @@ fn first_climb(side: Side, seed: Int, is_balancing: Bool, skill: Skill = :sharp)
   highest
 }
 
-// That isn't enough to win a race, as README.md explains.
 test "balancing alone gets a crab higher before its first fall, by half as much again" (
   side: Side,
 ) {

@@ -7,8 +7,11 @@ import ./vector { Vector }
 
 pub const ring_length = 12.0
 
-// A ring that's this wide stops a crack, and shrugs off a falling neighbor.
+// A ring that's this wide stops a crack.
 pub const stout_width = 46.0
+
+// This is wider than any ring that a blast lays down, and thinner than any from a fair share.
+const sound_width = 25.0
 
 const thickening_per_second = 2.6
 const cementing_per_second = 30.0
@@ -30,6 +33,9 @@ const firmness_per_rock = 0.012
 // `bend` is the angle of the ring's hinge, and `swing` is how fast that changes. `ripple` tilts
 // this ring alone, and puts no strain on it.
 pub data Ring { width: F64, length: F64, bend: F64 = 0.0, swing: F64 = 0.0, ripple: F64 = 0.0 }
+
+// Only a noodle is thin enough for a falling neighbor to break.
+pub fn Ring.is_noodle(self) -> Bool { @width < sound_width }
 
 // The bottom of a ring, or the top of the chimney.
 pub data Joint { at: Vector, tilt: F64 }

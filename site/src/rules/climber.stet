@@ -1,6 +1,6 @@
 // One player's crab and chimney, and the accidents that befall them together.
 import random { Rng }
-import ./chimney { Chimney, Load, stout_width }
+import ./chimney { Chimney, Load }
 import ./crab { Crab, Order }
 import ./debris { Debris }
 import ./event { Event }
@@ -54,8 +54,8 @@ pub fn Climber.bear_strain(
   @collapse(ring, edit debris, edit rng, edit events)
 }
 
-// Anything that falls from the neighbor knocks the crab off. A whole trunk also breaks the ring
-// that it hits, unless that ring is stout.
+// Anything that falls from the neighbor knocks the crab off. A whole trunk also jolts the chimney,
+// and breaks the ring that it hits if that's a noodle.
 pub fn Climber.take_blows(edit self, edit debris: Debris, edit rng: Rng, edit events: List<Event>) {
   claim @crab.is_same_or_just_thrown(old @crab)
   claim if @crab.is_riding() and not @crab.has_left { @chimney.is_as_long_as(old @chimney) }
@@ -72,7 +72,7 @@ pub fn Climber.take_blows(edit self, edit debris: Debris, edit rng: Rng, edit ev
 
   ring = struck else return
   @chimney.jolt(crash_force.copysign(F64(side.vent_x)))
-  if ring > 0 and @chimney.rings[ring].width < stout_width and not @crab.is_clinging() {
+  if ring > 0 and @chimney.rings[ring].is_noodle() and not @crab.is_clinging() {
     @collapse(ring, edit debris, edit rng, edit events)
   }
 }

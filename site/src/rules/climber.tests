@@ -2,10 +2,10 @@ import ./debris { Rock, Trunk }
 import ./vector { Vector }
 import ./ticks
 
-// A blue chimney of ten rings, which sitting has only just made this wide.
-fn thickened_to(width: F64) -> Climber {
+// A blue chimney of ten rings, which `flow` laid down and sitting has only just made this wide.
+fn thickened_to(width: F64, flow: Int = 1) -> Climber {
   var climber = Climber(:blue)
-  while climber.chimney.rings.size < 10 { climber.chimney.feed(1, 0.0) }
+  while climber.chimney.rings.size < 10 { climber.chimney.feed(flow, 0.0) }
   while climber.chimney.rings[5].width < width { climber.chimney.feed(0, 0.0) }
   climber
 }
@@ -19,15 +19,15 @@ fn Climber.take_a_trunk(edit self, ring: Int = 5) {
   expect not falling.trunks.any(other => other.side == :pink)
 }
 
-test "a ring takes a blow from just the width at which it gets its studs" {
-  var stout = thickened_to(46.0), slighter = thickened_to(45.9)
-  stout.take_a_trunk()
-  slighter.take_a_trunk()
-  expect stout.chimney.rings.size == 10 and slighter.chimney.rings.size == 3
-  expect not stout.crab.is_riding() and not slighter.crab.is_riding()
+test "a noodle takes a blow once sitting has made it 25 wide, and no sooner" {
+  var sound = thickened_to(each(25.0, 46.0), flow: 2), noodle = thickened_to(24.9, flow: 2)
+  sound.take_a_trunk()
+  noodle.take_a_trunk()
+  expect sound.chimney.rings.size == 10 and noodle.chimney.rings.size == 3
+  expect not sound.crab.is_riding() and not noodle.crab.is_riding()
 
   // The blow came from the left.
-  expect stout.chimney.rings.all(ring => ring.swing > 0.0)
+  expect sound.chimney.rings.all(ring => ring.swing > 0.0)
 }
 
 type Flow = Int where 1 <= it <= 8
@@ -51,7 +51,7 @@ test "a ring stops a crack from that same width" {
 }
 
 test "a crab that has just got back doesn't have its chimney knocked from under it" {
-  var climber = thickened_to(30.0)
+  var climber = thickened_to(20.0, flow: 2)
   expect climber.crab.throw(:tumble, climber.chimney.top())
   while not climber.crab.is_riding() { climber.shuffle(Order {}, false) }
   climber.take_a_trunk()

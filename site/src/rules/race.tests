@@ -85,20 +85,16 @@ test "however it's played, each collapse broadens its footing, and no crab is aw
   }
 }
 
-test "a stout chimney stands up to a trunk that breaks an ordinary one" (is_stout: Bool) {
-  var race = Race(1)
-  for side in Side.all {
-    while race.climbers.of(side).height() < 310.0 { race.climbers.of(side).chimney.feed(1, 0.0) }
-  }
-
-  for _ in 0..(if is_stout { 20 * ticks.per_second } else { 0 }) {
-    race.climbers.blue.chimney.feed(0, 0.0)
-  }
+test "a stout or an ordinary chimney stands up to a trunk that breaks a noodle" {
+  (flow, seconds_seated) = each((1, 20), (1, 0), (2, 0))
+  var race = race_from(310.0, 0.0)
+  while race.climbers.blue.height() < 310.0 { race.climbers.blue.chimney.feed(flow, 0.0) }
+  for _ in 0..seconds_seated * ticks.per_second { race.climbers.blue.chimney.feed(0, 0.0) }
 
   race.debris.fell(edit race.climbers.pink.chimney, 3, edit race.rng)
   events = race.play(stand, stand, 15)
   expect events.any(event => event is :clobbered(:blue, _))
-  expect events.any(event => event is :snapped(:blue, _)) == not is_stout
+  expect events.any(event => event is :snapped(:blue, _)) == (flow == 2)
 }
 
 test "the noodle from an early cork snaps before it can droop through the seabed" {
