@@ -17,3 +17,16 @@ test "only the crab that's about to be fired is told to get up" {
   sit = Order { wants_to_sit: true }
   expect advice_after(sit, sit, 60) is (none, some(:get_up))
 }
+
+test "the arrow goes as a crab sits, and is back as soon as it stands" {
+  var game = Race(1)
+  while game.climbers.pink.lean() < 30.0 {
+    _ = game.advance(Both { pink: Order { shuffle: :right }, blue: Order {} }, :pink)
+  }
+
+  for wants_to_sit in [false, true, true, false] {
+    _ = game.advance(Both { pink: Order { wants_to_sit }, blue: Order {} }, :pink)
+    expect game.climbers.pink.lean() >= 24.0
+    expect advice(game, :pink) == if wants_to_sit { none } else { some(Advice.go_left) }
+  }
+}
