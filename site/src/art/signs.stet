@@ -27,6 +27,18 @@ pub fn draw_lunch_line(press: Press) {
 type Advice = get_up | go_left | go_right
 
 fn advice(race: Race, side: Side) -> Advice? {
+  // An arrow shows just when shuffling would work and the lean is 24 or more, and points against
+  // it.
+  spec lean = race.climbers.of(side).lean()
+  spec can_shuffle = race.lunch is none
+    and race.climbers.of(side).crab.is_riding()
+    and not race.spring.seats.has(side)
+  claim (result == :go_left) == (can_shuffle and lean >= 24.0)
+  claim (result == :go_right) == (can_shuffle and lean <= -24.0)
+
+  // Only the crab that's about to be fired is told to get up.
+  claim (result == :get_up) == (race.lunch is none and race.spring.seats == :both(side))
+
   climber = race.climbers.of(side)
   if race.lunch is not none or not climber.crab.is_riding() { return none }
   if race.spring.seats == :both(side) { return :get_up }
