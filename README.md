@@ -21,8 +21,9 @@ The pads on the screen do the same, and Escape pauses. A key stays held through 
 leave the window. Against the computer you're pink, with either set of keys, and it plays better
 once you're ahead on lunches.
 
-- **Ride your chimney up to the dashed line.** When it leans one way, shuffle the other. Yellow
-  cracks mean that it's about to go, and streaks in the water mean a gust.
+- **Ride your chimney up to the dashed line.** When it leans one way, shuffle the other. From 24 cm
+  of lean an arrow shows which way, unless you're seated. Yellow cracks mean that it's about to go,
+  and streaks in the water mean a gust.
 - **Sit,** and yours stops and thickens while theirs shoots up thin. You can't balance while you
   sit, and once you stand it's a moment before you can sit again.
 - **If you both sit,** the seabed bulges for a second and a half, and fires whoever sat first. Stand

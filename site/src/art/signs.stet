@@ -27,8 +27,7 @@ pub fn draw_lunch_line(press: Press) {
 type Advice = get_up | go_left | go_right
 
 fn advice(race: Race, side: Side) -> Advice? {
-  // An arrow shows just when shuffling would work and the lean is 24 or more, and points against
-  // it.
+  // An arrow points against a lean of 24 or more, but only while shuffling would work.
   spec lean = race.climbers.of(side).lean()
   spec can_shuffle = race.lunch is none
     and race.climbers.of(side).crab.is_riding()
@@ -42,8 +41,10 @@ fn advice(race: Race, side: Side) -> Advice? {
   climber = race.climbers.of(side)
   if race.lunch is not none or not climber.crab.is_riding() { return none }
   if race.spring.seats == :both(side) { return :get_up }
-  if climber.lean().abs() < worrying_lean { return none }
-  if climber.lean() > 0.0 { :go_left } else { :go_right }
+  if race.spring.seats.has(side) { return none }
+  if climber.lean() >= worrying_lean { return :go_left }
+  if climber.lean() <= -worrying_lean { return :go_right }
+  none
 }
 
 pub fn draw_advice(press: Press, race: Race, side: Side) {
