@@ -4,9 +4,12 @@ import ./keyboard { key_down, key_up }
 import ./menus
 import ./panel { Panel }
 import ./rules/side { Side }
+import ./seeds { RandomSeeds, Seeds }
 import ./session
 import ./speaker
 import ./stage { Stage }
+
+with Seeds = RandomSeeds {}
 
 view Page() {
   live is_demo = session.game.mode == :demo

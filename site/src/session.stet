@@ -4,13 +4,14 @@ import ./play/effects { Effects }
 import ./play/game { Game, Mode }
 import ./play/inputs { Change, Inputs }
 import ./play/noises
+import ./seeds { Seeds }
 import ./speaker
 
 // How long the winner has the screen to itself, before the result or the next demo.
 const gloating_seconds = 1.2
 const demo_gloating_seconds = 4.0
 
-pub var game = Game(:demo, fresh_seed())
+pub var game = Game(:demo, Seeds.next())
 pub var effects = Effects {}
 var inputs = Inputs()
 pub var is_paused = false
@@ -22,18 +23,16 @@ pub live is_racing = @game.mode != :demo and not @is_over
 live is_running = @is_racing and not @is_paused
 live count = @game.count()
 
-fn fresh_seed() -> Int { Random.below(1_000_000_000) }
-
 pub fn start(mode: Mode) {
   if mode != :demo { speaker.wake() }
-  @game = Game(mode, fresh_seed())
+  @game = Game(mode, Seeds.next())
   @effects.clear()
   @inputs = Inputs()
   @is_paused = false
 }
 
 pub fn race_again() {
-  @game = Game(@game.mode, fresh_seed(), lunches: @game.lunches)
+  @game = Game(@game.mode, Seeds.next(), lunches: @game.lunches)
   @effects.clear()
 }
 
