@@ -1,12 +1,16 @@
 import test_tabs { BrowserTab, becomes_true, css, open_tab, role, wait }
+import ./helpers { FixedSeed }
+import ./seeds { Seeds }
 
 with test_tabs
 
-// Starts a race and waits out its countdown. Few frames keep the tests quick.
-fn race(button: Str) -> BrowserTab {
+// Starts a race, with these keys `held`, and waits out its countdown. Few frames keep the tests
+// quick.
+fn race(button: Str, held: [Str] = []) -> BrowserTab {
   tab = open_tab("/")
   tab.set_frame_rate(5)
   tab.click(button)
+  for key in held { tab.key_down(key) }
   wait(2s)
   tab
 }
@@ -179,6 +183,25 @@ test "a win is scored, the score lasts through a rematch, and quitting clears it
   expect heights(tab) == ["0.3 of 4.7 m", "0.3 of 4.7 m"]
   for button in ["Pause", "Quit", "Two players"] { tab.click(button) }
   expect tab.texts(css(".lunches")) == ["0 lunches", "0 lunches"]
+}
+
+test "both panels keep their heights from the win until the next race"
+    with Seeds = FixedSeed { seed: 1 } {
+  set_time_limit(3m)
+  tab = race("Two players", held: ["down", "s"])
+  tab.resize(390, 700)
+  expect becomes_true(30s, () => activities(tab) == ["Hungry", "Eating"])
+  expect heights(tab) == ["3.2 of 4.7 m", "4.7 of 4.7 m"]
+  for key in ["down", "s"] { tab.key_up(key) }
+
+  // The winner's noodle falls by itself, and the loser tips its own chimney over.
+  for key in ["a", "right"] { tab.key_down(key) }
+  wait(5s)
+  expect heights(tab) == ["3.2 of 4.7 m", "4.7 of 4.7 m"]
+
+  tab.click("Race again")
+  wait(4s)
+  expect heights(tab) == ["0.7 of 4.7 m", "0.7 of 4.7 m"]
 }
 
 test "the menus and the pads fit on a phone, either way up" {
