@@ -11,7 +11,7 @@ import ./session
 pub view Panel(side: Side) {
   live is_bot = is_computer(session.game.mode, side)
   live lunches = session.game.lunches.of(side)
-  live height = meters(session.game.race.climbers.of(side).height())
+  live height = progress(session.game.race, side)
   live doing = activity(session.game.race, side)
 
   <section class="panel {side.name}" aria-label={side.title}>
@@ -20,7 +20,7 @@ pub view Panel(side: Side) {
         {side.title} if @is_bot { <small>" computer"</small> }
       </h2>
       <p class="activity">{@doing}</p>
-      <p class="height">"{@height} of {meters(lunch_height)} m"</p>
+      <p class="height">{@height}</p>
       <p class="lunches"><Icon name={icons.sandwich}/>{@lunches.with_noun("lunch", "lunches")}</p>
     </div>
     <div class="pads">
@@ -65,6 +65,10 @@ fn asks_for(order: Order, move: Move) -> Bool {
     :right => order.shuffle == :right
     :sit => order.wants_to_sit
   }
+}
+
+fn progress(race: Race, side: Side) -> Text {
+  "{meters(race.climbers.of(side).height())} of {meters(lunch_height)} m"
 }
 
 // This rounds down, so that it never shows the height of lunch too soon.
