@@ -41,6 +41,8 @@ once you're ahead on lunches.
   the noodle holds.
 - **A seated crab wins** if its leaning chimney swings up to the line.
 - **Pink wins an exact dead heat.**
+- **From the win until the next race,** both panels keep the heights of the winning moment, though
+  the chimneys may still fall.
 
 ## The rules that it keeps
 

@@ -68,7 +68,7 @@ fn asks_for(order: Order, move: Move) -> Bool {
 }
 
 fn progress(race: Race, side: Side) -> Text {
-  "{meters(race.climbers.of(side).height())} of {meters(lunch_height)} m"
+  "{meters(race.official_height(side))} of {meters(lunch_height)} m"
 }
 
 // This rounds down, so that it never shows the height of lunch too soon.

@@ -15,8 +15,8 @@ import ./vector { Vector }
 // From this high, a crab can jump into the basket.
 pub const lunch_height = 470.0
 
-// Who got the sandwich, when, and where they jumped from.
-pub data Lunch { winner: Side, time: F64, takeoff: Vector }
+// Who got the sandwich, when, where they jumped from, and how high both chimneys were then.
+pub data Lunch { winner: Side, time: F64, takeoff: Vector, heights: Both<F64> }
 
 pub type Race {
   pub readonly spring: Spring = Spring(),
@@ -51,6 +51,11 @@ pub fn Race.current(self) -> F64 { @weather.strength(@time) }
 
 // This is 0 until the race is won.
 pub fn Race.seconds_since_lunch(self) -> F64 { @time - (@lunch?.time else @time) }
+
+// This follows the chimney until the race is won, and then stays, though the chimney may fall.
+pub fn Race.official_height(self, side: Side) -> F64 {
+  if @lunch is some(won) { won.heights.of(side) } else { @climbers.of(side).height() }
+}
 
 fn Race.recovery(self, side: Side) -> Int { @climbers.of(side).crab.recovery }
 
@@ -147,6 +152,15 @@ pub fn Race.advance(edit self, orders: Both<Order>, quicker: Side) -> List<Event
   }
 
   claim if old @lunch is not none { identical(@lunch, old @lunch) }
+
+  // The official heights are the chimneys' own, up to the winning tick, and never change after it.
+  claim every side: Side {
+    if old @lunch is none {
+      identical(@official_height(side), @climbers.of(side).height())
+    } else {
+      identical(@official_height(side), old @official_height(side))
+    }
+  }
 
   // The winner has jumped for the basket, where nothing can throw it.
   claim if old @lunch is some(won) { @recovery(won.winner) <= old @recovery(won.winner) }
@@ -290,7 +304,9 @@ fn Race.serve_lunch(edit self, edit events: List<Event>) {
   if @lunch is not none { return }
   winner = @first_to_lunch() else return
   climber = @climbers.of(winner)
-  @lunch = Lunch { winner, time: @time, takeoff: climber.crab.perch(climber.chimney.top()) }
+  takeoff = climber.crab.perch(climber.chimney.top())
+  heights = Both { pink: @climbers.pink.height(), blue: @climbers.blue.height() }
+  @lunch = Lunch { winner, time: @time, takeoff, heights }
   @climbers.of(winner).crab.leave()
   events.push(:won(winner))
 }
