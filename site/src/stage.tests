@@ -1,7 +1,13 @@
 // These read the picture back from the canvas.
 import test_tabs { BrowserTab, css, open_tab, wait }
 import ./art/inks { Ink }
+import ./helpers { FixedSeed }
+import ./play/controls { Controls, Hold, Key }
+import ./play/game { Game }
+import ./rules/chimney { Chimney, Joint }
 import ./rules/side { Side }
+import ./rules/vector { Vector }
+import ./seeds { Seeds }
 
 with test_tabs
 
@@ -236,4 +242,113 @@ test "the submarine dangles its sandwich, and the worms heckle from a bubble" {
   tab.key_down("s")
   wait(500ms)
   expect coverage(patch(tab, -430, 220, 100, 45), [:blue]) > silence + 10
+}
+
+// A race on the page, and a twin of it that tells a test where things should be drawn.
+data Watched { tab: BrowserTab, twin: Game, held: Controls }
+
+// Plays the first `seconds` of a race for two, with these keys held from the start. It needs a
+// FixedSeed.
+fn watch(keys: [Key], seconds: F64) -> Watched {
+  tab = open_tab("/")
+  tab.set_reduced_motion(true)
+  tab.reload()
+  tab.set_frame_rate(4)
+  tab.click("Two players")
+  for key in keys { tab.key_down(key.name) }
+  held = Controls { holds: keys.map(key => Hold { key }) }
+  var watched = Watched { tab, twin: Game(:duel, Seeds.next()), held }
+
+  // The countdown takes two seconds. A small window is quicker to draw, so only the last frame is
+  // full size.
+  tab.resize(320, 480)
+  watched.play(1.75 + seconds)
+  tab.resize(1000, 810)
+  watched.play(0.25)
+  watched
+}
+
+fn Watched.play(edit self, seconds: F64) {
+  wait(Duration.from_ms((1000.0 * seconds).to_int_clamped()))
+  _ = @twin.advance(seconds, @held)
+}
+
+fn ink_of(side: Side) -> Ink {
+  if side == :pink { :pink } else { :blue }
+}
+
+fn inks_on(tab: BrowserTab, point: Vector) -> List<Ink> {
+  inks_at(tab, point.x.round().to_int_clamped(), point.y.round().to_int_clamped())
+}
+
+// The inks along a line that crosses a chimney `up` above this joint.
+fn row(tab: BrowserTab, joint: Joint, up: F64, width: F64) -> List<List<Ink>> {
+  List.filled_by((width / 2.0).to_int_clamped(1, 200), i => {
+    inks_on(tab, joint.at + Vector(2.0 * F64(i) - width / 2.0, up).turned(joint.tilt))
+  })
+}
+
+fn is_mostly(pixels: [List<Ink>], side: Side) -> Bool {
+  2 * pixels.count(found => found == [ink_of(side)]) > pixels.size
+}
+
+// Names each part of a chimney that can't be seen where it should be.
+fn hidden_parts(tab: BrowserTab, chimney: Chimney) -> List<Text> {
+  var hidden = List<Text>()
+  if not is_mostly(row(tab, chimney.top(), -4.0, 60.0), chimney.side) { hidden.push("the lip") }
+
+  // The lip covers up to three rings.
+  for i, joint in chimney.spine()[..max(0, chimney.rings.size - 3)] {
+    ring = chimney.rings[i]
+    if chimney.strain(ring) > 0.55 {
+      // A crack begins as a hairline, which is too faint to read.
+      if chimney.strain(ring) > 0.7 and not is_cracked(tab, joint, ring.width) {
+        hidden.push("ring {i}'s crack")
+      }
+
+      continue
+    }
+
+    // Any rock would bring the other ink, if only in its outline.
+    middle = row(tab, joint, 6.0, 0.3 * ring.width)
+    (own, other) = (ink_of(chimney.side), ink_of(chimney.side.rival()))
+    if coverage(middle, [own]) == 0 or coverage(middle, [other]) > 0 { hidden.push("ring {i}") }
+    if ring.width >= 46.0 and yellow_spots(row(tab, joint, 7.0, 0.9 * ring.width)) < 2 {
+      hidden.push("ring {i}'s studs")
+    }
+  }
+
+  hidden
+}
+
+// Whether yellow zigzags across nearly all of a ring.
+fn is_cracked(tab: BrowserTab, joint: Joint, width: F64) -> Bool {
+  rows = List.filled_by(9, up => row(tab, joint, F64(up), 0.8 * width))
+  columns = List.filled_by(rows[0].size, i => rows.any(pixels => pixels[i].has(:yellow)))
+  5 * columns.count(is_yellow => is_yellow) >= 4 * columns.size
+}
+
+// A ring has three studs, but two of them can touch.
+fn yellow_spots(pixels: [List<Ink>]) -> Int {
+  is_yellow = pixels.map(found => found.has(:yellow))
+  List
+    .filled_by(pixels.size, i => is_yellow[i] and (i == 0 or not is_yellow[i - 1]))
+    .count(it => it)
+}
+
+test "a chimney shows in front of the rocks that are heaped over it, and they show on both sides"
+    with Seeds = FixedSeed { seed: 90 } {
+  set_time_limit(5m)
+  Watched { tab, twin, .. } = watch([:a], 73.0)
+  (pink, rubble) = (twin.race.climbers.pink, twin.race.seabed.rubble)
+  over_the_vent = rubble.filter(piece => piece.side == :blue and (piece.x + 130).abs() < 40)
+  expect over_the_vent.any(piece => F64(piece.y) > pink.height())
+  expect hidden_parts(tab, pink.chimney) == []
+
+  // These are clear of both chimneys' skirts. Some lie under others.
+  to_the_left = rubble.filter(piece => -310 < piece.x < -260)
+  to_the_right = rubble.filter(piece => -10 < piece.x < 50 and piece.y > 25)
+  for beside in [to_the_left, to_the_right] {
+    expect beside.count(piece => inks_at(tab, piece.x, piece.y) == [ink_of(piece.side)]) >= 3
+  }
 }
