@@ -5,6 +5,7 @@ import ./helpers { FixedSeed }
 import ./play/controls { Controls, Hold, Key }
 import ./play/game { Game }
 import ./rules/chimney { Chimney, Joint }
+import ./rules/debris { Debris }
 import ./rules/side { Side }
 import ./rules/vector { Vector }
 import ./seeds { Seeds }
@@ -351,4 +352,25 @@ test "a chimney shows in front of the rocks that are heaped over it, and they sh
   for beside in [to_the_left, to_the_right] {
     expect beside.count(piece => inks_at(tab, piece.x, piece.y) == [ink_of(piece.side)]) >= 3
   }
+}
+
+test "whichever way the rubble has fallen, each chimney shows with its lip, cracks and studs"
+    with Seeds = FixedSeed { seed: 7 } {
+  set_time_limit(5m)
+  (pink, blue) = each((Key.a, Key.down), (Key.s, Key.left), (Key.d, Key.left))
+  var watched = watch([pink, blue], 34.0)
+  for _ in 0..3 {
+    while is_commotion(watched.twin) { watched.play(0.25) }
+    for side in Side.all {
+      expect hidden_parts(watched.tab, watched.twin.race.climbers.of(side).chimney) == []
+    }
+
+    watched.play(2.0)
+  }
+}
+
+// Falling rocks and thrown crabs do pass in front of the chimneys.
+fn is_commotion(twin: Game) -> Bool {
+  twin.race.debris != Debris {}
+    or Side.all.any(side => twin.race.climbers.of(side).crab.recovery > 0)
 }
