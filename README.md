@@ -33,8 +33,8 @@ once you're ahead on lunches.
   other ring takes the blow, though the jolt can still topple a chimney that's tall or leaning.
 - **Rings with gold studs** are stout, and stop a crack from running further down. Nothing breaks
   under a crab that has been back for less than half a second.
-- **Rubble** cements into the footing of any vent near it, whoever dropped it. A rematch is on a
-  fresh seabed.
+- **Rubble** cements into the footing of any vent near it, whoever dropped it. A heap never raises a
+  vent, and the chimneys always show in front of it. A rematch is on a fresh seabed.
 - **Being fired can win.** The stored water goes up the fired crab's chimney, since its rival chose
   to stay seated. If that takes the chimney past the line, the crab wins as it lands.
 - **A crab that lands on a failing noodle** may be thrown again after its half second, or win while

@@ -46,8 +46,8 @@ fn draw_setting(press: Press, race: Race, effects: Effects) {
 fn draw_race(press: Press, edit settled: RubbleLayer, race: Race) {
   plumbing.draw(press, race.spring, race.time)
   rubble.draw_cement(press, race.seabed)
-  for side in Side.all { chimneys.draw_chimney(press, race.climbers.of(side).chimney) }
   settled.draw(press, race.seabed)
+  for side in Side.all { chimneys.draw_chimney(press, race.climbers.of(side).chimney) }
   plumbing.draw_bulge(press, race.spring, race.seabed, race.time)
   rubble.draw_debris(press, race.debris)
   for side in Side.all { crabs.draw(press, race, side) }
