@@ -5,6 +5,7 @@ import ./helpers { FixedSeed }
 import ./play/controls { Controls, Hold, Key }
 import ./play/game { Game }
 import ./rules/chimney { Chimney, Joint }
+import ./rules/crab { Shuffle }
 import ./rules/debris { Debris }
 import ./rules/side { Side }
 import ./rules/vector { Vector }
@@ -373,4 +374,37 @@ test "whichever way the rubble has fallen, each chimney shows with its lip, crac
 fn is_commotion(twin: Game) -> Bool {
   twin.race.debris != Debris {}
     or Side.all.any(side => twin.race.climbers.of(side).crab.recovery > 0)
+}
+
+// Which way each arrow of this side's ink points, of those that are level with its crab's eyes.
+fn arrows(watched: Watched, side: Side) -> List<Shuffle> {
+  top = watched.twin.race.climbers.of(side).chimney.top().at
+  [Shuffle.left, :right].filter(way => {
+    List
+      .filled_by(200, i => top + Vector(F64(i - 100), 62.0))
+      .any(tail => is_arrow(watched.tab, side, tail, way))
+  })
+}
+
+// An arrow has a narrow shaft and then a broad head, and the other ink is only in its outline.
+fn is_arrow(tab: BrowserTab, side: Side, tail: Vector, way: Shuffle) -> Bool {
+  inside = [(4.0, 0.0), (11.0, 0.0), (18.0, 6.0), (18.0, -6.0), (25.0, 0.0)]
+  outline = [(0.0, 0.0), (2.0, 6.0), (2.0, -6.0), (14.0, 13.0), (14.0, -13.0), (32.0, 0.0)]
+  inside.all(((x, y)) => inks_on(tab, tail + Vector(way.direction * x, y)) == [ink_of(side)])
+    and outline.all(((x, y)) => [-1.0, 0.0, 1.0].any(slip => {
+      inks_on(tab, tail + Vector(way.direction * x + slip, y - slip)).has(ink_of(side.rival()))
+    }))
+}
+
+test "each arrow points against its chimney's lean, and goes while its crab sits"
+    with Seeds = FixedSeed { seed: 1 } {
+  set_time_limit(3m)
+  var watched = watch([:a, :right], 4.5)
+  expect arrows(watched, :pink) == [:right] and arrows(watched, :blue) == [:left]
+
+  watched.tab.key_down("s")
+  watched.held.press(Hold { key: :s })
+  watched.play(0.25)
+  expect watched.twin.race.climbers.pink.lean() < -24.0
+  expect arrows(watched, :pink) == [] and arrows(watched, :blue) == [:left]
 }
