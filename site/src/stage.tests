@@ -1,4 +1,5 @@
 // These read the picture back from the canvas.
+import math { pi }
 import test_tabs { BrowserTab, css, open_tab, wait }
 import ./art/inks { Ink }
 import ./helpers { FixedSeed }
@@ -407,4 +408,34 @@ test "each arrow points against its chimney's lean, and goes while its crab sits
   watched.play(0.25)
   expect watched.twin.race.climbers.pink.lean() < -24.0
   expect arrows(watched, :pink) == [] and arrows(watched, :blue) == [:left]
+}
+
+// Whether a crab's body is centered here: a shell in its own ink, a pale belly, and two white eyes.
+fn is_crab(tab: BrowserTab, side: Side, body: Vector, tilt: F64) -> Bool {
+  shell = [(0.0, 10.0), (8.0, 10.0), (19.0, 3.0), (-22.0, 2.0)]
+  whites = [(-11.0, -8.0), (11.0, -9.0), (-14.0, 27.0), (14.0, 27.0)]
+  shell.all(((x, y)) => inks_on(tab, body + Vector(x, y).turned(tilt)) == [ink_of(side)])
+    and whites.count(((x, y)) => inks_on(tab, body + Vector(x, y).turned(tilt)).is_empty()) >= 3
+}
+
+test "a fired crab shows in the water above its chimney" with Seeds = FixedSeed { seed: 1 } {
+  set_time_limit(3m)
+  Watched { tab, .. } = watch([:s, :down], 1.75)
+  expect tab.texts(css(".activity")) == ["Fired", "Thickening"]
+
+  // In a quarter of a second it has risen to about 3 m, and made three eighths of a turn.
+  above = List.filled_by(40, i => Vector(-130.0, 285.0 + F64(i)))
+  expect above.any(body => is_crab(tab, :pink, body, 0.75 * pi))
+}
+
+test "a crab whose chimney has snapped shows on its back on the ground"
+    with Seeds = FixedSeed { seed: 1 } {
+  set_time_limit(3m)
+  var watched = watch([:d], 4.0)
+  while watched.twin.race.climbers.pink.crab.is_riding() { watched.play(0.25) }
+  watched.play(0.75)
+  expect watched.tab.texts(css(".activity")) == ["Tumbling", "Rising"]
+
+  x = watched.twin.race.climbers.pink.crab.takeoff.x + 70.0
+  expect is_crab(watched.tab, :pink, Vector(x, watched.twin.race.seabed.height_at(x) + 30.0), pi)
 }
