@@ -2,6 +2,7 @@
 import math { pi }
 import test_tabs { BrowserTab, css, open_tab, wait }
 import ./art/inks { Ink }
+import ./art/submarine
 import ./helpers { FixedSeed }
 import ./play/controls { Controls, Hold, Key }
 import ./play/game { Game }
@@ -413,7 +414,7 @@ test "each arrow points against its chimney's lean, and goes while its crab sits
 // Whether a crab's body is centered here: a shell in its own ink, a pale belly, and two white eyes.
 fn is_crab(tab: BrowserTab, side: Side, body: Vector, tilt: F64) -> Bool {
   shell = [(0.0, 10.0), (8.0, 10.0), (19.0, 3.0), (-22.0, 2.0)]
-  whites = [(-11.0, -8.0), (11.0, -9.0), (-14.0, 27.0), (14.0, 27.0)]
+  whites = [(-11.0, -8.0), (11.0, -9.0), (-10.0, 22.5), (10.0, 22.5)]
   shell.all(((x, y)) => inks_on(tab, body + Vector(x, y).turned(tilt)) == [ink_of(side)])
     and whites.count(((x, y)) => inks_on(tab, body + Vector(x, y).turned(tilt)).is_empty()) >= 3
 }
@@ -438,4 +439,17 @@ test "a crab whose chimney has snapped shows on its back on the ground"
 
   x = watched.twin.race.climbers.pink.crab.takeoff.x + 70.0
   expect is_crab(watched.tab, :pink, Vector(x, watched.twin.race.seabed.height_at(x) + 30.0), pi)
+}
+
+test "the winner shows in the basket, holding the sandwich" with Seeds = FixedSeed { seed: 1 } {
+  set_time_limit(3m)
+  Watched { tab, twin, .. } = watch([:down, :s], 25.0)
+  expect tab.texts(css(".activity")) == ["Hungry", "Eating"]
+
+  basket = submarine.basket_at(twin.race)
+  expect is_crab(tab, :blue, basket + Vector(0.0, 20.0), 0.0)
+
+  // Until it's won, the sandwich lies too low to reach this.
+  (x, y) = (basket.x.to_int_clamped(), basket.y.to_int_clamped())
+  expect coverage(patch(tab, x - 25, y + 72, 50, 10), [:yellow]) > 70
 }
