@@ -29,10 +29,10 @@ once you're ahead on lunches.
 - **If you both sit,** the seabed bulges for a second and a half, and fires whoever sat first. Stand
   up sooner, and the stored water comes up your chimney. Nobody can sit down until it has all gone.
 - **A falling chimney** knocks the other crab off, but only breaks the ring that it hits if that's a
-  noodle. A noodle is what a blast lays down, until sitting or rubble has made it 25 cm wide. Any
-  other ring takes the blow, though the jolt can still topple a chimney that's tall or leaning.
-- **Rings with gold studs** are stout, and stop a crack from running further down. Nothing breaks
-  under a crab that has been back for less than half a second.
+  noodle. A noodle is what a blast lays down, and it's drawn in plain ink, with no seams, until
+  sitting or rubble has made it 25 cm wide. Any other ring takes the blow, though the jolt can still
+  bend it too far. Nothing breaks under a crab that has been back for less than half a second.
+- **Rings with gold studs** are stout, and stop a crack from running further down.
 - **Rubble** cements into the footing of any vent near it, whoever dropped it. A heap never raises a
   vent, and the chimneys always show in front of it. A rematch is on a fresh seabed.
 - **Being fired can win.** The stored water goes up the fired crab's chimney, since its rival chose
@@ -71,10 +71,18 @@ These are proved for every tick of a race, whatever the players do. Most of the 
   would be pulled back in.
 - **A thrown crab is back on its chimney within two seconds.** No second blow can delay that, and it
   can't be thrown again for half a second more.
+- **A blow takes nothing off a chimney whose rings are all at least 25 cm wide.** That's proved of
+  the blow alone, and its jolt may still snap the chimney later. It's only tested that a blow knocks
+  the crab off, and that it breaks the ring that it hits just when that's a noodle.
 - **The sandwich goes to a crab that's on its chimney at the height of the line,** as soon as there
   is one, and the winner never changes and is never thrown again. If both get there in the same tick
   it goes to the higher, or to pink if they're exactly level. Measuring a crab's height is only
   tested, and so is the line's.
+- **The official heights follow the chimneys until the winning tick,** and never change after it.
+  That the panels show them is only tested.
+- **A crab is told to shuffle against a lean of 24 cm or more,** but never while it's seated or in
+  flight, or once the race is won. Just the first sitter in a standoff is told to get up. Measuring
+  the lean and drawing the advice are only tested.
 
 The proofs say nothing of a tick that panics. Any index, sum or `require` that the compiler couldn't
 show to be safe is checked at run time, but none of the rules above is.
@@ -86,6 +94,12 @@ These are only tested:
 - That a gust bends both chimneys its own way, and that a crab's weight tips its own chimney.
 - That each collapse adds to its own footing, and that a broader footing carries a taller chimney.
   A worse-played or blasted attempt can still end lower than the one before.
+- That good play wins, over seeds 0 to 199 and on either side. Steering alone beats an idle crab in
+  at least 140 races if it's sharp, and 120 if it's fair. The sharp computer beats its own steering
+  without the sitting in at least 110, and the dozy computer in just over half.
+- That the slapstick stays, over the same seeds. Between sharp computers, at least 180 races have a
+  collapse, at least 100 have a clobbering, and the mean race takes 35 to 70 seconds. Two idle crabs
+  finish within three minutes.
 - That keys and pads reach the right crab, in the order that they were pressed and for as long as
   they're held, and that a standing crab shuffles as it's told. Also the countdown, pausing, the
   score and the computer's play.
@@ -93,9 +107,10 @@ These are only tested:
   pixels, either way up.
 - That the picture shows the flow, the pressure, the chimneys, the rubble, the cracks, the studs, a
   gust's streaks and the dashed line, and that its inks are grainy, out of register and overprinted
-  as smoke. Tests read those back from the canvas, each in one race. They also read the seated crabs,
-  "Get up!", the submarine, its sandwich, and the worms and their bubble. None reads back a crab in
-  flight or at lunch, or the arrows that say which way to shuffle.
+  as smoke. Tests read those back from the canvas, each in one race. They also read a plain noodle,
+  the arrows, "Get up!", the submarine, its sandwich, the worms and their bubble, and crabs that are
+  seated, fired, on their backs and at lunch.
+- That each chimney shows in front of the rubble, with its lip, cracks and studs, in four races.
 
 The balance was tuned on races between computer players, and nobody has listened to the sound.
 Without a GPU, a full-size window ran at only 15 to 20 frames a second. The race keeps its pace down
@@ -109,8 +124,8 @@ Everything is in site/src.
 - **play/** surrounds it with controls, a score, smoke, heckles and noises, also as plain values.
 - **art/** draws on three plates, in pink, blue and yellow, and prints them over each other a little
   out of register. There's no black ink: the smoke and the outlines are pink over blue.
-- session.stet has the page's state, and the other files beside it have its views, its keyboard and
-  its speaker.
+- session.stet has the page's state, and the other files beside it have its views, its keyboard, its
+  speaker and its seeds.
 
 Of Stet's own parts it uses the starter's look, the icons and widgets/dialog. It leaves
 widgets/shortcuts, which reports presses, because these keys are held. It leaves widgets/toasts,

@@ -35,7 +35,7 @@ view Instructions() {
     <dt>"Mind the bulge"</dt>
     <dd>"If you both sit, whoever sat first is fired off like a cork."</dd>
     <dt>"Fall over"</dt>
-    <dd>"Ideally on them. Rubble makes a broader footing for your next try."</dd>
+    <dd>"Ideally on their noodle. Rubble makes a broader footing for your next try."</dd>
   </dl>
 }
 

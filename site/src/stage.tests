@@ -248,7 +248,8 @@ test "the submarine dangles its sandwich, and the worms heckle from a bubble" {
   expect coverage(patch(tab, -430, 220, 100, 45), [:blue]) > silence + 10
 }
 
-// A race on the page, and a twin of it that tells a test where things should be drawn.
+// A race on the page, and a twin of it that tells a test where things should be drawn. A key
+// that's pressed after the countdown can reach the page a little later than it does the twin.
 data Watched { tab: BrowserTab, twin: Game, held: Controls }
 
 // Plays the first `seconds` of a race for two, with these keys held from the start. It needs a
@@ -259,9 +260,8 @@ fn watch(keys: [Key], seconds: F64) -> Watched {
   tab.reload()
   tab.set_frame_rate(4)
   tab.click("Two players")
-  for key in keys { tab.key_down(key.name) }
-  held = Controls { holds: keys.map(key => Hold { key }) }
-  var watched = Watched { tab, twin: Game(:duel, Seeds.next()), held }
+  var watched = Watched { tab, twin: Game(:duel, Seeds.next()), held: Controls {} }
+  for key in keys { watched.press(key) }
 
   // The countdown takes two seconds. A small window is quicker to draw, so only the last frame is
   // full size.
@@ -270,6 +270,16 @@ fn watch(keys: [Key], seconds: F64) -> Watched {
   tab.resize(1000, 810)
   watched.play(0.25)
   watched
+}
+
+fn Watched.press(edit self, key: Key) {
+  @tab.key_down(key.name)
+  @held.press(Hold { key })
+}
+
+fn Watched.release(edit self, key: Key) {
+  @tab.key_up(key.name)
+  @held.release(Hold { key })
 }
 
 fn Watched.play(edit self, seconds: F64) {
@@ -404,8 +414,7 @@ test "each arrow points against its chimney's lean, and goes while its crab sits
   var watched = watch([:a, :right], 4.5)
   expect arrows(watched, :pink) == [:right] and arrows(watched, :blue) == [:left]
 
-  watched.tab.key_down("s")
-  watched.held.press(Hold { key: :s })
+  watched.press(:s)
   watched.play(0.25)
   expect watched.twin.race.climbers.pink.lean() < -24.0
   expect arrows(watched, :pink) == [] and arrows(watched, :blue) == [:left]
@@ -452,4 +461,36 @@ test "the winner shows in the basket, holding the sandwich" with Seeds = FixedSe
   // Until it's won, the sandwich lies too low to reach this.
   (x, y) = (basket.x.to_int_clamped(), basket.y.to_int_clamped())
   expect coverage(patch(tab, x - 25, y + 72, 50, 10), [:yellow]) > 70
+}
+
+test "a noodle is drawn plain until sitting has made it thick enough to take a blow"
+    with Seeds = FixedSeed { seed: 1 } {
+  set_time_limit(3m)
+  var watched = watch([:down], 1.75)
+  expect plain_rings(watched) == [4, 5, 6, 7]
+
+  // A blast lays down rings of 18.4 to 21.6, sitting adds 2.6 a second, and 25 is enough.
+  watched.release(:down)
+  watched.press(:s)
+  watched.play(1.25)
+  expect plain_rings(watched) == [4, 5, 6, 7]
+  watched.play(1.75)
+  expect plain_rings(watched) == []
+}
+
+// Which of pink's rings, from 4 to 7, are solid ink but for the grain. Others have a highlight.
+fn plain_rings(watched: Watched) -> List<Int> {
+  joints = watched.twin.race.climbers.pink.chimney.spine()
+  [4, 5, 6, 7].filter(i => {
+    inside = [4.0, 5.0, 6.0, 7.0, 8.0, 9.0].flat_map(
+      up => within_outline(row(watched.tab, joints[i], up, 50.0))
+    )
+    10 * coverage(inside, [:pink]) > 9 * inside.size
+  })
+}
+
+fn within_outline(pixels: [List<Ink>]) -> List<List<Ink>> {
+  first = pixels.find_where(found => found.has(:pink)) else panic("there's no chimney here")
+  last = pixels.find_last_where(found => found.has(:pink)) else first
+  pixels[first..=last]
 }

@@ -16,6 +16,7 @@ pub fn draw_chimney(press: Press, chimney: Chimney) {
   press.fill(strip(chimney, joints, -0.7, -0.35), inks.player(side, own: 5))
   press.overprint(strip(chimney, joints, 0.35, 1.0), inks.player(side.rival(), own: 4))
   press.stroke(seams(chimney, joints), width: 1.6)
+  press.fill(noodle(chimney, joints), inks.player(side))
   press.stroke(outline)
   press.fill(studs(chimney, joints), inks.yellow)
   draw_cracks(press, chimney, joints)
@@ -44,6 +45,21 @@ fn edge(chimney: Chimney, joints: [Joint], across: F64) -> List<Vector> {
   }
 
   points
+}
+
+// The rings that a falling neighbor would break are plain, with no seams or shading.
+fn noodle(chimney: Chimney, joints: [Joint]) -> Path2D {
+  (left, right) = (edge(chimney, joints, -1.0), edge(chimney, joints, 1.0))
+  path = Path2D()
+  for i, ring in chimney.rings {
+    if not ring.is_noodle() { continue }
+
+    // Each edge has two points for this ring, and then the first of the next.
+    (low, high) = (2 * i, min(2 * i + 3, left.size))
+    path.add_path(shapes.polygon(left[low..high] + right[low..high].reversed()))
+  }
+
+  path
 }
 
 fn seams(chimney: Chimney, joints: [Joint]) -> Path2D {
