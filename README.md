@@ -2,7 +2,8 @@
 
 Two crabs ride two black smokers up to a sandwich. Both chimneys share one hot spring, so the way to
 attack is to help: sit on your vent, and your rival gets far too much growth. It's for two people at
-one keyboard or touch screen, or for one against the computer. A race takes up to a minute or so.
+one keyboard or touch screen, or for one against the computer. A race takes a minute or so, and a
+match is three to five races, across four springs.
 
     stet run --watch    # serves it at http://127.0.0.1:8080
     stet test           # the page's tests need Chromium
@@ -18,8 +19,7 @@ It's written in Stet, whose pages are experimental. It has only been tried in Ch
 | Blue | ←, → | ↓ |
 
 The pads on the screen do the same, and Escape pauses. A key stays held through a pause, unless you
-leave the window. Against the computer you're pink, with either set of keys, and it plays better
-once you're ahead on lunches.
+leave the window. Against the computer you're pink, with either set of keys.
 
 - **Ride your chimney up to the dashed line.** When it leans one way, shuffle the other. From 24 cm
   of lean an arrow shows which way, unless you're seated. Yellow cracks mean that it's about to go,
@@ -34,7 +34,7 @@ once you're ahead on lunches.
   bend it too far. Nothing breaks under a crab that has been back for less than half a second.
 - **Rings with gold studs** are stout, and stop a crack from running further down.
 - **Rubble** cements into the footing of any vent near it, whoever dropped it. A heap never raises a
-  vent, and the chimneys always show in front of it. A rematch is on a fresh seabed.
+  vent, and the chimneys always show in front of it.
 - **Being fired can win.** The stored water goes up the fired crab's chimney, since its rival chose
   to stay seated. If that takes the chimney past the line, the crab wins as it lands.
 - **A crab that lands on a failing noodle** may be thrown again after its half second, or win while
@@ -43,6 +43,34 @@ once you're ahead on lunches.
 - **Pink wins an exact dead heat.**
 - **From the win until the next race,** both panels keep the heights of the winning moment, though
   the chimneys may still fall.
+
+### The match
+
+- **The first crab to three lunches wins.** The first race is at Home, and so is the demo.
+- **The loser of a race picks the next spring,** from the three that weren't just raced. Against the
+  computer, you always pick. Tap one, or use Tab and Enter. No shuffle or sit key starts a race.
+- **Each race starts afresh,** and its spring is named in the countdown and the pause menu.
+- **The match ends** with its score, and each race's spring and winner. "New match" starts at Home,
+  nil all, with the same opponent.
+- **The computer is Dozy, Fair or Sharp,** as you choose. Its panel says which, and that lasts the
+  match, whatever the score. It has the same three keys as you, and knows only what the screen shows
+  and what a practiced player would.
+
+### The springs
+
+Each has its own look and its own heckles, and none starts either crab with an advantage.
+
+- **Home** has its vents 2.6 m apart, its line at 4.7 m, a bare seabed and steady water. The others
+  differ from it only as follows.
+- **The Narrows** has its vents 2.0 m apart. Rubble still reaches a footing from 1.5 m. The bulge
+  never hides a crab or a chimney's lip.
+- **The Ruins** has its line at 6.2 m, and the picture draws back to show it. Old rubble, in neither
+  player's color, lies there from the start. It's mirrored, so the footings are equal, and it obeys
+  every rule of rubble.
+- **The Hiccup** gives twice the water in the last two seconds of every ten, by the race's clock.
+  The picture warns for the second before, and shows the surge. Two open vents then both lay down
+  noodles, and beside a sitter the open one gets it all. The seabed holds the usual amount, so a
+  surge fills it twice as fast, and it fires the first sitter as soon as it's full or over.
 
 ## The rules that it keeps
 
