@@ -3,7 +3,7 @@ import icons { Icon }
 import ./play/controls { Hold, Key, Move }
 import ./play/game { is_computer }
 import ./rules/crab { Order }
-import ./rules/race { Race, lunch_height }
+import ./rules/race { Race }
 import ./rules/side { Side }
 import ./rules/spring
 import ./session
@@ -68,7 +68,7 @@ fn asks_for(order: Order, move: Move) -> Bool {
 }
 
 fn progress(race: Race, side: Side) -> Text {
-  "{meters(race.official_height(side))} of {meters(lunch_height)} m"
+  "{meters(race.official_height(side))} of {meters(race.venue.lunch_height)} m"
 }
 
 // This rounds down, so that it never shows the height of lunch too soon.

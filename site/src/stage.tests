@@ -11,6 +11,7 @@ import ./rules/crab { Shuffle }
 import ./rules/debris { Debris }
 import ./rules/side { Side }
 import ./rules/vector { Vector }
+import ./rules/venue { Venue }
 import ./seeds { Seeds }
 
 with test_tabs
@@ -114,7 +115,9 @@ fn yellowed_rings(tab: BrowserTab, side: Side, rings: [Int]) -> List<Int> {
   rings.filter(ring => {
     across = List.filled_by(11, i => (2 * i - 10, 7))
     upward = List.filled_by(5, i => (0, 2 + i))
-    (across + upward).any(((x, y)) => inks_at(tab, side.vent_x + x, 12 * ring + y).has(:yellow))
+    (across + upward).any(
+      ((x, y)) => inks_at(tab, Venue.home.vent_x(side) + x, 12 * ring + y).has(:yellow)
+    )
   })
 }
 
@@ -177,7 +180,10 @@ test "the water is streaked in a gust, and not before it" {
 
 // The inks on a hundred pixels that are spread over the water above a young chimney's crab.
 fn plume(tab: BrowserTab, side: Side) -> List<List<Ink>> {
-  List.filled_by(100, i => inks_at(tab, side.vent_x - 32 + 7 * (i % 10), 150 + 5 * (i / 10)))
+  List.filled_by(
+    100,
+    i => inks_at(tab, Venue.home.vent_x(side) - 32 + 7 * (i % 10), 150 + 5 * (i / 10)),
+  )
 }
 
 fn coverage(pixels: [List<Ink>], wanted: [Ink]) -> Int {
@@ -231,7 +237,9 @@ test "each crab is drawn on its vent in its own ink, and only the first sitter i
   expect patch(tab, 105, 50, 50, 8).count(found => found == [:blue]) > 50
 
   // The beam has some yellow of its own.
-  yellow = Side.all.map(side => coverage(patch(tab, side.vent_x - 65, 108, 130, 28), [:yellow]))
+  yellow = Side.all.map(side => coverage(patch(tab, Venue.home.vent_x(side) - 65, 108, 130, 28), [
+    :yellow,
+  ]))
   expect yellow[1] > yellow[0] + 15
 }
 

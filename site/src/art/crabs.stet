@@ -2,7 +2,7 @@
 import browser
 import math { pi, tau }
 import ../rules/crab { Crab }
-import ../rules/race { Lunch, Race, lunch_height }
+import ../rules/race { Lunch, Race }
 import ../rules/side { Side }
 import ../rules/spring
 import ../rules/vector { Vector }
@@ -49,7 +49,7 @@ fn riding(race: Race, side: Side) -> Placement {
   if race.spring.seats.has(side) {
     dread = if race.spring.seats == :both(side) { race.spring.fullness() } else { 0.0 }
     rattle = Vector((70.0 * race.time).sin(), 1.0 + (53.0 * race.time).sin()) * (4.0 * dread)
-    gaze = Vector(-F64(side.vent_x).sign(), -0.6)
+    gaze = Vector(-side.outward, -0.6)
     pose = Pose {
       face: if dread > 0.2 { :alarmed } else { :smug },
       is_sitting: true,
@@ -87,7 +87,7 @@ fn flailing(time: F64) -> Pose {
 
 fn corked(race: Race, crab: Crab) -> Placement {
   progress = crab.flight_progress()
-  rise = lunch_height + 130.0 - (crab.takeoff.y + crab.landing.y) / 2.0
+  rise = race.venue.lunch_height + 130.0 - (crab.takeoff.y + crab.landing.y) / 2.0
   somersault(
     arc(crab.takeoff, crab.landing, rise, progress),
     3.0 * tau * progress,
@@ -98,9 +98,9 @@ fn corked(race: Race, crab: Crab) -> Placement {
 fn tumbling(race: Race, crab: Crab, side: Side) -> Placement {
   progress = crab.flight_progress()
   away = if crab.pratfall == :clobbered {
-    F64(side.vent_x)
+    side.outward
   } else {
-    crab.takeoff.x - F64(side.vent_x)
+    crab.takeoff.x - F64(race.venue.vent_x(side))
   }
 
   x = crab.takeoff.x + 70.0.copysign(away)

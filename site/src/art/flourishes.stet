@@ -24,7 +24,7 @@ pub fn draw_smoke(press: Press, smoke: Smoke) {
 // A bang goes on the outer side of its chimney, to leave the accident in view.
 pub fn draw_bang(press: Press, bang: Bang) {
   size = min(1.0, 0.5 + 8.0 * bang.age) * min(1.0, 8.0 * (bang_seconds - bang.age))
-  outward = F64(bang.side.vent_x).sign()
+  outward = bang.side.outward
   x = outward * min(outward * bang.at.x + 105.0, press.corner.x - 75.0)
   press.placed(
     Vector(x, bang.at.y + 40.0),

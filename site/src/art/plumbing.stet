@@ -1,73 +1,72 @@
 // A cutaway of the spring, which shows where its water is going: up a pipe, or into the bulge.
 import browser
 import math { pi }
-import ../rules/seabed { Seabed }
+import ../rules/race { Race }
 import ../rules/side { Side }
-import ../rules/spring { Spring }
 import ../rules/vector { Vector }
 import ./inks { Tint }
 import ./press { Press }
 import ./shapes
 
 const chamber = Vector(0.0, -92.0)
-const bulge_reach = 115.0
 const bulge_rise = 120.0
 
-pub fn draw(press: Press, spring: Spring, time: F64) {
-  swell = spring.fullness()
+// The bulge stops this far short of each vent.
+const bulge_margin = 15.0
+
+pub fn draw(press: Press, race: Race) {
+  swell = race.spring.fullness()
   press.fill(shapes.oval(chamber, 105.0 + 70.0 * swell, 52.0 + 20.0 * swell), Tint {
     pink: 10,
     blue: 5,
   })
 
   press.stroke(Path2D("M0-100C-12-125 10-135 0-160"), tint: inks.orange, width: 30.0)
-  for side in Side.all { draw_pipe(press, side, spring.flow.of(side), time) }
+  for side in Side.all { draw_pipe(press, race, side) }
   press.fill(shapes.oval(chamber, 62.0 + 44.0 * swell, 36.0 + 24.0 * swell), inks.red)
   press.fill(shapes.oval(chamber, 52.0 + 40.0 * swell, 30.0 + 20.0 * swell), inks.orange)
   press.placed(chamber, () => draw_gauge(press, swell))
 }
 
 // The more water a pipe carries, the fatter it is, and the faster its dashes run.
-fn draw_pipe(press: Press, side: Side, flow: Int, time: F64) {
-  pipe = shapes.line(List.filled_by(17, i => along_pipe(side, F64(i) / 16.0)))
+fn draw_pipe(press: Press, race: Race, side: Side) {
+  (flow, vent_x) = (race.spring.flow.of(side), F64(race.venue.vent_x(side)))
+  pipe = shapes.line(List.filled_by(17, i => along_pipe(vent_x, F64(i) / 16.0)))
   rush = F64(min(flow, 3))
   press.stroke(pipe, tint: inks.player(side), width: 18.0 + 10.0 * rush)
   press.stroke(pipe, tint: if flow == 0 { inks.dark } else { inks.yellow }, width: 6.0 + 9.0 * rush)
   if flow == 0 { return }
   for dash in 0..6 {
-    share = (F64(dash) / 6.0 + 0.35 * rush * rush * time).floor_mod(1.0) * 0.95
+    share = (F64(dash) / 6.0 + 0.35 * rush * rush * race.time).floor_mod(1.0) * 0.95
     press.stroke(
-      shapes.line([along_pipe(side, share), along_pipe(side, share + 0.05)]),
+      shapes.line([along_pipe(vent_x, share), along_pipe(vent_x, share + 0.05)]),
       tint: inks.red,
       width: 2.0 + 3.0 * rush,
     )
   }
 }
 
-fn along_pipe(side: Side, share: F64) -> Vector {
-  vent = Vector(F64(side.vent_x), -12.0)
+fn along_pipe(vent_x: F64, share: F64) -> Vector {
+  vent = Vector(vent_x, -12.0)
   elbow = Vector(vent.x * 1.05, chamber.y - 8.0)
   shapes.along_curve(chamber, elbow, vent, share)
 }
 
 // The bulge is drawn in front of the rubble and swells past it, so that no heap can hide it.
-pub fn draw_bulge(press: Press, spring: Spring, seabed: Seabed, time: F64) {
-  if spring.pressure == 0 { return }
-  swell = spring.fullness()
-  height = swell * (bulge_rise + seabed.height_at(0.0) / 2.0 + 4.0 * (45.0 * time).sin())
-  press.outlined(dome(height, 1.0), Tint { pink: 6, blue: 8, yellow: 3 })
-  press.fill(dome(height - 16.0, 0.85), inks.red)
-  press.fill(dome(height - 36.0, 0.66), inks.orange)
-  press.fill(dome(height - 62.0, 0.45), inks.yellow)
+pub fn draw_bulge(press: Press, race: Race) {
+  if race.spring.pressure == 0 { return }
+  (swell, reach) = (race.spring.fullness(), F64(race.venue.vent_offset) - bulge_margin)
+  height = swell * (bulge_rise + race.seabed.height_at(0.0) / 2.0 + 4.0 * (45.0 * race.time).sin())
+  press.outlined(dome(height, reach), Tint { pink: 6, blue: 8, yellow: 3 })
+  press.fill(dome(height - 16.0, 0.85 * reach), inks.red)
+  press.fill(dome(height - 36.0, 0.66 * reach), inks.orange)
+  press.fill(dome(height - 62.0, 0.45 * reach), inks.yellow)
 }
 
-fn dome(height: F64, breadth: F64) -> Path2D {
+fn dome(height: F64, reach: F64) -> Path2D {
   shapes.line(List.filled_by(25, i => {
     across = F64(i) / 12.0 - 1.0
-    Vector(
-      across * bulge_reach * breadth,
-      max(0.0, height) * (across * pi / 2.0).cos().abs().pow(0.8),
-    )
+    Vector(across * reach, max(0.0, height) * (across * pi / 2.0).cos().abs().pow(0.8))
   }))
 }
 

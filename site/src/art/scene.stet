@@ -33,22 +33,22 @@ pub fn draw(press: Press, edit settled: RubbleLayer, game: Game, effects: Effect
 
 fn draw_setting(press: Press, race: Race, effects: Effects) {
   sea.draw_water(press, effects.time)
-  submarine.draw_beam(press, race.time)
+  submarine.draw_beam(press, race)
   sea.draw_fish(press, effects)
   sea.draw_snow(press, effects, race.current())
   flourishes.draw_smoke(press, effects.smoke)
-  signs.draw_lunch_line(press)
+  signs.draw_lunch_line(press, race.venue.lunch_height)
   submarine.draw_rope(press, race)
-  submarine.draw_hull(press, race.time)
+  submarine.draw_hull(press, race)
   sea.draw_bedrock(press)
 }
 
 fn draw_race(press: Press, edit settled: RubbleLayer, race: Race) {
-  plumbing.draw(press, race.spring, race.time)
+  plumbing.draw(press, race)
   rubble.draw_cement(press, race.seabed)
   settled.draw(press, race.seabed)
   for side in Side.all { chimneys.draw_chimney(press, race.climbers.of(side).chimney) }
-  plumbing.draw_bulge(press, race.spring, race.seabed, race.time)
+  plumbing.draw_bulge(press, race)
   rubble.draw_debris(press, race.debris)
   for side in Side.all { crabs.draw(press, race, side) }
   submarine.draw_basket(press, race, not Side.all.any(side => crabs.is_dining(race, side)))

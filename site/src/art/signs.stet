@@ -1,6 +1,6 @@
 // The marks that help a player to judge things: the finish line, and advice over each crab.
 import browser
-import ../rules/race { Race, lunch_height }
+import ../rules/race { Race }
 import ../rules/side { Side }
 import ../rules/vector { Vector }
 import ./inks
@@ -11,7 +11,7 @@ import ./shapes
 // From this much lean, an arrow points the way to shuffle.
 const worrying_lean = 24.0
 
-pub fn draw_lunch_line(press: Press) {
+pub fn draw_lunch_line(press: Press, lunch_height: F64) {
   for hand in [-1.0, 1.0] {
     for dash in 0..8 {
       x = hand * (60.0 + 21.0 * F64(dash))

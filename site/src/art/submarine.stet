@@ -1,6 +1,6 @@
 // The submarine, its dangling basket, and the sandwich.
 import browser
-import ../rules/race { Race, lunch_height }
+import ../rules/race { Race }
 import ../rules/vector { Vector }
 import ./inks { Tint }
 import ./press { Press }
@@ -15,17 +15,19 @@ fn rope_length(race: Race) -> F64 {
   92.0 + 56.0 * (1.0 - (-4.0 * laden).exp() * (9.0 * laden).cos())
 }
 
-fn hull_at(time: F64) -> Vector { Vector(0.0, lunch_height + 132.0 + 3.0 * (1.3 * time).sin()) }
+fn hull_at(race: Race) -> Vector {
+  Vector(0.0, race.venue.lunch_height + 132.0 + 3.0 * (1.3 * race.time).sin())
+}
 
 fn swing(race: Race) -> F64 { -0.16 * race.current() + 0.04 * (2.1 * race.time).sin() }
 
 // The middle of the basket's rim.
 pub fn basket_at(race: Race) -> Vector {
-  hull_at(race.time) - Vector(0.0, 30.0) - Vector.along(swing(race)) * rope_length(race)
+  hull_at(race) - Vector(0.0, 30.0) - Vector.along(swing(race)) * rope_length(race)
 }
 
-pub fn draw_beam(press: Press, time: F64) {
-  lamp = hull_at(time)
+pub fn draw_beam(press: Press, race: Race) {
+  lamp = hull_at(race)
   beam = shapes.polygon([
     lamp + Vector(20.0, 0.0),
     Vector(330.0, 0.0),
@@ -37,13 +39,13 @@ pub fn draw_beam(press: Press, time: F64) {
   press.overprint(beam, Tint { yellow: 1 })
 }
 
-pub fn draw_hull(press: Press, time: F64) {
-  press.placed(hull_at(time), tilt: 0.025 * time.sin(), () => {
+pub fn draw_hull(press: Press, race: Race) {
+  press.placed(hull_at(race), tilt: 0.025 * race.time.sin(), () => {
     press.tube(Path2D("M14 36V48H26"), inks.yellow, 4.0)
     press.outlined(shapes.box(Vector(-26.0, 20.0), Vector(24.0, 41.0), rounding: 7.0), inks.orange)
     press.outlined(Path2D("M-78 0L-104 32H-116L-110 0L-116-32H-104Z"), inks.red)
     press.outlined(
-      shapes.oval(Vector(-123.0, 0.0), 4.0, 5.0 + 16.0 * (9.0 * time).sin().abs()),
+      shapes.oval(Vector(-123.0, 0.0), 4.0, 5.0 + 16.0 * (9.0 * race.time).sin().abs()),
       inks.paper,
     )
 

@@ -17,7 +17,7 @@ const letter_size = 17.0
 const line_spacing = 27.0
 
 pub fn draw_clump(press: Press, side: Side, hecklers: Hecklers, time: F64, current: F64) {
-  outward = F64(side.vent_x).sign()
+  outward = side.outward
   is_jeering = hecklers.remark()?.side == side
   for i, (offset, height) in clump {
     phase = 1.7 * F64(i) + outward
@@ -58,7 +58,7 @@ fn draw_head(press: Press, gape: F64 = 1.0) {
 pub fn draw_bubble(press: Press, hecklers: Hecklers) {
   remark = hecklers.remark() else return
   if press.corner.x < least_reach_for_bubbles { return }
-  outward = F64(remark.side.vent_x).sign()
+  outward = remark.side.outward
   size = min(1.0, 0.4 + 6.0 * hecklers.seconds_since_remark)
   at = Vector(outward * (clump_distance(press) - 22.0), 182.0)
   press.placed(

@@ -1,6 +1,6 @@
 // What the tube worms shout, and when.
 import ../rules/event { Event }
-import ../rules/race { Race, lunch_height }
+import ../rules/race { Race }
 import ../rules/side { Side }
 
 pub const remark_seconds = 2.8
@@ -74,7 +74,7 @@ fn Hecklers.make_small_talk(edit self, race: Race) {
     Side.blue
   }
 
-  if race.climbers.of(leader).height() > 0.8 * lunch_height {
+  if race.climbers.of(leader).height() > 0.8 * race.venue.lunch_height {
     @say(:nearly, leader)
   } else {
     @say(if race.current().abs() > 0.5 { :gust } else { :lull }, leader.rival())

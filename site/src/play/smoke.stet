@@ -22,7 +22,7 @@ pub type Smoke {
 pub fn Smoke.new() -> Smoke { Smoke { rng: random.new(0) } }
 
 pub fn Smoke.advance(edit self, seconds: F64, race: Race) {
-  for edit puff in @puffs { puff.drift(seconds, race.current()) }
+  for edit puff in @puffs { puff.drift(seconds, race) }
   @puffs.retain(puff => puff.age < lifetime)
   for side in Side.all { @emit(side, seconds, race) }
 }
@@ -36,14 +36,14 @@ fn Smoke.emit(edit self, side: Side, seconds: F64, race: Race) {
     var puff = Puff { side, at: top.at, velocity, size: 0.65 + 0.7 * @rng.float() }
 
     // In a long frame, the earlier puffs have had time to rise.
-    puff.drift(seconds * @rng.float(), race.current())
+    puff.drift(seconds * @rng.float(), race)
     @puffs.push(puff)
   }
 }
 
 // The plumes draw together as they rise, so that their inks overprint.
-fn Puff.drift(edit self, seconds: F64, current: F64) {
-  water = Vector(85.0 * current - 0.3 * F64(@side.vent_x), buoyancy)
+fn Puff.drift(edit self, seconds: F64, race: Race) {
+  water = Vector(85.0 * race.current() - 0.3 * F64(race.venue.vent_x(@side)), buoyancy)
   @velocity = @velocity.toward(water, min(1.0, 1.1 * seconds))
   @at += @velocity * seconds
   @age += seconds

@@ -2,7 +2,7 @@
 // the race now and then, and acts a moment later.
 import random { Rng }
 import ./crab { Order, Shuffle }
-import ./race { Race, lunch_height }
+import ./race { Race }
 import ./side { Side }
 
 const seconds_between_glances = 0.16
@@ -63,5 +63,5 @@ fn shuffle_against(lean: F64) -> Shuffle {
 
 fn Bot.dares_to_sit(self, race: Race) -> Bool {
   if race.spring.seats == :both(@side) { return race.spring.fullness() < 0.2 + @mood.nerve }
-  lunch_height - race.climbers.of(@side.rival()).height() > 150.0 - 110.0 * @mood.nerve
+  race.venue.lunch_height - race.climbers.of(@side.rival()).height() > 150.0 - 110.0 * @mood.nerve
 }

@@ -72,6 +72,16 @@ test "races between sharp bots are full of slapstick, and take 35 to 70 seconds 
   expect 35.0 <= races.sum(ended => ended.seconds) / 200.0 <= 70.0
 }
 
+// These are the figures from before there were other springs.
+test "two sharp bots have the races at Home that they always had" {
+  set_time_limit(5m)
+  races = List.filled_by(200, seed => outcome(:pink, :computer(:sharp), :computer(:sharp), seed))
+  expect races.count(ended => ended.winner == :pink) == 107
+  expect races.count(ended => ended.events.any(event => event is :snapped(_, _))) == 200
+  expect races.count(ended => ended.events.any(event => event is :clobbered(_, _))) == 134
+  expect races.sum(ended => ended.seconds).is_near(7743.542, 0.001)
+}
+
 test "two idle crabs finish within three minutes" {
   set_time_limit(5m)
   for seed in 0..200 { expect outcome(:pink, :idle, :idle, seed).seconds <= 180.0 }

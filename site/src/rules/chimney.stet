@@ -4,6 +4,7 @@ import ./side { Side }
 import ./spring
 import ./ticks
 import ./vector { Vector }
+import ./venue { Venue }
 
 pub const ring_length = 12.0
 
@@ -43,12 +44,18 @@ pub data Joint { at: Vector, tilt: F64 }
 // What pushes a chimney to the right. `twist` acts at its top, and `drag` on every ring.
 pub data Load { twist: F64 = 0.0, drag: F64 = 0.0, top_weight: F64 = 0.0 }
 
-pub type Chimney { pub readonly side: Side, pub readonly rings: List<Ring>, footing: F64 = 0.0 }
+pub type Chimney {
+  pub readonly side: Side,
+  pub readonly vent_x: Int,
+  pub readonly rings: List<Ring>,
+  footing: F64 = 0.0,
+}
   claim @rings.size >= 1
 
-pub fn Chimney.new(side: Side) -> Chimney {
+pub fn Chimney.new(side: Side, venue: Venue) -> Chimney {
   Chimney {
     side,
+    vent_x: venue.vent_x(side),
     rings: List.filled_by(3, i => Ring { width: skirt_width(0.0, i), length: ring_length }),
   }
 }
@@ -116,7 +123,7 @@ fn Ring.widen(edit self, limit: F64, per_second: F64) {
 
 // The bottom of each ring, and then the top of the chimney.
 pub fn Chimney.spine(self) -> List<Joint> {
-  var at = Vector(F64(@side.vent_x), 0.0), lean = 0.0, ripple = 0.0
+  var at = Vector(F64(@vent_x), 0.0), lean = 0.0, ripple = 0.0
   var joints = List<Joint>()
   for ring in @rings {
     // A ring that's still growing counts in part, so that the top never jumps.

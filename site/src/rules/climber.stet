@@ -5,6 +5,7 @@ import ./crab { Crab, Order }
 import ./debris { Debris }
 import ./event { Event }
 import ./side { Side }
+import ./venue { Venue }
 
 const crab_weight = 6.0
 
@@ -18,12 +19,14 @@ const updraft = 0.2
 
 pub data Climber { chimney: Chimney, crab: Crab }
 
-pub fn Climber.new(side: Side) -> Climber { Climber { chimney: Chimney(side), crab: Crab() } }
+pub fn Climber.new(side: Side, venue: Venue) -> Climber {
+  Climber { chimney: Chimney(side, venue), crab: Crab() }
+}
 
 pub fn Climber.height(self) -> F64 { @chimney.top().at.y }
 
 // How far the top of the chimney is to the right of its vent.
-pub fn Climber.lean(self) -> F64 { @chimney.top().at.x - F64(@chimney.side.vent_x) }
+pub fn Climber.lean(self) -> F64 { @chimney.top().at.x - F64(@chimney.vent_x) }
 
 pub fn Climber.shuffle(edit self, order: Order, is_seated: Bool) {
   @crab.advance(order.shuffle, is_seated, @chimney.top())
@@ -33,7 +36,7 @@ pub fn Climber.sway(edit self, current: F64) {
   claim identical(@crab, old @crab) and @chimney.is_as_long_as(old @chimney)
 
   if @crab.is_clinging() and @chimney.failing_ring() is not none { return }
-  drag = (current - updraft.copysign(F64(@chimney.side.vent_x))) * current_drag
+  drag = (current - updraft * @chimney.side.outward) * current_drag
   riding = Load { drag, twist: @crab.offset * crab_twist, top_weight: crab_weight }
   @chimney.sway(if @crab.is_riding() and not @crab.has_left { riding } else { Load { drag } })
 }
@@ -71,7 +74,7 @@ pub fn Climber.take_blows(edit self, edit debris: Debris, edit rng: Rng, edit ev
   if @crab.throw(:clobbered, top) { events.push(:clobbered(side, top.at)) }
 
   ring = struck else return
-  @chimney.jolt(crash_force.copysign(F64(side.vent_x)))
+  @chimney.jolt(crash_force * side.outward)
   if ring > 0 and @chimney.rings[ring].is_noodle() and not @crab.is_clinging() {
     @collapse(ring, edit debris, edit rng, edit events)
   }

@@ -4,7 +4,7 @@ import ./ticks
 
 // A blue chimney of ten rings, which `flow` laid down and sitting has only just made this wide.
 fn thickened_to(width: F64, flow: Int = 1) -> Climber {
-  var climber = Climber(:blue)
+  var climber = Climber(:blue, :home)
   while climber.chimney.rings.size < 10 { climber.chimney.feed(flow, 0.0) }
   while climber.chimney.rings[5].width < width { climber.chimney.feed(0, 0.0) }
   climber
@@ -38,7 +38,7 @@ test "wherever a trunk hits, it knocks the crab off, and breaks only what a blas
   lump: i8,
   ring: GrownRing,
 ) {
-  var climber = Climber(:blue)
+  var climber = Climber(:blue, :home)
   while climber.chimney.rings.size < 30 { climber.chimney.feed(flow, F64(lump) / 128.0) }
   climber.take_a_trunk(ring: ring)
   expect not climber.crab.is_riding()

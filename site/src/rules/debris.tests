@@ -2,7 +2,7 @@ import random
 
 // A chimney with this many rings, which has been pushed sideways for a moment.
 fn leaning(side: Side, rings: Int, twist: F64) -> Chimney {
-  var grown = Chimney(side)
+  var grown = Chimney(side, :home)
   while grown.rings.size < rings { grown.feed(1, 0.0) }
   for _ in 0..20 { grown.sway(chimney.Load { twist }) }
   grown
@@ -11,7 +11,7 @@ fn leaning(side: Side, rings: Int, twist: F64) -> Chimney {
 // Fells a pink chimney beside a blue one. Returns the seabed, and the blue rings that were hit.
 fn fell_pink(edit pink: Chimney, index: Int, seed: Int) -> (Seabed, List<Int>) {
   blue = leaning(:blue, 30, 0.0)
-  var debris = Debris {}, ground = Seabed(), rng = random.new(seed), hits = List<Int>()
+  var debris = Debris {}, ground = Seabed(:home), rng = random.new(seed), hits = List<Int>()
   debris.fell(edit pink, index, edit rng)
   for _ in 0..4 * ticks.per_second {
     for piece in debris.fall(ground, edit rng) { ground.settle(piece) }
@@ -49,7 +49,7 @@ test "a short chimney can't reach its neighbor" {
 test "a dropped rock lies on top of whatever heap is below it, as it fell" (x: seabed.Place) {
   // Seven rocks make a heap of 32, and a rock falls less than 3 in its last tick.
   (heaped, height) = each((0, 0), (7, 32), (21, 96))
-  var ground = Seabed(), rng = random.new(1), landed = List<Rubble>()
+  var ground = Seabed(:home), rng = random.new(1), landed = List<Rubble>()
   for _ in 0..heaped {
     ground.settle(Rubble { side: :pink, x, y: 0, width: 30, degrees: 0 })
   }

@@ -11,23 +11,25 @@ import ./side { Both, Side }
 import ./spring { Spring, burst_pressure, supply }
 import ./ticks
 import ./vector { Vector }
-
-// From this high, a crab can jump into the basket.
-pub const lunch_height = 470.0
+import ./venue { Venue }
 
 // Who got the sandwich, when, where they jumped from, and how high both chimneys were then.
 pub data Lunch { winner: Side, time: F64, takeoff: Vector, heights: Both<F64> }
 
 pub type Race {
+  pub readonly venue: Venue,
   pub readonly spring: Spring = Spring(),
-  pub readonly seabed: Seabed = Seabed(),
+  pub readonly seabed: Seabed,
   pub readonly debris: Debris = Debris {},
-  pub readonly climbers: Both<Climber> = Both { pink: Climber(:pink), blue: Climber(:blue) },
+  pub readonly climbers: Both<Climber>,
   pub readonly lunch: Lunch? = none,
   pub readonly time: F64 = 0.0,
   weather: Current,
   rng: Rng,
 }
+  // The chimneys and their footings are on this spring's vents.
+  claim @seabed.venue == @venue
+  claim every side: Side { @climbers.of(side).chimney.vent_x == @venue.vent_x(side) }
   // Only a crab that's on its chimney can be plugging it.
   claim every side: Side {
     if @spring.seats.has(side) { @climbers.of(side).crab.is_riding() }
@@ -41,10 +43,11 @@ pub type Race {
     }
   }
 
-pub fn Race.new(seed: Int) -> Race {
+pub fn Race.new(seed: Int, venue: Venue = :home) -> Race {
   var rng = random.new(seed)
   weather = Current { phase: rng.float() * tau }
-  Race { weather, rng }
+  climbers = Both { pink: Climber(:pink, venue), blue: Climber(:blue, venue) }
+  Race { venue, seabed: Seabed(venue), climbers, weather, rng }
 }
 
 pub fn Race.current(self) -> F64 { @weather.strength(@time) }
@@ -72,7 +75,7 @@ spec fn Race.may_be_seated(self, side: Side) -> Bool {
 
 // The claims keep their own copy of `can_reach_lunch`, so that a slip there can't change them too.
 spec fn Race.is_at_the_line(self, side: Side) -> Bool {
-  @is_riding(side) and @climbers.of(side).height() >= lunch_height
+  @is_riding(side) and @climbers.of(side).height() >= @venue.lunch_height
 }
 
 // Plays one tick. If both crabs sit down during it, `quicker` says whose key was pressed first.
@@ -80,6 +83,7 @@ pub fn Race.advance(edit self, orders: Both<Order>, quicker: Side) -> List<Event
   // Times are claimed by the race's clock, so that changing a constant can't change a rule.
   spec half_second = ticks.per_second / 2
   claim identical(@time, old @time + 0.5 / F64(half_second))
+  claim @venue == old @venue
 
   // Flow that's denied to one vent reaches the other, or builds as pressure.
   claim @spring.flow.pink + @spring.flow.blue + @spring.pressure == old @spring.pressure + supply
@@ -283,7 +287,7 @@ fn Race.suffer(edit self, side: Side, edit events: List<Event>) {
 
 // A crab that flies past the basket is going too fast to grab anything.
 fn Race.can_reach_lunch(self, side: Side) -> Bool {
-  @climbers.of(side).crab.is_riding() and @climbers.of(side).height() >= lunch_height
+  @climbers.of(side).crab.is_riding() and @climbers.of(side).height() >= @venue.lunch_height
 }
 
 fn Race.first_to_lunch(self) -> Side? {

@@ -342,3 +342,11 @@ test "whatever is pressed after a win, the winner isn't thrown, and can't tip it
     }
   }
 }
+
+test "each chimney stands upright on its own spring's vent" {
+  (venue, offset) = each((Venue.home, 130.0), (Venue.narrows, 100.0))
+  race = Race(1, venue: venue)
+  expect race.climbers.pink.chimney.top().at == Vector(-offset, 36.0)
+  expect race.climbers.blue.chimney.top().at == Vector(offset, 36.0)
+  expect Side.all.all(side => race.climbers.of(side).lean() == 0.0)
+}

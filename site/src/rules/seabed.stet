@@ -1,6 +1,7 @@
 // The seabed, and the rubble that has landed on it. Rubble can be added, but nothing can move it or
 // take it away. Here and everywhere, x is 0 between the vents, and y rises from the bare seabed.
 import ./side { Both, Side }
+import ./venue { Venue }
 
 pub const edge = 800
 pub type Place = Int where -edge <= it <= edge
@@ -16,25 +17,33 @@ const depth_per_unit_height = 14.0
 // `side` says whose chimney it came from, and so which ink it's drawn in.
 pub data Rubble { side: Side, x: Place, y: Int, width: Int, degrees: Int }
 
-fn Rubble.support(self, side: Side) -> Int { max(0, footing_reach - (@x - side.vent_x).abs()) }
+fn Rubble.support(self, venue: Venue, side: Side) -> Int {
+  max(0, footing_reach - (@x - venue.vent_x(side)).abs())
+}
 
 pub type Seabed {
+  pub readonly venue: Venue,
   pub readonly rubble: List<Rubble>,
   pub readonly footings: Both<Int>,
   depths: List<Int>,
 }
-  claim @footings.pink == @rubble.sum(piece => piece.support(:pink))
-  claim @footings.blue == @rubble.sum(piece => piece.support(:blue))
+  claim @footings.pink == @rubble.sum(piece => piece.support(@venue, :pink))
+  claim @footings.blue == @rubble.sum(piece => piece.support(@venue, :blue))
   claim @depths.size == column_count
 
-pub fn Seabed.new() -> Seabed {
-  Seabed { rubble: [], footings: Both { pink: 0, blue: 0 }, depths: List.filled(column_count, 0) }
+pub fn Seabed.new(venue: Venue) -> Seabed {
+  Seabed {
+    venue,
+    rubble: [],
+    footings: Both { pink: 0, blue: 0 },
+    depths: List.filled(column_count, 0),
+  }
 }
 
 pub fn Seabed.settle(edit self, piece: Rubble) {
   claim @rubble == old @rubble + [piece]
   claim every side: Side {
-    if (piece.x - side.vent_x).abs() < footing_reach {
+    if (piece.x - @venue.vent_x(side)).abs() < footing_reach {
       @footings.of(side) > old @footings.of(side)
     } else {
       @footings.of(side) == old @footings.of(side)
@@ -42,8 +51,8 @@ pub fn Seabed.settle(edit self, piece: Rubble) {
   }
 
   heap_up(edit @depths, piece.x)
-  @footings.pink += piece.support(:pink)
-  @footings.blue += piece.support(:blue)
+  @footings.pink += piece.support(@venue, :pink)
+  @footings.blue += piece.support(@venue, :blue)
   @rubble.push(piece)
 }
 

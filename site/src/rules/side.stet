@@ -1,9 +1,9 @@
 // The two players, and a container that has one thing for each of them.
 
-// `vent_x` is how far the player's vent is from the middle of the seabed.
-pub table Side | title: Str | vent_x: Int {
-  pink         | "Pink"     | -130
-  blue         | "Blue"     | 130
+// `outward` is the direction from the middle of the seabed to the player's vent.
+pub table Side | title: Str | outward: F64 {
+  pink         | "Pink"     | -1.0
+  blue         | "Blue"     | 1.0
 }
 
 pub fn Side.rival(self) -> Side {
