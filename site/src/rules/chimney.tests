@@ -62,7 +62,7 @@ test "a footing stiffens even the rings that are too high for it to widen" {
   expect 0.0 < footed.rings[16].bend < bare.rings[16].bend
 }
 
-type Flow = Int where 0 <= it <= 8
+type Flow = Int where 0 <= it <= 10
 
 test "however it wobbles, a chimney that doesn't lean rises only by what the water adds" (
   flows: [Flow; 8],

@@ -30,7 +30,7 @@ test "a noodle takes a blow once sitting has made it 25 wide, and no sooner" {
   expect sound.chimney.rings.all(ring => ring.swing > 0.0)
 }
 
-type Flow = Int where 1 <= it <= 8
+type Flow = Int where 1 <= it <= 10
 type GrownRing = Int where 3 <= it < 30
 
 test "wherever a trunk hits, it knocks the crab off, and breaks only what a blast laid down" (

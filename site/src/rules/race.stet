@@ -11,7 +11,7 @@ import ./side { Both, Side }
 import ./spring { Spring, burst_pressure, supply }
 import ./ticks
 import ./vector { Vector }
-import ./venue { Venue }
+import ./venue { Tide, Venue }
 
 // Who got the sandwich, when, where they jumped from, and how high both chimneys were then.
 pub data Lunch { winner: Side, time: F64, takeoff: Vector, heights: Both<F64> }
@@ -23,7 +23,9 @@ pub type Race {
   pub readonly debris: Debris = Debris {},
   pub readonly climbers: Both<Climber>,
   pub readonly lunch: Lunch? = none,
+  // The race's clock, in seconds and in ticks. Surges go by the ticks, which never drift.
   pub readonly time: F64 = 0.0,
+  tick: Size = 0,
   weather: Current,
   rng: Rng,
 }
@@ -36,10 +38,11 @@ pub type Race {
   }
   // Only the winner leaves its chimney.
   claim every side: Side { @climbers.of(side).crab.has_left == (@lunch?.winner == side) }
-  // A crab's grace runs out as the pressure builds, so it can't save the crab from being fired.
+  // A crab's grace runs out as the pressure builds, so it can't save the crab from being fired,
+  // even in a surge.
   claim every side: Side {
     if @spring.seats is :both(_) {
-      supply * @climbers.of(side).crab.recovery <= max(0, supply * grace - @spring.pressure)
+      2 * supply * @climbers.of(side).crab.recovery <= max(0, 2 * supply * grace - @spring.pressure)
     }
   }
 
@@ -51,6 +54,8 @@ pub fn Race.new(seed: Int, venue: Venue = :home) -> Race {
 }
 
 pub fn Race.current(self) -> F64 { @weather.strength(@time) }
+
+pub fn Race.tide(self) -> Tide { @venue.tide(@tick) }
 
 // This is 0 until the race is won.
 pub fn Race.seconds_since_lunch(self) -> F64 { @time - (@lunch?.time else @time) }
@@ -82,11 +87,16 @@ spec fn Race.is_at_the_line(self, side: Side) -> Bool {
 pub fn Race.advance(edit self, orders: Both<Order>, quicker: Side) -> List<Event> {
   // Times are claimed by the race's clock, so that changing a constant can't change a rule.
   spec half_second = ticks.per_second / 2
-  claim identical(@time, old @time + 0.5 / F64(half_second))
+  claim identical(@time, old @time + 0.5 / F64(half_second)) and @tick == old @tick + 1
   claim @venue == old @venue
 
+  // The Hiccup gives twice the water in the last two seconds of every ten.
+  spec is_surge =
+    (old @venue) == :hiccup and ((old @tick) + 1) % (20 * half_second) >= 16 * half_second
+  spec water = if is_surge { 2 * supply } else { supply }
+
   // Flow that's denied to one vent reaches the other, or builds as pressure.
-  claim @spring.flow.pink + @spring.flow.blue + @spring.pressure == old @spring.pressure + supply
+  claim @spring.flow.pink + @spring.flow.blue + @spring.pressure == old @spring.pressure + water
 
   // A vent that's sat on gets nothing, and then an open one gets at least the whole spring.
   claim every side: Side {
@@ -94,7 +104,7 @@ pub fn Race.advance(edit self, orders: Both<Order>, quicker: Side) -> List<Event
   }
 
   claim if @spring.seats is :one(sitter) and @spring.pressure < burst_pressure {
-    @spring.flow.of(sitter.rival()) >= supply
+    @spring.flow.of(sitter.rival()) >= water
   }
 
   // Open vents share alike, and pressure drains as soon as it has a way out.
@@ -123,13 +133,14 @@ pub fn Race.advance(edit self, orders: Both<Order>, quicker: Side) -> List<Event
   // same for as long as both sit.
   claim if @spring.seats is :both(first) { first == (old @spring.seats.earliest() else quicker) }
 
-  // Every standoff begins with a flat seabed, which takes a second and a half to fill.
+  // Every standoff begins with a flat seabed, which holds a second and a half of the usual supply.
   claim if @spring.seats is :both(_) and old @spring.seats is not :both(_) {
     old @spring.pressure == 0 and burst_pressure == 3 * half_second * supply
   }
 
-  // When the seabed is full, whoever sat first is fired off, and the other keeps their seat.
-  claim if @spring.pressure == burst_pressure {
+  // When the seabed is full or over, whoever sat first is fired off, and the other keeps their
+  // seat.
+  claim if @spring.pressure >= burst_pressure {
     old @spring.seats is :both(first)
       and not @climbers.of(first).crab.is_riding()
       and @climbers.of(first).crab.pratfall == :cork
@@ -176,6 +187,7 @@ pub fn Race.advance(edit self, orders: Both<Order>, quicker: Side) -> List<Event
 
   var events = List<Event>()
   @time += ticks.seconds
+  @tick += 1
   @suffer(:pink, edit events)
   @suffer(:blue, edit events)
   @change_seats(orders, quicker, edit events)
@@ -214,7 +226,7 @@ fn Race.take_seat(edit self, side: Side, edit events: List<Event>) {
 
 fn Race.move_crabs_and_water(edit self, orders: Both<Order>, edit events: List<Event>) {
   proved require @lunch is none or @spring.seats == :empty
-  claim if old @spring.seats is :both(first) and @spring.pressure == burst_pressure {
+  claim if old @spring.seats is :both(first) and @spring.pressure >= burst_pressure {
     not @climbers.of(first).crab.is_riding() and @climbers.of(first).crab.pratfall == :cork
   }
 
@@ -228,7 +240,7 @@ fn Race.move_crabs_and_water(edit self, orders: Both<Order>, edit events: List<E
 
   @climbers.pink.shuffle(orders.pink, @spring.seats.has(:pink))
   @climbers.blue.shuffle(orders.blue, @spring.seats.has(:blue))
-  fired = @spring.run() else return
+  fired = @spring.run(@tide().inflow()) else return
   top = @climbers.of(fired).chimney.top()
   _ = @climbers.of(fired).crab.throw(:cork, top)
   events.push(:corked(fired, top.at))

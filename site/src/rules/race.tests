@@ -344,9 +344,87 @@ test "whatever is pressed after a win, the winner isn't thrown, and can't tip it
 }
 
 test "each chimney stands upright on its own spring's vent" {
-  (venue, offset) = each((Venue.home, 130.0), (Venue.narrows, 100.0))
+  (venue, offset) = each((Venue.home, 130.0), (Venue.narrows, 100.0), (Venue.hiccup, 130.0))
   race = Race(1, venue: venue)
   expect race.climbers.pink.chimney.top().at == Vector(-offset, 36.0)
   expect race.climbers.blue.chimney.top().at == Vector(offset, 36.0)
   expect Side.all.all(side => race.climbers.of(side).lean() == 0.0)
+}
+
+// A race at the Hiccup, after this many ticks of both crabs standing.
+fn hiccup_after(length: Int) -> Race {
+  var race = Race(1, venue: :hiccup)
+  for _ in 0..length { _ = race.advance(Both { pink: stand, blue: stand }, :pink) }
+  race
+}
+
+fn water_at(seconds: F64) -> (Tide, Int, Int) {
+  race = hiccup_after((seconds * 120.0).round().to_int_clamped())
+  expect race.time.is_near(seconds, 0.005)
+  (race.tide(), race.spring.flow.pink, race.spring.flow.blue)
+}
+
+test water_at {
+  0.0  => (:steady, 1, 1)
+  6.99 => (:steady, 1, 1)
+  7.0  => (:gathering, 1, 1)
+  7.5  => (:gathering, 1, 1)
+  7.99 => (:gathering, 1, 1)
+  8.0  => (:surging, 2, 2)
+  8.5  => (:surging, 2, 2)
+  9.99 => (:surging, 2, 2)
+  10.0 => (:steady, 1, 1)
+  10.5 => (:steady, 1, 1)
+  17.5 => (:gathering, 1, 1)
+  18.5 => (:surging, 2, 2)
+}
+
+test "in a surge both vents lay down noodles, and a sitter's rival gets four usual shares" {
+  var race = hiccup_after(1020)
+  for side in Side.all {
+    expect race.climbers.of(side).chimney.rings.map(ring => ring.is_noodle())
+      is [.., false, true, true]
+    expect race.length(side).is_near(36.0 + 8.0 * 19.0 + 0.5 * 48.0, 0.3)
+  }
+
+  _ = race.advance(alone(:pink, sit), :pink)
+  expect race.spring.flow == Both { pink: 0, blue: 4 }
+}
+
+// When pink is fired, if both sit down at `start` and hold on.
+fn corking_time(start: F64) -> F64 {
+  var race = hiccup_after((start * 120.0).round().to_int_clamped())
+  loop {
+    if race.advance(Both { pink: sit, blue: sit }, :pink) is [:corked(:pink, _)] {
+      return race.time
+    }
+
+    expect race.spring.seats == :both(:pink)
+  }
+}
+
+test "a surge fills the seabed twice as fast" {
+  (start, fired) = each((2.0, 3.5), (7.5, 8.5), (8.25, 9.0))
+  expect corking_time(start).is_near(fired, 1.01 * ticks.seconds)
+}
+
+test "whichever tick a standoff begins on, none of the Hiccup's water is lost" {
+  var waiting = Race(1, venue: :hiccup), fullest = 0
+  for start in 0..1200 {
+    var race = copy waiting, given = 0, vented = 0, is_fired = false
+    for tick in start + 1..=start + 200 {
+      events = race.advance(Both { pink: sit, blue: sit }, :pink)
+      is_fired = is_fired or events.any(event => event is :corked(:pink, _))
+      given += if 960 <= tick < 1200 { 4 } else { 2 }
+      vented += race.spring.flow.pink + race.spring.flow.blue
+      expect vented + race.spring.pressure == given and is_fired == (given >= 360)
+      fullest = max(fullest, race.spring.pressure)
+    }
+
+    // The chimneys are kept short, so that neither snaps in the standoff.
+    _ = waiting.advance(Both { pink: stand, blue: stand }, :pink)
+    for side in Side.all { waiting.climbers.of(side).chimney.cut_to(3) }
+  }
+
+  expect fullest == 362
 }

@@ -3,10 +3,11 @@
 import ./side { Both, Side }
 import ./ticks
 
-// What the spring gives in each tick.
+// What the spring gives in each tick, and twice that in a surge.
 pub const supply = 2
+pub type Inflow = Int where it == supply or it == 2 * supply
 
-// The seabed holds a second and a half of the spring's water before it fires a crab.
+// The seabed holds a second and a half of the usual supply before it fires a crab.
 pub const burst_pressure: Int = supply * ticks.per_second * 3 / 2
 
 // The most stored water that can escape in a tick.
@@ -36,7 +37,8 @@ pub type Spring {
   // What came out of each vent in the latest tick.
   pub readonly flow: Both<Int>,
 }
-  claim 0 <= @pressure <= burst_pressure and @pressure % 2 == 0
+  // A surge can overfill the seabed in the tick that fires a crab.
+  claim 0 <= @pressure <= burst_pressure + supply and @pressure % 2 == 0
   claim if @seats is :both(_) { @pressure < burst_pressure }
   claim @flow.pink >= 0 and @flow.blue >= 0
 
@@ -66,24 +68,24 @@ pub fn Spring.stand(edit self, side: Side) {
 }
 
 // Runs the spring for a tick, and returns the crab that it fired, if any.
-pub fn Spring.run(edit self) -> Side? {
+pub fn Spring.run(edit self, inflow: Inflow) -> Side? {
   // Every drop comes out of a vent or is stored as pressure.
-  claim @flow.pink + @flow.blue + @pressure == old @pressure + supply
+  claim @flow.pink + @flow.blue + @pressure == old @pressure + inflow
   claim every side: Side { (@flow.of(side) == 0) == old @seats.has(side) }
-  claim if old @seats is :one(sitter) { @flow.of(sitter.rival()) >= supply }
+  claim if old @seats is :one(sitter) { @flow.of(sitter.rival()) >= inflow }
   claim if old @seats == :empty { @flow.pink == @flow.blue }
 
   // Pressure never lingers once it has a way out.
   claim if old @seats is not :both(_) { @pressure == 0 or @pressure < old @pressure }
 
   // A full seabed fires whoever sat first, and nothing else unseats anyone.
-  claim if old @seats is :both(first) and @pressure == burst_pressure {
+  claim if old @seats is :both(first) and @pressure >= burst_pressure {
     result == first and @seats == :one(first.rival())
   } else {
     result is none and @seats == old @seats
   }
 
-  outflow = supply + min(@pressure, relief)
+  outflow = inflow + min(@pressure, relief)
   @flow = match @seats {
     :empty => Both { pink: outflow / 2, blue: outflow / 2 }
     :one(:pink) => Both { pink: 0, blue: outflow }
@@ -91,7 +93,7 @@ pub fn Spring.run(edit self) -> Side? {
     :both(_) => Both { pink: 0, blue: 0 }
   }
 
-  @pressure += supply - @flow.pink - @flow.blue
+  @pressure += inflow - @flow.pink - @flow.blue
 
   :both(first) = @seats else return none
   if @pressure < burst_pressure { return none }
@@ -100,4 +102,4 @@ pub fn Spring.run(edit self) -> Side? {
 }
 
 // How near the seabed is to firing someone, from 0 to 1.
-pub fn Spring.fullness(self) -> F64 { F64(@pressure) / F64(burst_pressure) }
+pub fn Spring.fullness(self) -> F64 { min(1.0, F64(@pressure) / F64(burst_pressure)) }

@@ -2,16 +2,16 @@ fn standoff(first: Side, length: Int) -> Spring {
   var spring = Spring()
   spring.sit(first)
   spring.sit(first.rival())
-  for _ in 0..length { expect spring.run() is none }
+  for _ in 0..length { expect spring.run(supply) is none }
   spring
 }
 
 test "open vents share the spring, and a sitter's share goes to the rival" {
   var spring = Spring()
-  _ = spring.run()
+  _ = spring.run(supply)
   expect spring.flow == Both { pink: 1, blue: 1 }
   spring.sit(:pink)
-  _ = spring.run()
+  _ = spring.run(supply)
   expect spring.flow == Both { pink: 0, blue: 2 }
 }
 
@@ -19,11 +19,11 @@ test "the first sitter is fired after a second and a half, and gets all the stor
   first: Side,
 ) {
   var spring = standoff(first, 179)
-  expect spring.run() == first
+  expect spring.run(supply) == first
 
   var water = 0
   for _ in 0..60 {
-    _ = spring.run()
+    _ = spring.run(supply)
     water += spring.flow.of(first)
   }
 
@@ -33,7 +33,7 @@ test "the first sitter is fired after a second and a half, and gets all the stor
 test "bobbing up at the last moment doesn't get the other crab fired" {
   var spring = standoff(:pink, 175)
   spring.stand(:pink)
-  _ = spring.run()
+  _ = spring.run(supply)
   spring.sit(:pink)
   expect spring.seats == :one(:blue)
 }
