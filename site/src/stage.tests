@@ -9,6 +9,7 @@ import ./play/game { Game }
 import ./rules/chimney { Chimney, Joint }
 import ./rules/crab { Shuffle }
 import ./rules/debris { Debris }
+import ./rules/seabed { Rubble }
 import ./rules/side { Side }
 import ./rules/vector { Vector }
 import ./rules/venue { Venue }
@@ -358,6 +359,11 @@ fn yellow_spots(pixels: [List<Ink>]) -> Int {
     .count(it => it)
 }
 
+fn shows(tab: BrowserTab, piece: Rubble) -> Bool {
+  side = piece.side else panic("there's no old rubble at Home")
+  inks_at(tab, piece.x, piece.y) == [ink_of(side)]
+}
+
 test "a chimney shows in front of the rocks that are heaped over it, and they show on both sides"
     with Seeds = FixedSeed { seed: 90 } {
   set_time_limit(5m)
@@ -371,7 +377,7 @@ test "a chimney shows in front of the rocks that are heaped over it, and they sh
   to_the_left = rubble.filter(piece => -310 < piece.x < -260)
   to_the_right = rubble.filter(piece => -10 < piece.x < 50 and piece.y > 25)
   for beside in [to_the_left, to_the_right] {
-    expect beside.count(piece => inks_at(tab, piece.x, piece.y) == [ink_of(piece.side)]) >= 3
+    expect beside.count(piece => shows(tab, piece)) >= 3
   }
 }
 

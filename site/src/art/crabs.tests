@@ -1,10 +1,13 @@
 import ../rules/bot { Bot }
 import ../rules/side { Both }
+import ../rules/venue { Venue }
 
 // The furthest that either crab moves in a tick, in a race between two bots. A stubborn one never
 // lets go of its sit key.
-fn longest_step(seed: Int, is_stubborn: Both<Bool>) -> F64 {
-  var game = Race(seed), pink = Bot(:pink, :dozy, seed), blue = Bot(:blue, :sharp, seed)
+fn longest_step(seed: Int, is_stubborn: Both<Bool>, venue: Venue = :home) -> F64 {
+  var game = Race(seed, venue: venue)
+  var pink = Bot(:pink, :dozy, seed)
+  var blue = Bot(:blue, :sharp, seed)
   var longest = 0.0
   while not Side.all.any(side => is_dining(game, side)) {
     before = Both { pink: placement(game, :pink).at, blue: placement(game, :blue).at }
@@ -30,6 +33,6 @@ test "a corked crab doesn't jump across the screen when its noodle snaps late" {
   expect longest_step(150, Both { pink: true, blue: true }) < 25.0
 }
 
-test "a crab never jumps, whatever befalls it" (seed: u8, is_stubborn: Both<Bool>) {
-  expect longest_step(seed, is_stubborn) < 25.0
+test "a crab never jumps, whatever befalls it" (seed: u8, is_stubborn: Both<Bool>, venue: Venue) {
+  expect longest_step(seed, is_stubborn, venue: venue) < 25.0
 }

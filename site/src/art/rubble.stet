@@ -8,6 +8,8 @@ import ./inks { Tint }
 import ./press { Press }
 import ./shapes
 
+const old_stone = Tint { yellow: 10, blue: 3 }
+
 pub data RubbleLayer { layer: Press, pieces_drawn: Int = 0 }
 
 pub fn RubbleLayer.draw(edit self, press: Press, seabed: Seabed) {
@@ -37,10 +39,10 @@ pub fn draw_debris(press: Press, debris: Debris) {
   }
 }
 
-fn draw_rock(press: Press, side: Side, at: Vector, tilt: F64, width: F64) {
+fn draw_rock(press: Press, side: Side?, at: Vector, tilt: F64, width: F64) {
   outline = [
     (-0.5, -3.0), (-0.42, 6.0), (0.05, 8.5), (0.44, 5.0), (0.52, -4.0), (0.2, -8.0), (-0.3, -7.0),
   ]
   corners = outline.map(((across, up)) => at + Vector(across * width, up).turned(tilt))
-  press.outlined(shapes.polygon(corners), inks.player(side))
+  press.outlined(shapes.polygon(corners), side.map(owner => inks.player(owner)) else old_stone)
 }

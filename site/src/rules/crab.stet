@@ -16,8 +16,8 @@ const stretch: Int = ticks.per_second * 3 / 5
 const reach = 27.0
 const shuffles_per_second = 6.0
 
-// If a chimney falls while its crab is in flight, the crab changes course at this much a second.
-// That's enough to come down from the tallest one before its grace is over.
+// If a chimney falls while its crab is in flight, the crab changes course at this much a second,
+// or faster if that's what it takes to come down before its grace is over.
 const homing_speed = 1100.0
 
 pub table Shuffle | direction: F64 {
@@ -102,7 +102,8 @@ pub fn Crab.advance(edit self, shuffle: Shuffle, is_seated: Bool, top: Joint) {
   }
 
   @ticks_until_seat = if is_seated { stretch } else { max(0, @ticks_until_seat - 1) }
-  @landing = @landing.step_toward(top.at, homing_speed * ticks.seconds)
+  hurry = if @recovery > 0 { (top.at - @landing).length() / F64(@recovery) } else { 0.0 }
+  @landing = @landing.step_toward(top.at, max(homing_speed * ticks.seconds, hurry))
   @recovery = max(0, @recovery - 1)
 }
 

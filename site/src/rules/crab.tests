@@ -39,3 +39,18 @@ test "a crab that's left alone drifts back to the middle in half a second" {
     expect crab.offset.is_near(offset, 0.001)
   }
 }
+
+test "a crab whose chimney falls just as it gets back comes down in time, even at the Ruins" {
+  tall = Joint { at: Vector(130.0, each(470.0, 840.0)), tilt: 0.0 }
+  stump = Joint { at: Vector(130.0, 12.0), tilt: 0.0 }
+  var crab = Crab()
+  expect crab.throw(:cork, tall)
+  while not crab.is_riding() { crab.advance(:still, false, tall) }
+  while crab.is_clinging() {
+    before = crab.landing
+    crab.advance(:still, false, stump)
+    expect (crab.landing - before).length() < 14.0
+  }
+
+  expect crab.landing == stump.at
+}

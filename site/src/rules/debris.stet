@@ -109,7 +109,7 @@ spec fn Rock.is_down_on(self, ground: Seabed) -> Bool {
 // on it. This says nothing of one that's beyond the seabed's edge, or absurdly high.
 spec fn Rock.lies_as(self, piece: Rubble) -> Bool {
   piece.side == @side
-    and (if @at.x.abs() <= 800.0 { (F64(piece.x) - @at.x).abs() <= 1.0 })
+    and (if @at.x.abs() <= 1200.0 { (F64(piece.x) - @at.x).abs() <= 1.0 })
     and (if 0.0 <= @at.y <= 1e6 { F64(piece.y) <= @at.y < F64(piece.y) + 1.0 })
     and (if @at.y < 0.0 { piece.y == 0 })
 }

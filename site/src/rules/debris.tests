@@ -62,9 +62,10 @@ test "a dropped rock lies on top of whatever heap is below it, as it fell" (x: s
   expect landed[0] == Rubble { side: :blue, x, y: landed[0].y, width: 22, degrees: 57 }
 }
 
-// A cork just under the line grows the tallest chimneys, which had up to 54 rings in 600 races.
+// A cork just under the line grows the tallest chimneys, which had up to 54 rings in 600 races
+// at Home. The Ruins' higher line adds 13 to that, and a surge at the Hiccup adds 8.
 test "the tallest chimney falls short of the seabed's edge" (index: RingIndex, seed: u16) {
-  var pink = leaning(:pink, 55, -400.0)
+  var pink = leaning(:pink, each(55, 70), -400.0)
   (ground, _) = fell_pink(edit pink, index, seed)
   expect ground.rubble.all(piece => piece.x.abs() < seabed.edge)
 }

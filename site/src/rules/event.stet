@@ -9,5 +9,5 @@ pub type Event =
   | corked(side: Side, at: Vector)
   | snapped(side: Side, at: Vector)
   | clobbered(side: Side, at: Vector)
-  | rock_landed(side: Side, at: Vector)
+  | rock_landed(side: Side?, at: Vector)
   | won(Side)

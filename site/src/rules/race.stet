@@ -47,6 +47,14 @@ pub type Race {
   }
 
 pub fn Race.new(seed: Int, venue: Venue = :home) -> Race {
+  claim result.venue == venue and result.lunch is none and result.tick == 0
+
+  // Neither crab starts with an advantage.
+  claim result.seabed.footings.pink == result.seabed.footings.blue
+  claim identical(result.climbers.pink.chimney.rings, result.climbers.blue.chimney.rings)
+  claim identical(result.climbers.pink.crab, result.climbers.blue.crab)
+  claim result.spring.seats == :empty and result.spring.pressure == 0
+
   var rng = random.new(seed)
   weather = Current { phase: rng.float() * tau }
   climbers = Both { pink: Climber(:pink, venue), blue: Climber(:blue, venue) }

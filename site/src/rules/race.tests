@@ -60,8 +60,9 @@ data Turn { orders: Both<Order>, length: Tenths }
 test "however it's played, each collapse broadens its footing, and no crab is away for long" (
   turns: [Turn; 10],
   seed: u8,
+  venue: Venue,
 ) {
-  var race = Race(seed), away = Both { pink: 0, blue: 0 }
+  var race = Race(seed, venue: venue), away = Both { pink: 0, blue: 0 }
 
   // Each collapse's side, its footing at the time, and when its rubble should have landed.
   var collapses = List<(Side, Int, F64)>()
@@ -216,9 +217,13 @@ fn Race.rocks_in_the_water(self) -> List<debris.Rock> {
   @debris.trunks.flat_map(trunk => trunk.rocks) + @debris.rocks
 }
 
-test "in a race, each rock settles where it was last seen, and none goes missing" (seed: Seed) {
-  var race = Race(seed)
-  while race.seabed.rubble.size < 50 {
+test "in a race, each rock settles where it was last seen, and none goes missing" (
+  seed: Seed,
+  venue: Venue,
+) {
+  var race = Race(seed, venue: venue)
+  old_pieces = race.seabed.rubble.size
+  while race.seabed.rubble.size < old_pieces + 50 {
     before = copy race
     events = race.advance(Both { pink: stand, blue: stand }, :pink)
     expect race.time < 60.0
@@ -344,7 +349,8 @@ test "whatever is pressed after a win, the winner isn't thrown, and can't tip it
 }
 
 test "each chimney stands upright on its own spring's vent" {
-  (venue, offset) = each((Venue.home, 130.0), (Venue.narrows, 100.0), (Venue.hiccup, 130.0))
+  (venue, offset) =
+    each((Venue.home, 130.0), (Venue.narrows, 100.0), (Venue.ruins, 130.0), (Venue.hiccup, 130.0))
   race = Race(1, venue: venue)
   expect race.climbers.pink.chimney.top().at == Vector(-offset, 36.0)
   expect race.climbers.blue.chimney.top().at == Vector(offset, 36.0)
@@ -427,4 +433,28 @@ test "whichever tick a standoff begins on, none of the Hiccup's water is lost" {
   }
 
   expect fullest == 362
+}
+
+test "at the Ruins a crab wins at 6.2 m and no lower, with every old rock where it began" (
+  side: Side,
+) {
+  var race = Race(1, venue: :ruins)
+  _ = race.play(stand, stand, 10)
+  for (height, events) in [(470.0, List<Event>()), (619.0, []), (620.5, [:won(side)])] {
+    race.climbers.of(side).chimney.cut_to(3)
+    while race.climbers.of(side).height() < height { race.climbers.of(side).chimney.feed(1, 0.0) }
+    expect race.advance(Both { pink: stand, blue: stand }, :pink) == events
+  }
+
+  _ = race.play(stand, stand, 100)
+  old_rubble = Seabed(:ruins).rubble
+  expect race.seabed.rubble.size > old_rubble.size
+  expect race.seabed.rubble[..old_rubble.size] == old_rubble
+}
+
+test "old rubble broadens both chimneys alike" {
+  var race = Race(1, venue: :ruins)
+  _ = race.play(stand, stand, 40)
+  (pink, blue) = (race.climbers.pink.chimney.rings[0], race.climbers.blue.chimney.rings[0])
+  expect pink.width == blue.width and pink.width > 150.0
 }

@@ -3,7 +3,7 @@
 import ./side { Both, Side }
 import ./venue { Venue }
 
-pub const edge = 800
+pub const edge = 1200
 pub type Place = Int where -edge <= it <= edge
 
 // Rubble that's nearer than this to a vent cements into its footing.
@@ -14,8 +14,13 @@ const heap_reach = 64
 const column_count: Int = 2 * edge + 1
 const depth_per_unit_height = 14.0
 
-// `side` says whose chimney it came from, and so which ink it's drawn in.
-pub data Rubble { side: Side, x: Place, y: Int, width: Int, degrees: Int }
+// How far from the middle each pair of old rocks lies at the Ruins, in the order that they fell.
+const old_rocks: List<Place> = [
+  130, 90, 170, 50, 210, 110, 150, 20, 250, 70, 190, 290, 130, 40, 225,
+]
+
+// `side` says whose chimney it came from, and so which ink it's drawn in. Old rubble has none.
+pub data Rubble { side: Side?, x: Place, y: Int, width: Int, degrees: Int }
 
 fn Rubble.support(self, venue: Venue, side: Side) -> Int {
   max(0, footing_reach - (@x - venue.vent_x(side)).abs())
@@ -32,12 +37,28 @@ pub type Seabed {
   claim @depths.size == column_count
 
 pub fn Seabed.new(venue: Venue) -> Seabed {
-  Seabed {
+  claim result.venue == venue and result.footings.pink == result.footings.blue
+  claim result.rubble.all(piece => piece.side is none)
+  claim if venue != :ruins { result.rubble.is_empty() }
+
+  var seabed = Seabed {
     venue,
     rubble: [],
     footings: Both { pink: 0, blue: 0 },
     depths: List.filled(column_count, 0),
   }
+
+  if venue != :ruins { return seabed }
+  for x in old_rocks { seabed.settle_old_pair(x) }
+  seabed
+}
+
+// Lays a rock on the ground at `x`, and its mirror image on the other side.
+fn Seabed.settle_old_pair(edit self, x: Place) {
+  y = @height_at(F64(x)).to_int_clamped()
+  (width, degrees) = (34 + x % 19, x % 70 - 35)
+  @settle(Rubble { side: none, x, y, width, degrees })
+  @settle(Rubble { side: none, x: -x, y, width, degrees: -degrees })
 }
 
 pub fn Seabed.settle(edit self, piece: Rubble) {

@@ -36,3 +36,24 @@ test footings_from {
   :narrows, 249  => (0, 1)
   :narrows, -249 => (1, 0)
 }
+
+test "only the Ruins starts with rubble, and every seabed starts as its own mirror image" (
+  venue: Venue,
+) {
+  seabed = Seabed(venue)
+  expect (seabed.footings.pink > 0) == (venue == :ruins)
+  expect seabed.depths == seabed.depths.reversed()
+  for piece in seabed.rubble {
+    expect seabed.rubble.has(Rubble { ..piece, x: -piece.x, degrees: -piece.degrees })
+  }
+}
+
+test "old rubble lies on the ground, and heaps up and supports as any other does" {
+  var rebuilt = Seabed(:home)
+  for piece in Seabed(:ruins).rubble {
+    expect F64(piece.y) <= rebuilt.height_at(F64(piece.x))
+    rebuilt.settle(Rubble { ..piece, side: :pink })
+  }
+
+  expect rebuilt.depths == Seabed(:ruins).depths and rebuilt.footings == Seabed(:ruins).footings
+}

@@ -8,12 +8,16 @@ import ./ticks
 pub table Venue | title: Str    | vent_offset: Int | lunch_height: F64 {
   home          | "Home"        | 130              | 470.0
   narrows       | "The Narrows" | 100              | 470.0
+  ruins | "The Ruins" | 130 | 620.0
   hiccup | "The Hiccup" | 130 | 470.0
 }
 
 pub fn Venue.vent_x(self, side: Side) -> Int {
   if side == :pink { -@vent_offset } else { @vent_offset }
 }
+
+// Neither vent is nearer to the basket.
+claim every venue: Venue { venue.vent_x(:pink) == -venue.vent_x(:blue) }
 
 // A spring is steady, or in the last second before a surge, or surging.
 pub type Tide = steady | gathering | surging
