@@ -68,7 +68,7 @@ fn photo_finishes(seed: Int) -> List<(Bool, Side)> {
 }
 
 test "a lone player didn't sit first if the computer's key was already down" {
-  expect photo_finishes(3).has((true, Side.blue))
+  expect photo_finishes(4).has((true, Side.blue))
 }
 
 test "if both sit in one tick, the computer is first just when its key went down sooner" (

@@ -5,13 +5,12 @@ import ./crab { Order, Shuffle }
 import ./race { Race }
 import ./side { Side }
 
-const seconds_between_glances = 0.16
-
-// The bot leans against where its chimney will be `foresight` seconds from now.
-pub table Skill | foresight: F64 {
-  dozy          | 0.0
-  fair          | 0.15
-  sharp         | 0.55
+// The bot leans against where its chimney will be `foresight` seconds from now. After a spell of
+// sitting, it rests for at least `rest` seconds.
+pub table Skill | title: Str | foresight: F64 | seconds_between_glances: F64 | rest: F64 {
+  dozy          | "Dozy"     | 0.0            | 0.45                         | 9.0
+  fair          | "Fair"     | 0.15           | 0.24                         | 6.0
+  sharp         | "Sharp"    | 0.55           | 0.16                         | 3.0
 }
 
 pub type Bot {
@@ -41,15 +40,15 @@ pub fn Bot.decide(edit self, race: Race) -> Order {
 
 fn Bot.change_mood(edit self, time: F64) {
   is_spiteful = not @mood.is_spiteful
-  length = (if is_spiteful { 2.0 } else { 3.0 }) + 4.0 * @rng.float()
+  length = (if is_spiteful { 2.0 } else { @skill.rest }) + 4.0 * @rng.float()
   @mood = Mood { is_spiteful, until: time + length, nerve: @rng.float() }
 }
 
 fn Bot.glance(edit self, race: Race) {
   lean = race.climbers.of(@side).lean()
-  coming_lean = lean + (lean - @last_lean) * @skill.foresight / seconds_between_glances
+  coming_lean = lean + (lean - @last_lean) * @skill.foresight / @skill.seconds_between_glances
   @last_lean = lean
-  @next_glance = race.time + seconds_between_glances
+  @next_glance = race.time + @skill.seconds_between_glances
   @order = @next_order
   @next_order = Order {
     shuffle: shuffle_against(coming_lean),

@@ -43,10 +43,15 @@ test "a bot that both sits and shuffles beats an idle crab" {
   expect wins(:blue, :computer(:sharp), :idle, races: 12) >= 10
 }
 
-// The edge is slight: over more seeds, it wins about 52 in 100 as blue, and 58 as pink.
 test "a sharp bot beats a dozy one more often than not" {
   set_time_limit(5m)
   expect wins(each(Side.all), :computer(:sharp), :computer(:dozy)) > 100
+}
+
+test "at Home, each skill beats the one below it in at least 115 races of 200" {
+  set_time_limit(5m)
+  (better, worse) = each((Skill.sharp, Skill.fair), (Skill.fair, Skill.dozy))
+  expect wins(each(Side.all), :computer(better), :computer(worse)) >= 115
 }
 
 test "sharp steering alone beats an idle crab in at least 140 races of 200" {
