@@ -4,6 +4,7 @@ import random { Rng }
 import ./crab { Order, Shuffle }
 import ./race { Race }
 import ./side { Side }
+import ./venue { Venue }
 
 // The bot leans against where its chimney will be `foresight` seconds from now. After a spell of
 // sitting, it rests for at least `rest` seconds.
@@ -50,9 +51,12 @@ fn Bot.glance(edit self, race: Race) {
   @last_lean = lean
   @next_glance = race.time + @skill.seconds_between_glances
   @order = @next_order
+
+  // Sitting out a surge keeps its noodle off the bot's own chimney, and doubles the rival's.
+  is_tempted = @mood.is_spiteful or race.tide() == :surging
   @next_order = Order {
     shuffle: shuffle_against(coming_lean),
-    wants_to_sit: @mood.is_spiteful and coming_lean.abs() < 45.0 and @dares_to_sit(race),
+    wants_to_sit: is_tempted and coming_lean.abs() < 45.0 and @dares_to_sit(race),
   }
 }
 
@@ -62,5 +66,13 @@ fn shuffle_against(lean: F64) -> Shuffle {
 
 fn Bot.dares_to_sit(self, race: Race) -> Bool {
   if race.spring.seats == :both(@side) { return race.spring.fullness() < 0.2 + @mood.nerve }
-  race.venue.lunch_height - race.climbers.of(@side.rival()).height() > 150.0 - 110.0 * @mood.nerve
+  race.venue.lunch_height - race.climbers.of(@side.rival()).height()
+    > safe_gap(race.venue) - 110.0 * @mood.nerve
+}
+
+// A blast might carry a rival that's this near to the line all the way there. It carries further on
+// the Ruins' broad footings, and in the Hiccup's surges.
+table safe_gap(venue: Venue) -> F64 {
+  :home or :narrows => 150.0
+  :ruins or :hiccup => 250.0
 }

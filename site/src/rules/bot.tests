@@ -14,11 +14,11 @@ fn Player.bot(self, side: Side, seed: Int) -> Bot? {
 data Outcome { winner: Side, seconds: F64, events: List<Event> }
 
 // Plays a whole race, with `player` on `side`.
-fn outcome(side: Side, player: Player, rival: Player, seed: Int) -> Outcome {
+fn outcome(side: Side, player: Player, rival: Player, seed: Int, venue: Venue = :home) -> Outcome {
   var players = Both { pink: rival, blue: rival }
   players.of(side) = player
   var bots = Both { pink: players.pink.bot(:pink, seed), blue: players.blue.bot(:blue, seed) }
-  var game = Race(seed), events = List<Event>()
+  var game = Race(seed, venue: venue), events = List<Event>()
   loop {
     var orders = Both { pink: Order {}, blue: Order {} }
     for either in Side.all {
@@ -90,6 +90,40 @@ test "two sharp bots have the races at Home that they always had" {
 test "two idle crabs finish within three minutes" {
   set_time_limit(5m)
   for seed in 0..200 { expect outcome(:pink, :idle, :idle, seed).seconds <= 180.0 }
+}
+
+const new_venues = [Venue.narrows, :ruins, :hiccup]
+
+fn races_at(venue: Venue, side: Side, player: Player, rival: Player) -> List<Outcome> {
+  List.filled_by(200, seed => outcome(side, player, rival, seed, venue: venue))
+}
+
+test "at each new spring, sharp steering alone beats an idle crab in at least 130 races of 200" {
+  set_time_limit(10m)
+  (venue, side) = (each(new_venues), each(Side.all))
+  expect races_at(venue, side, :steering(:sharp), :idle).count(ended => ended.winner == side) >= 130
+}
+
+test "at each new spring, a sharp bot beats its own steering in at least 110 races of 200" {
+  set_time_limit(10m)
+  (venue, side) = (each(new_venues), each(Side.all))
+  races = races_at(venue, side, :computer(:sharp), :steering(:sharp))
+  expect races.count(ended => ended.winner == side) >= 110
+}
+
+test "at each new spring, sharp bots keep up the slapstick, for 25 to 75 seconds on average" {
+  set_time_limit(10m)
+  races = races_at(each(new_venues), :pink, :computer(:sharp), :computer(:sharp))
+  expect races.count(ended => ended.events.any(event => event is :snapped(_, _))) >= 180
+  expect races.count(ended => ended.events.any(event => event is :clobbered(_, _))) >= 100
+  expect 25.0 <= races.sum(ended => ended.seconds) / 200.0 <= 75.0
+}
+
+test "at each new spring, two idle crabs finish within three minutes, and neither is favored" {
+  set_time_limit(10m)
+  races = races_at(each(new_venues), :pink, :idle, :idle)
+  expect races.all(ended => ended.seconds <= 180.0)
+  expect 80 <= races.count(ended => ended.winner == :pink) <= 120
 }
 
 // How high a crab gets before its first fall, if nobody sits and its rival is idle.

@@ -16,7 +16,8 @@ const depth_per_unit_height = 14.0
 
 // How far from the middle each pair of old rocks lies at the Ruins, in the order that they fell.
 const old_rocks: List<Place> = [
-  130, 90, 170, 50, 210, 110, 150, 20, 250, 70, 190, 290, 130, 40, 225,
+  130, 90, 170, 50, 210, 110, 150, 20, 250, 70, 190, 290, 130, 40, 225, 100, 160, 265, 15, 120, 200,
+  140,
 ]
 
 // `side` says whose chimney it came from, and so which ink it's drawn in. Old rubble has none.
