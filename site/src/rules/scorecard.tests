@@ -1,0 +1,41 @@
+fn Scorecard.offered(self) -> List<Venue> { Venue.all.filter(venue => @offers(venue)) }
+
+test "a match that goes the distance is won 3 to 2, and then offers nothing" {
+  var card = Scorecard()
+  expect card.offered() == []
+  card.record(:pink)
+  expect card.offered() == [Venue.narrows, :ruins, :hiccup]
+  expect card.begin(:ruins)
+  card.record(:blue)
+  expect card.offered() == [Venue.home, :narrows, :hiccup]
+
+  for (venue, winner) in [(Venue.hiccup, Side.pink), (:ruins, :blue), (:narrows, :pink)] {
+    expect card.champion() is none and card.begin(venue)
+    card.record(winner)
+  }
+
+  expect card.champion() == Side.pink and card.lunches(:pink) == 3 and card.lunches(:blue) == 2
+  expect card.offered() == [] and not card.begin(each(Venue.all))
+  expect card.finishes.map(finish => "{finish.venue.name} {finish.winner.name}").join(", ")
+    == "home pink, ruins blue, hiccup pink, ruins blue, narrows pink"
+}
+
+test "three lunches running end a match" (side: Side) {
+  var card = Scorecard()
+  card.record(side)
+  for venue in [Venue.narrows, :home] {
+    expect card.begin(venue)
+    card.record(side)
+  }
+
+  expect card.champion() == side and card.offered() == []
+}
+
+test "a race can't begin where the last one was, or while another is underway" {
+  var card = Scorecard()
+  expect not card.begin(:ruins)
+  card.record(:blue)
+  expect not card.begin(:home)
+  expect card.begin(:hiccup)
+  expect not card.begin(:narrows) and card.underway == Venue.hiccup
+}
