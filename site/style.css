@@ -77,6 +77,7 @@ button:focus-visible { outline: 0.14em dashed var(--dark); outline-offset: 0.35e
 .poster .lettering .pink { translate: -0.7px -0.5px; }
 .poster p { margin-top: 0.5em; font-weight: 700; text-align: center; }
 .poster .choices { flex-direction: column; margin-inline: 10%; }
+.poster .opponents { gap: 0.7em; }
 
 .leaflet, dialog {
   width: 21em;
@@ -185,6 +186,7 @@ button.pad[aria-pressed="true"] { background: var(--yellow); box-shadow: none; t
   .poster h1 { width: 15em; margin: auto; }
   .poster .choices { flex-direction: row; justify-content: center; margin-inline: 0; }
   .poster button { font-size: 1em; }
+  .poster .opponents button { padding-inline: 0.8em; }
   .leaflet { position: static; width: min(92%, 34em); margin: -0.5em auto 1.5em; }
   .result { position: absolute; inset: auto 0 12em; width: 22em; }
 

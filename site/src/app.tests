@@ -4,11 +4,12 @@ import ./seeds { Seeds }
 
 with test_tabs
 
-// Starts a race, with these keys `held`, and waits out its countdown. Few frames keep the tests
-// quick.
+// Starts a race for "Two players", or against the computer that `button` names, with these keys
+// `held`, and waits out its countdown. Few frames keep the tests quick.
 fn race(button: Str, held: [Str] = []) -> BrowserTab {
   tab = open_tab("/")
   tab.set_frame_rate(5)
+  if button != "Two players" { tab.click("Play the computer") }
   tab.click(button)
   for key in held { tab.key_down(key) }
   wait(2s)
@@ -64,11 +65,24 @@ test "each key works its own pad" {
 }
 
 test "against the computer, the arrows steer pink, and blue's pads are out of use" {
-  tab = race("Play the computer")
+  tab = race("Dozy")
   tab.key_down("down")
   wait(400ms)
   expect activities(tab) == ["Thickening", "Full blast"]
   expect tab.is_disabled("Blue sit") and tab.is_enabled("Pink sit")
+}
+
+test "the computer can be Dozy, Fair or Sharp, and its panel says which" {
+  opponent = each("Dozy", "Fair", "Sharp")
+  tab = open_tab("/")
+  for button in ["Play the computer", "Back", "Play the computer"] { tab.click(button) }
+  expect tab.texts(css(".poster button")) == ["Dozy", "Fair", "Sharp", "Back"]
+  expect tab.is_focused("Dozy")
+  tab.click(opponent)
+  expect tab.texts(css(".figures h2")) == ["Pink", "Blue {opponent}"]
+
+  for button in ["Pause", "Quit", "Two players"] { tab.click(button) }
+  expect tab.texts(css(".figures h2")) == ["Pink", "Blue"]
 }
 
 test "two fingers can play at once, and an interrupted touch lets go" {
@@ -205,7 +219,7 @@ test "both panels keep their heights from the win until the next race"
 }
 
 test "the menus and the pads fit on a phone, either way up" {
-  (width, height) = each((360, 640), (667, 375), (844, 390))
+  (width, height) = each((320, 480), (480, 320), (360, 640), (667, 375), (844, 390))
   tab = open_tab("/")
   tab.resize(width, height)
   for box in tab.bounding_boxes(css(".poster, .leaflet")) {
@@ -213,6 +227,11 @@ test "the menus and the pads fit on a phone, either way up" {
   }
 
   tab.click("Play the computer")
+  for box in tab.bounding_boxes(css(".poster button")) {
+    expect box.x >= 0.0 and box.x + box.width <= F64(width) and box.y + box.height <= F64(height)
+  }
+
+  tab.click("Sharp")
   for box in tab.bounding_boxes(css(".pad")) {
     expect box.width >= 44.0 and box.x >= 0.0
     expect box.x + box.width <= F64(width) and box.y + box.height <= F64(height)
@@ -234,7 +253,7 @@ test "in a low window, the instructions can be scrolled to their end" {
 
 test "in any window, the race has most of the height, and the panels and the result fit" {
   set_time_limit(5m)
-  tab = race("Play the computer")
+  tab = race("Dozy")
   tab.resize(390, 700)
   expect becomes_true(2m, () => tab.is_visible("Race again"))
   for (short, long) in [

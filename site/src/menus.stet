@@ -2,17 +2,32 @@
 import widgets/dialog
 import ./art/alphabet
 import ./keyboard { key_down }
+import ./rules/bot { Skill }
 import ./rules/side { Side }
 import ./session
 
 pub view TitleScreen() {
+  var is_choosing_opponent = false
+
   <section class="poster">
     <h1 aria-label="Sit on the Vent"><Lettering text="Sit on"/><Lettering text="the Vent"/></h1>
-    <p>"Two crabs. One hot spring. One sandwich."</p>
-    <div class="choices">
-      <button class="pink" autofocus on.click={session.start(:duel)}>"Two players"</button>
-      <button class="blue" on.click={session.start(:solo)}>"Play the computer"</button>
-    </div>
+    if @is_choosing_opponent {
+      <p>"Which computer will you play?"</p>
+      <div class="choices opponents">
+        for skill in Skill.all {
+          <button class="blue" autofocus={skill == :dozy} on.click={session.start(:solo(skill))}>
+            {skill.title}
+          </button>
+        }
+        <button on.click={@is_choosing_opponent = false}>"Back"</button>
+      </div>
+    } else {
+      <p>"Two crabs. One hot spring. One sandwich."</p>
+      <div class="choices">
+        <button class="pink" autofocus on.click={session.start(:duel)}>"Two players"</button>
+        <button class="blue" on.click={@is_choosing_opponent = true}>"Play the computer"</button>
+      </div>
+    }
   </section>
   <section class="leaflet">
     <h2 aria-label="How to get lunch"><Lettering text="How to get lunch"/></h2>

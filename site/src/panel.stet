@@ -17,7 +17,7 @@ pub view Panel(side: Side) {
   <section class="panel {side.name}" aria-label={side.title}>
     <div class="figures">
       <h2>
-        {side.title} if @is_bot { <small>" computer"</small> }
+        {side.title} if @is_bot and session.game.mode is :solo(opponent) { <small>" {opponent.title}"</small> }
       </h2>
       <p class="activity">{@doing}</p>
       <p class="height">{@height}</p>

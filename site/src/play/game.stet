@@ -10,12 +10,12 @@ import ./controls { Controls }
 const ticks_per_count: Int = ticks.per_second * 2 / 3
 
 // In the demo behind the title, the computer plays itself. A lone player is pink.
-pub type Mode = demo | solo | duel
+pub type Mode = demo | solo(opponent: Skill) | duel
 
 pub table is_computer(mode: Mode, side: Side) -> Bool {
-  :demo | _     => true
-  :solo | :blue => true
-  _     | _     => false
+  :demo    | _     => true
+  :solo(_) | :blue => true
+  _        | _     => false
 }
 
 pub type Game {
@@ -31,9 +31,11 @@ pub type Game {
   // Time that has passed, but doesn't yet make up a tick.
   spare_seconds: F64 = 0.0,
 }
+  // The computer plays as the opponent that was chosen, whatever the score.
+  claim if @mode is :solo(opponent) { @bots.blue.skill == opponent }
 
 pub fn Game.new(mode: Mode, seed: Int, lunches: Both<Int> = Both { pink: 0, blue: 0 }) -> Game {
-  skill = if mode == :demo { Skill.fair } else { skill_against(lunches.pink - lunches.blue) }
+  skill = if mode is :solo(opponent) { opponent } else { Skill.fair }
   Game {
     mode,
     race: Race(seed),
@@ -41,11 +43,6 @@ pub fn Game.new(mode: Mode, seed: Int, lunches: Both<Int> = Both { pink: 0, blue
     bots: Both { pink: Bot(:pink, skill, seed), blue: Bot(:blue, skill, seed) },
     ticks_until_start: if mode == :demo { 0 } else { 3 * ticks_per_count },
   }
-}
-
-// The hungrier the computer gets, the better it plays.
-fn skill_against(lead: Int) -> Skill {
-  if lead <= 0 { :dozy } else if lead == 1 { :fair } else { :sharp }
 }
 
 // Counts down from 3, and is 0 once the race is on.
@@ -85,7 +82,7 @@ fn Game.first_to_ask(self, controls: Controls) -> Side {
 fn Game.take_order(edit self, side: Side, controls: Controls) {
   @orders.of(side) = if is_computer(@mode, side) {
     @bots.of(side).decide(@race)
-  } else if @mode == :solo {
+  } else if @mode is :solo(_) {
     controls.order(Side.all)
   } else {
     controls.order([side])

@@ -13,7 +13,7 @@ test "nothing moves until the count is over" {
 }
 
 test "a lone player can use either set of keys" {
-  var game = Game(:solo, 1)
+  var game = Game(:solo(:dozy), 1)
   expect game.advance(2.5, down_arrow) == [:sat(:pink)]
 }
 
@@ -30,8 +30,6 @@ test "a lunch is added to the winner's score, once" {
   expect game.lunches == Both { pink: 3, blue: 5 }
 }
 
-expect [-1, 0, 1, 2].map(skill_against) == [Skill.dozy, :dozy, :fair, :sharp]
-
 test "of two sit keys that go down between frames, the earlier sat first" {
   (first, second) = each((Key.s, Key.down), (Key.down, Key.s))
   controls = Controls { holds: [Hold { key: first }, Hold { key: second }] }
@@ -40,7 +38,7 @@ test "of two sit keys that go down between frames, the earlier sat first" {
 }
 
 test "a lone player who sits in the same tick as the computer sat first" {
-  var game = Game(:solo, 1)
+  var game = Game(:solo(:dozy), 1)
   loop {
     var next = copy game
     if next.advance(ticks.seconds, Controls {}).has(:sat(:blue)) { break }
@@ -54,7 +52,7 @@ test "a lone player who sits in the same tick as the computer sat first" {
 // Tries a lone player's sit key in each tick that the computer sits. For each standoff that this
 // starts, it returns whether the computer's key was already down, and who was said to be first.
 fn photo_finishes(seed: Int) -> List<(Bool, Side)> {
-  var game = Game(:solo, seed), finishes = List<(Bool, Side)>()
+  var game = Game(:solo(:dozy), seed), finishes = List<(Bool, Side)>()
   while game.race.lunch is none {
     var pressed = copy game
     was_waiting = game.orders.blue.wants_to_sit
@@ -77,7 +75,7 @@ test "if both sit in one tick, the computer is first just when its key went down
   for (was_waiting, first) in photo_finishes(seed) { expect (first == :blue) == was_waiting }
 }
 
-test "the computer plays better when it's behind, and not when it's ahead" {
-  expect Game(:solo, 1, lunches: Both { pink: 3, blue: 1 }).bots.blue.skill == :sharp
-  expect Game(:solo, 1, lunches: Both { pink: 1, blue: 3 }).bots.blue.skill == :dozy
+test "the computer plays as the opponent that was chosen, whatever the score" (skill: Skill) {
+  lunches = each(Both { pink: 2, blue: 0 }, Both { pink: 0, blue: 2 })
+  expect Game(:solo(skill), 1, lunches: lunches).bots.blue.skill == skill
 }
