@@ -114,6 +114,16 @@ kbd {
 }
 kbd:first-of-type { margin-left: auto; }
 .score { margin: 0.3em 0; font-size: 1.6em; font-weight: 700; }
+.picker { font-weight: 700; }
+
+.springs { display: grid; gap: 0.8em; margin: 0.7em 0 1.1em; }
+.springs button { display: block; padding: 0.4em 0.7em; line-height: 1.25; text-align: left; white-space: normal; }
+.springs small { display: block; color: inherit; font-size: 0.8em; font-weight: 400; }
+
+.celebration { width: 24em; rotate: none; box-shadow: 0.4em 0.4em 0 var(--yellow), 0.8em 0.8em 0 var(--pink); }
+.finishes { margin: 0; padding: 0; list-style: none; }
+.finishes li { display: flex; justify-content: space-between; margin: 0.2em 0; padding: 0.1em 0.6em; background: var(--pale-ink); }
+.finishes svg { display: inline; margin-right: 0.35em; vertical-align: -0.15em; }
 
 /* In a wide window, the worms' words are in the picture. */
 .heckle { display: none; }
@@ -167,6 +177,27 @@ button.pad[aria-pressed="true"] { background: var(--yellow); box-shadow: none; t
   .panel { border-radius: 1em 1em 0 0; background: var(--dark); }
 }
 
+/* Where there's little room for the result, "Quit" goes beside the score. */
+@media (max-height: 540px), (max-aspect-ratio: 6 / 5) {
+  .result { padding: 0.8em 1em 1em; rotate: none; }
+  .score { margin: 0.1em 0; font-size: 1.3em; }
+  .race-over { display: grid; grid-template-columns: 1fr auto; column-gap: 0.5em; }
+  .race-over h2, .springs { grid-column: 1 / 3; }
+  .quit { grid-area: 2 / 2 / 4; align-self: center; }
+  .springs { gap: 0.6em; margin-bottom: 0; }
+}
+
+/* In a low window, the result spreads sideways. */
+@media (max-height: 540px) and (min-aspect-ratio: 6 / 5) {
+  .result { top: 5.2em; right: 1.2em; }
+  .race-over { width: 35em; }
+  .springs { grid-auto-flow: column; grid-auto-columns: 1fr; }
+  .celebration { width: 27em; }
+  .finishes { columns: 2; }
+  .finishes li { margin-top: 0; break-inside: avoid; }
+  .celebration .choices { margin-top: 0.6em; }
+}
+
 /* A small phone on its side has only just room for both panels. */
 @media (max-width: 660px) and (min-aspect-ratio: 6 / 5) {
   .panel { gap: 0.5em; padding: 0.3em 0.5em 0.5em; }
@@ -188,7 +219,7 @@ button.pad[aria-pressed="true"] { background: var(--yellow); box-shadow: none; t
   .poster button { font-size: 1em; }
   .poster .opponents button { padding-inline: 0.8em; }
   .leaflet { position: static; width: min(92%, 34em); margin: -0.5em auto 1.5em; }
-  .result { position: absolute; inset: auto 0 12em; width: 22em; }
+  .result { position: absolute; inset: auto 0 12em; width: 24em; }
 
   .heckle {
     display: block;

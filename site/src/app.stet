@@ -28,7 +28,11 @@ view Page() {
       </div>
     }
     if session.is_over and session.game.race.lunch is some(lunch) {
-      <menus.Result winner={lunch.winner}/>
+      if session.game.scorecard.champion() is some(champion) {
+        <menus.Celebration champion={champion}/>
+      } else {
+        <menus.Result winner={lunch.winner}/>
+      }
     }
     if session.is_paused { <menus.PauseMenu/> }
     <div class="tools">

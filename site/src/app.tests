@@ -1,5 +1,5 @@
 import test_tabs { BrowserTab, becomes_true, css, open_tab, role, wait }
-import ./helpers { FixedSeed }
+import ./helpers { FixedSeed, finish_race, layout_faults }
 import ./seeds { Seeds }
 
 with test_tabs
@@ -182,12 +182,12 @@ test "leaving the tab pauses the race, and lets go of the keys" {
   expect activities(tab) == ["Rising", "Rising"]
 }
 
-test "a win is scored, the score lasts through a rematch, and quitting clears it" {
+test "a win is scored, the score lasts into the next race, and quitting clears it" {
   set_time_limit(3m)
   tab = race("Two players")
   tab.resize(390, 700)
   tab.key_down("s")
-  expect becomes_true(2m, () => tab.is_visible("Race again"))
+  expect becomes_true(2m, () => tab.is_visible("The Narrows"))
   expect tab.is_visible(role(:heading, "Blue gets lunch!"))
   expect tab.texts(css(".score")) == ["Pink 0, Blue 1"]
   expect activities(tab) == ["Hungry", "Eating"]
@@ -213,7 +213,7 @@ test "both panels keep their heights from the win until the next race"
   wait(5s)
   expect heights(tab) == ["3.2 of 4.7 m", "4.7 of 4.7 m"]
 
-  tab.click("Race again")
+  tab.click("The Narrows")
   wait(4s)
   expect heights(tab) == ["0.7 of 4.7 m", "0.7 of 4.7 m"]
 }
@@ -255,31 +255,8 @@ test "in any window, the race has most of the height, and the panels and the res
   set_time_limit(5m)
   tab = race("Dozy")
   tab.resize(390, 700)
-  expect becomes_true(2m, () => tab.is_visible("Race again"))
-  for (short, long) in [
-    (320, 480), (320, 568), (360, 640), (375, 667), (400, 500), (480, 560), (600, 660), (768, 1024),
-  ] {
-    for (width, height) in [(short, long), (long, short)] {
-      tab.resize(width, height)
-      expect (width, height, layout_faults(tab, F64(width), F64(height))) == (width, height, [])
-    }
-  }
-}
-
-fn layout_faults(tab: BrowserTab, width: F64, height: F64) -> List<Text> {
-  var faults = List<Text>()
-  if tab.bounding_box(css("canvas")).height <= height / 2.0 { faults.push("a small canvas") }
-  if tab.bounding_boxes(css(".pad")).any(box => box.width < 44.0) { faults.push("a small pad") }
-  boxes = tab.bounding_boxes(css(".pad, .figures, .result h2, .result button, .tools"))
-  for i, box in boxes {
-    if box.x < 0.0 or box.y < 0.0 or box.x + box.width > width or box.y + box.height > height {
-      faults.push("box {i} is cut off")
-    }
-
-    if boxes[..i].any(other => other.overlaps(box)) { faults.push("box {i} overlaps another") }
-  }
-
-  faults
+  finish_race(tab, [])
+  expect layout_faults(tab) == []
 }
 
 test "on a phone, the worms heckle in a caption" {

@@ -1,9 +1,11 @@
-// What's shown before a race, in a pause and after it.
+// What's shown before a race, in a pause, after it, and at the end of the match.
+import icons { Icon }
 import widgets/dialog
 import ./art/alphabet
 import ./keyboard { key_down }
 import ./rules/bot { Skill }
 import ./rules/side { Side }
+import ./rules/venue { Venue }
 import ./session
 
 pub view TitleScreen() {
@@ -22,7 +24,7 @@ pub view TitleScreen() {
         <button on.click={@is_choosing_opponent = false}>"Back"</button>
       </div>
     } else {
-      <p>"Two crabs. One hot spring. One sandwich."</p>
+      <p>"Two crabs. Four hot springs. First to three lunches."</p>
       <div class="choices">
         <button class="pink" autofocus on.click={session.start(:duel)}>"Two players"</button>
         <button class="blue" on.click={@is_choosing_opponent = true}>"Play the computer"</button>
@@ -68,13 +70,61 @@ pub view PauseMenu() {
 
 pub view Result(winner: Side) {
   live headline = "{winner.title} gets lunch!"
+  live card = session.game.scorecard
+  live offers = Venue.all.filter(venue => @card.offers(venue))
 
-  <section class="leaflet result">
+  <section class="leaflet result race-over">
     <h2 aria-label={@headline}><Lettering text={@headline}/></h2>
-    <p class="score">"Pink {session.game.lunches.pink}, Blue {session.game.lunches.blue}"</p>
-    <p>"There's another sandwich over the next spring."</p>
+    <p class="score">"Pink {@card.lunches(:pink)}, Blue {@card.lunches(:blue)}"</p>
+    if session.game.picker() is some(side) {
+      <p class="picker">
+        if session.game.mode == :duel { "{side.title} picks" } else { "You pick" }
+        " the next spring."
+      </p>
+    }
+    <div class="springs">
+      for i, venue in @offers key i {
+        <button
+          class="yellow"
+          aria-label={venue.title}
+          aria-describedby="about-{venue.name}"
+          autofocus={i == 0}
+          on.click={session.race_at(venue)}
+        >
+          <b>{venue.title}</b>
+          <small id="about-{venue.name}">{about(venue)}</small>
+        </button>
+      }
+    </div>
+    <button class="quit" on.click={session.start(:demo)}>"Quit"</button>
+  </section>
+}
+
+table about(venue: Venue) -> Str {
+  :home    => "Steady water and a bare seabed."
+  :narrows => "Close vents, and closer neighbors."
+  :ruins   => "A higher line, over old rubble."
+  :hiccup  => "A surge every ten seconds."
+}
+
+pub view Celebration(champion: Side) {
+  live headline = "{champion.title} wins the match!"
+  live card = session.game.scorecard
+
+  <section class="leaflet result celebration">
+    <h2 aria-label={@headline}><Lettering text={@headline}/></h2>
+    <p class="score">"{@card.lunches(champion)} to {@card.lunches(champion.rival())}"</p>
+    <ol class="finishes">
+      for i, finish in @card.finishes key i {
+        <li class={finish.winner.name}>
+          "{finish.venue.title} " <b><Icon name={icons.sandwich}/>{finish.winner.title}</b>
+        </li>
+      }
+    </ol>
     <div class="choices">
-      <button class="yellow" autofocus on.click={session.race_again()}>"Race again"</button>
+      <button class="yellow" autofocus on.click={session.start(session.game.mode)}>
+        "New match"
+      </button>
       <button on.click={session.start(:demo)}>"Quit"</button>
     </div>
   </section>

@@ -10,14 +10,16 @@ import ./session
 
 pub view Panel(side: Side) {
   live is_bot = is_computer(session.game.mode, side)
-  live lunches = session.game.lunches.of(side)
+  live lunches = session.game.scorecard.lunches(side)
   live height = progress(session.game.race, side)
   live doing = activity(session.game.race, side)
 
   <section class="panel {side.name}" aria-label={side.title}>
     <div class="figures">
       <h2>
-        {side.title} if @is_bot and session.game.mode is :solo(opponent) { <small>" {opponent.title}"</small> }
+        {side.title} if @is_bot and session.game.mode is :solo(opponent) {
+          <small>" {opponent.title}"</small>
+        }
       </h2>
       <p class="activity">{@doing}</p>
       <p class="height">{@height}</p>

@@ -4,6 +4,7 @@ import ./play/effects { Effects }
 import ./play/game { Game, Mode }
 import ./play/inputs { Change, Inputs }
 import ./play/noises
+import ./rules/venue { Venue }
 import ./seeds { Seeds }
 import ./speaker
 
@@ -31,8 +32,8 @@ pub fn start(mode: Mode) {
   @is_paused = false
 }
 
-pub fn race_again() {
-  @game = Game(@game.mode, Seeds.next(), lunches: @game.lunches)
+pub fn race_at(venue: Venue) {
+  @game.race_at(venue, Seeds.next())
   @effects.clear()
 }
 

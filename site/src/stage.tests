@@ -376,9 +376,7 @@ test "a chimney shows in front of the rocks that are heaped over it, and they sh
   // These are clear of both chimneys' skirts. Some lie under others.
   to_the_left = rubble.filter(piece => -310 < piece.x < -260)
   to_the_right = rubble.filter(piece => -10 < piece.x < 50 and piece.y > 25)
-  for beside in [to_the_left, to_the_right] {
-    expect beside.count(piece => shows(tab, piece)) >= 3
-  }
+  for beside in [to_the_left, to_the_right] { expect beside.count(piece => shows(tab, piece)) >= 3 }
 }
 
 test "whichever way the rubble has fallen, each chimney shows with its lip, cracks and studs"

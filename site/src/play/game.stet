@@ -1,10 +1,12 @@
-// A run of races between the same players: who steers each crab, the countdown and the score.
+// A match as it's played: who steers each crab, the countdown, the race and the score.
 import ../rules/bot { Bot, Skill }
 import ../rules/crab { Order }
 import ../rules/event { Event }
 import ../rules/race { Race }
+import ../rules/scorecard { Finish, Scorecard }
 import ../rules/side { Both, Side }
 import ../rules/ticks
+import ../rules/venue { Venue }
 import ./controls { Controls }
 
 const ticks_per_count: Int = ticks.per_second * 2 / 3
@@ -21,7 +23,7 @@ pub table is_computer(mode: Mode, side: Side) -> Bool {
 pub type Game {
   pub readonly mode: Mode,
   pub readonly race: Race,
-  pub readonly lunches: Both<Int>,
+  pub readonly scorecard: Scorecard,
   // What each crab was last asked to do.
   pub readonly orders: Both<Order> = Both { pink: Order {}, blue: Order {} },
   // Whose sit key has been down for longer.
@@ -33,22 +35,66 @@ pub type Game {
 }
   // The computer plays as the opponent that was chosen, whatever the score.
   claim if @mode is :solo(opponent) { @bots.blue.skill == opponent }
+  // The scorecard has this race as underway until it's won, and then as its latest finish.
+  claim if @race.lunch is some(won) {
+    @scorecard.underway is none
+      and @scorecard.finishes.last() == Finish { venue: @race.venue, winner: won.winner }
+  } else {
+    @scorecard.underway == @race.venue
+  }
 
-pub fn Game.new(mode: Mode, seed: Int, lunches: Both<Int> = Both { pink: 0, blue: 0 }) -> Game {
+pub fn Game.new(mode: Mode, seed: Int) -> Game {
+  claim result.mode == mode and result.race.venue == :home and result.scorecard.finishes.is_empty()
+
+  lined_up(mode, Scorecard(), :home, seed)
+}
+
+// Begins the match's next race, if that spring is on offer.
+pub fn Game.race_at(edit self, venue: Venue, seed: Int) {
+  claim @mode == old @mode and @scorecard.finishes == old @scorecard.finishes
+  claim if old @scorecard.offers(venue) {
+    @race.venue == venue and @race.lunch is none
+  } else {
+    identical(self, old self)
+  }
+
+  var card = copy @scorecard
+  if card.begin(venue) { self = lined_up(@mode, card, venue, seed) }
+}
+
+fn lined_up(mode: Mode, take scorecard: Scorecard, venue: Venue, seed: Int) -> Game {
+  proved require scorecard.underway == venue
+
   skill = if mode is :solo(opponent) { opponent } else { Skill.fair }
   Game {
     mode,
-    race: Race(seed),
-    lunches,
+    race: Race(seed, venue: venue),
+    scorecard,
     bots: Both { pink: Bot(:pink, skill, seed), blue: Bot(:blue, skill, seed) },
     ticks_until_start: if mode == :demo { 0 } else { 3 * ticks_per_count },
   }
+}
+
+// Who picks the next spring: the loser, unless that's the computer.
+pub fn Game.picker(self) -> Side? {
+  loser = (try @race.lunch).winner.rival()
+  if is_computer(@mode, loser) { loser.rival() } else { loser }
 }
 
 // Counts down from 3, and is 0 once the race is on.
 pub fn Game.count(self) -> Int { @ticks_until_start.ceil_div(ticks_per_count) }
 
 pub fn Game.advance(edit self, seconds: F64, controls: Controls) -> List<Event> {
+  claim @mode == old @mode and @race.venue == old @race.venue
+
+  // A race is counted once, as it's won.
+  claim if old @race.lunch is none and @race.lunch is some(won) {
+    @scorecard.finishes
+      == old @scorecard.finishes + [Finish { venue: @race.venue, winner: won.winner }]
+  } else {
+    @scorecard.finishes == old @scorecard.finishes
+  }
+
   var events = List<Event>()
   @spare_seconds += seconds
   while @spare_seconds >= ticks.seconds {
@@ -61,10 +107,9 @@ pub fn Game.advance(edit self, seconds: F64, controls: Controls) -> List<Event> 
     }
 
     events.append(@race.advance(@orders, @quicker))
-  }
-
-  for event in events {
-    if event is :won(side) { @lunches.of(side) += 1 }
+    if @race.lunch is some(won) and @scorecard.underway is not none {
+      @scorecard.record(won.winner)
+    }
   }
 
   events

@@ -25,9 +25,9 @@ test "the frame rate makes no difference to a race" {
 }
 
 test "a lunch is added to the winner's score, once" {
-  var game = Game(:duel, 1, lunches: Both { pink: 2, blue: 5 })
-  _ = game.advance(120.0, down_arrow)
-  expect game.lunches == Both { pink: 3, blue: 5 }
+  var game = Game(:duel, 1)
+  for _ in 0..2 { _ = game.advance(120.0, down_arrow) }
+  expect game.scorecard.finishes == [Finish { venue: :home, winner: :pink }]
 }
 
 test "of two sit keys that go down between frames, the earlier sat first" {
@@ -75,7 +75,41 @@ test "if both sit in one tick, the computer is first just when its key went down
   for (was_waiting, first) in photo_finishes(seed) { expect (first == :blue) == was_waiting }
 }
 
-test "the computer plays as the opponent that was chosen, whatever the score" (skill: Skill) {
-  lunches = each(Both { pink: 2, blue: 0 }, Both { pink: 0, blue: 2 })
-  expect Game(:solo(skill), 1, lunches: lunches).bots.blue.skill == skill
+// Plays until the race is won, and for a moment more.
+fn Game.finish(edit self, keys: [Key]) -> Side {
+  controls = Controls { holds: keys.map(key => Hold { key }) }
+  while @race.lunch is none { _ = @advance(2.0, controls) }
+  @race.lunch?.winner else panic("the race has been won")
+}
+
+test "the loser picks the next spring, but a lone player always does" {
+  (mode, key, winner, picker) = each(
+    (Mode.duel, Key.down, Side.pink, Side.blue),
+    (Mode.duel, Key.s, Side.blue, Side.pink),
+    (Mode.solo(:dozy), Key.a, Side.pink, Side.pink),
+    (Mode.solo(:dozy), Key.s, Side.blue, Side.pink),
+  )
+
+  var game = Game(mode, 1)
+  expect game.picker() is none
+  expect game.finish([key]) == winner and game.picker() == picker
+}
+
+test "each race starts afresh, and the computer plays as it was chosen, whatever the score" (
+  skill: Skill,
+) {
+  var game = Game(:solo(skill), 1)
+  _ = game.finish([each(Key.a, Key.s)])
+  for venue in [Venue.ruins, :home] {
+    game.race_at(venue, 7)
+    expect game.count() == 3
+    _ = game.finish([])
+
+    var fresh = Race(7, venue: venue), opponent = Bot(:blue, skill, 7)
+    while fresh.lunch is none {
+      _ = fresh.advance(Both { pink: Order {}, blue: opponent.decide(fresh) }, :pink)
+    }
+
+    expect game.race.lunch == fresh.lunch
+  }
 }

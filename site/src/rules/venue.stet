@@ -8,8 +8,8 @@ import ./ticks
 pub table Venue | title: Str    | vent_offset: Int | lunch_height: F64 {
   home          | "Home"        | 130              | 470.0
   narrows       | "The Narrows" | 100              | 470.0
-  ruins | "The Ruins" | 130 | 620.0
-  hiccup | "The Hiccup" | 130 | 470.0
+  ruins         | "The Ruins"   | 130              | 620.0
+  hiccup        | "The Hiccup"  | 130              | 470.0
 }
 
 pub fn Venue.vent_x(self, side: Side) -> Int {
