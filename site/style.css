@@ -198,6 +198,13 @@ button.pad[aria-pressed="true"] { background: var(--yellow); box-shadow: none; t
   .celebration .choices { margin-top: 0.6em; }
 }
 
+/* The Ruins is drawn smaller, so in a small window the panels would cover its plumbing and crabs. */
+@media (max-height: 540px) and (min-aspect-ratio: 6 / 5), (max-width: 800px) and (min-aspect-ratio: 6 / 5) {
+  .at-ruins { display: flex; flex-direction: column; }
+  .at-ruins canvas { flex: 1 1 0; min-height: 0; }
+  .at-ruins .panels { position: static; background: var(--dark); }
+}
+
 /* A small phone on its side has only just room for both panels. */
 @media (max-width: 660px) and (min-aspect-ratio: 6 / 5) {
   .panel { gap: 0.5em; padding: 0.3em 0.5em 0.5em; }

@@ -3,6 +3,7 @@ import browser
 import ./art/press { Press }
 import ./art/rubble { RubbleLayer }
 import ./art/scene
+import ./rules/venue { Venue }
 import ./session
 
 // A longer gap between frames counts as this long, so that a stall doesn't skip part of the race.
@@ -11,8 +12,8 @@ const longest_frame = 0.25
 // Each frame is drawn several times over, so a very large screen gets a coarser print.
 const most_pixels = 2_600_000.0
 
-// All that has to be made again when the canvas changes size.
-data PrintShop { size: (F64, F64), press: Press, rubble: RubbleLayer }
+// All that has to be made again when the canvas changes size, or the race is at another spring.
+data PrintShop { size: (F64, F64), venue: Venue, press: Press, rubble: RubbleLayer }
 
 pub view Stage() {
   <canvas
@@ -31,7 +32,10 @@ fn animate(canvas: HTMLCanvasElement) {
     now = await Window.next_frame()
     session.advance(min((now - last_frame) / 1000.0, longest_frame), now)
     last_frame = now
-    if wanted_size(canvas) != shop.size { shop = fit(canvas) }
+    if wanted_size(canvas) != shop.size or session.game.race.venue != shop.venue {
+      shop = fit(canvas)
+    }
+
     scene.draw(shop.press, edit shop.rubble, session.game, session.effects)
     shop.press.print(sheet, if prefers_calm { 0.0 } else { session.effects.jolt() })
   }
@@ -47,9 +51,11 @@ fn fit(canvas: HTMLCanvasElement) -> PrintShop {
   (width, height) = wanted_size(canvas)
   canvas.width = width
   canvas.height = height
+  venue = session.game.race.venue
   PrintShop {
     size: (width, height),
-    press: Press(width, height),
-    rubble: RubbleLayer { layer: Press(width, height) },
+    venue,
+    press: Press(width, height, venue.lunch_height),
+    rubble: RubbleLayer { layer: Press(width, height, venue.lunch_height) },
   }
 }

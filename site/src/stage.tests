@@ -3,7 +3,7 @@ import math { pi }
 import test_tabs { BrowserTab, css, open_tab, wait }
 import ./art/inks { Ink }
 import ./art/submarine
-import ./helpers { FixedSeed }
+import ./helpers { FixedSeed, layout_faults }
 import ./play/controls { Controls, Hold, Key }
 import ./play/game { Game }
 import ./rules/chimney { Chimney, Joint }
@@ -296,6 +296,30 @@ fn Watched.play(edit self, seconds: F64) {
   _ = @twin.advance(seconds, @held)
 }
 
+// Picks the next spring from the result, and holds these keys in place of any others.
+fn Watched.pick(edit self, venue: Venue, keys: [Key]) {
+  for hold in copy @held.holds { @release(hold.key) }
+  @tab.click(venue.title)
+  @twin.race_at(venue, Seeds.next())
+  for key in keys { @press(key) }
+}
+
+// Plays on in a small window, and ends with a frame in which a unit of the scene is one pixel.
+fn Watched.skip(edit self, seconds: F64) {
+  @tab.resize(320, 480)
+  @play(seconds - 0.25)
+  if @twin.race.venue == :ruins { @tab.resize(1200, 960) } else { @tab.resize(1000, 810) }
+  @play(0.25)
+}
+
+// A match that has had a short race at Home, and is about to count down at this spring. It needs
+// a FixedSeed of 1.
+fn second_race(venue: Venue, keys: [Key]) -> Watched {
+  var watched = watch([:down, :s], 24.0)
+  watched.pick(venue, keys)
+  watched
+}
+
 fn ink_of(side: Side) -> Ink {
   if side == :pink { :pink } else { :blue }
 }
@@ -505,4 +529,116 @@ fn within_outline(pixels: [List<Ink>]) -> List<List<Ink>> {
   first = pixels.find_where(found => found.has(:pink)) else panic("there's no chimney here")
   last = pixels.find_last_where(found => found.has(:pink)) else first
   pixels[first..=last]
+}
+
+// The same as `inks_at`, in the larger window that the Ruins needs.
+fn inks_at_the_ruins(tab: BrowserTab, x: Int, y: Int) -> List<Ink> {
+  inks_at(tab, x + 100, y - 150)
+}
+
+// The old rocks whose middles aren't behind a young chimney, or under a later rock.
+fn exposed(rubble: [Rubble]) -> List<Rubble> {
+  List
+    .filled_by(rubble.size, i => i)
+    .filter(i => {
+      (rubble[i].x.abs() - 130).abs() > 60 and not rubble[i + 1..].any(later => {
+        (later.x - rubble[i].x).abs() < 30 and (later.y - rubble[i].y).abs() < 12
+      })
+    })
+    .map(i => rubble[i])
+}
+
+fn is_old_stone(tab: BrowserTab, piece: Rubble) -> Bool {
+  middle = List.filled_by(9, i => inks_at_the_ruins(tab, piece.x + i - 4, piece.y + 1))
+  coverage(middle, [:yellow]) >= 7 and coverage(middle, [:pink]) == 0
+}
+
+// The inks along the foot of the Ruins.
+fn ruined_ground(tab: BrowserTab) -> List<List<Ink>> {
+  [3, 12].flat_map(y => List.filled_by(140, i => inks_at_the_ruins(tab, 5 * i - 350, y)))
+}
+
+test "the Ruins shows all its old rubble and no other, and Home is bare again after it"
+    with Seeds = FixedSeed { seed: 1 } {
+  set_time_limit(10m)
+  var watched = watch([:down, :s], 24.0)
+  expect 0 < watched.twin.race.seabed.rubble.size < 44
+  watched.pick(:ruins, [])
+  watched.play(0.25)
+  watched.tab.resize(1200, 960)
+  watched.play(0.5)
+
+  tab = watched.tab
+  old_rocks = exposed(watched.twin.race.seabed.rubble)
+  expect watched.twin.count() > 0 and old_rocks.size == 6
+  expect old_rocks.filter(piece => not is_old_stone(tab, piece)) == []
+  expect tab.texts(css(".height")) == ["0.3 of 6.2 m", "0.3 of 6.2 m"]
+  column = List.filled_by(200, i => 455 + i).filter(y => inks_at_the_ruins(tab, 170, y).has(:pink))
+  expect column.last() is some(618..=623)
+
+  for key in [Key.s, :down] { watched.press(key) }
+  watched.skip(43.0)
+  watched.pick(:home, [])
+  watched.tab.resize(1000, 810)
+  watched.play(0.5)
+  expect middle_ground(tab).all(hue => hue == :pale)
+  expect inks_at(tab, 170, 471).has(:pink) and tab.texts(css(".height"))[0] == "0.3 of 4.7 m"
+}
+
+test "the rocks of one race don't show in the next, though the window keeps its size"
+    with Seeds = FixedSeed { seed: 1 } {
+  set_time_limit(10m)
+  var watched = watch([:down, :s], 24.0)
+  watched.tab.resize(1200, 960)
+  watched.play(0.25)
+  watched.pick(:ruins, [])
+  watched.play(0.25)
+  at_first = ruined_ground(watched.tab)
+
+  // A resize prints everything afresh.
+  watched.skip(0.5)
+  expect ruined_ground(watched.tab) == at_first
+}
+
+// Names each part of the Ruins that's off the canvas, under a control, or not drawn.
+fn missing_parts(tab: BrowserTab) -> List<Text> {
+  sheet = tab.bounding_box(css("canvas"))
+  covers = tab.bounding_boxes(css(".panel, .tools"))
+  scale = min(sheet.width / 620.0, sheet.height / 960.0)
+  parts = [
+    ("the submarine", 5.0, 765.0), ("its tower", 0.0, 789.0), ("the line", -212.0, 620.0),
+    ("the line", 212.0, 620.0), ("pink", -130.0, 72.0), ("blue", 130.0, 72.0),
+    ("pink's pipe", -129.0, -22.0), ("blue's pipe", 129.0, -22.0), ("the chamber", 40.0, -92.0),
+    ("the feed", 0.0, -138.0),
+  ]
+
+  parts
+    .filter(((name, across, up)) => {
+      (x, y) = (sheet.width / 2.0 + across * scale, sheet.height - (150.0 + up) * scale)
+      is_drawn = [-1.0, 0.0, 1.0].any(slip => {
+        color = tab.color_at(css("canvas"), x, y + slip)
+        if name == "blue" {
+          color.r < 120 and color.g > 90
+        } else {
+          color.r > 200 and min(color.g, color.b) < 170
+        }
+      })
+
+      not is_drawn
+        or covers.any(box => box.x <= x <= box.x + box.width and box.y <= y <= box.y + box.height)
+    })
+    .map(((name, _, _)) => Text(name))
+}
+
+test "the Ruins shows everything from the plumbing to the submarine, even in the smallest window"
+    with Seeds = FixedSeed { seed: 1 } {
+  set_time_limit(10m)
+  var watched = second_race(:ruins, [])
+  for (width, height) in [(320, 480), (480, 320), (667, 375), (844, 390), (680, 560), (1024, 768)] {
+    watched.tab.resize(width, height)
+    watched.play(0.25)
+    expect (width, missing_parts(watched.tab)) == (width, [])
+  }
+
+  expect layout_faults(watched.tab) == []
 }

@@ -8,7 +8,7 @@ import ./shapes
 
 // The sheet always shows at least this much of the scene. A wider or taller one shows more sea.
 const least_width = 620.0
-const least_height = 810.0
+const room_above_the_line = 190.0
 pub const bottom = -150.0
 
 const outline_width = 2.6
@@ -20,8 +20,9 @@ pub type Press {
   plates: List<Plate>,
 }
 
-// Makes a press for a sheet of this many pixels.
-pub fn Press.new(width: F64, height: F64) -> Press {
+// Makes a press for a sheet of this many pixels. It draws back for a higher line.
+pub fn Press.new(width: F64, height: F64, lunch_height: F64) -> Press {
+  least_height = lunch_height + room_above_the_line - bottom
   scale = min(width / least_width, height / least_height)
   var plates = List<Plate>()
   for ink in Ink.all {

@@ -13,7 +13,7 @@ const old_stone = Tint { yellow: 10, blue: 3 }
 pub data RubbleLayer { layer: Press, pieces_drawn: Int = 0 }
 
 pub fn RubbleLayer.draw(edit self, press: Press, seabed: Seabed) {
-  // Only a new race has less rubble.
+  // Only a new race has less rubble. One at another spring has a new layer.
   if seabed.rubble.size < @pieces_drawn {
     @layer.clear()
     @pieces_drawn = 0

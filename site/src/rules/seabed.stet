@@ -57,7 +57,7 @@ pub fn Seabed.new(venue: Venue) -> Seabed {
 // Lays a rock on the ground at `x`, and its mirror image on the other side.
 fn Seabed.settle_old_pair(edit self, x: Place) {
   y = @height_at(F64(x)).to_int_clamped()
-  (width, degrees) = (34 + x % 19, x % 70 - 35)
+  (width, degrees) = (27 + x % 13, x % 70 - 35)
   @settle(Rubble { side: none, x, y, width, degrees })
   @settle(Rubble { side: none, x: -x, y, width, degrees: -degrees })
 }
