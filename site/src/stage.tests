@@ -642,3 +642,29 @@ test "the Ruins shows everything from the plumbing to the submarine, even in the
 
   expect layout_faults(watched.tab) == []
 }
+
+test "at the Narrows each chimney is over its own pipe, and the bulge hides no crab or lip"
+    with Seeds = FixedSeed { seed: 1 } {
+  set_time_limit(10m)
+  var watched = second_race(:narrows, [:s, :down])
+  watched.skip(1.0)
+  tab = watched.tab
+  expect [-99.0, 99.0].all(x => hue_at(tab, x, -22.0) == :hot)
+    and pipes(tab) == (Hue.dark, Hue.dark)
+  expect hue_at(tab, -98.0, 30.0) == :pink and hue_at(tab, 102.0, 30.0) == :blue
+
+  // The second wait ends a twentieth of a second before the cork.
+  watched.skip(2.25)
+  tab.set_frame_rate(5)
+  watched.play(0.2)
+  expect watched.twin.race.spring.fullness() > 0.95 and hue_at(tab, 0.0, 90.0) == :hot
+  expect tab.texts(css(".activity")) == ["Thickening", "Thickening"]
+  for side in Side.all {
+    // A sitter's legs hang over its lip. Neither has any yellow, and all of the bulge does.
+    lip = row(tab, watched.twin.race.climbers.of(side).chimney.top(), -4.0, 70.0)
+    expect coverage(lip, [:yellow]) == 0 and coverage(lip, [ink_of(side)]) >= 30
+
+    shell = patch(tab, Venue.narrows.vent_x(side) - 25, 54, 50, 6)
+    expect shell.count(found => found == [ink_of(side)]) > 40
+  }
+}

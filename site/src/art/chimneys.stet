@@ -20,10 +20,12 @@ pub fn draw_chimney(press: Press, chimney: Chimney) {
   press.stroke(outline)
   press.fill(studs(chimney, joints), inks.yellow)
   draw_cracks(press, chimney, joints)
+}
 
+pub fn draw_lip(press: Press, chimney: Chimney) {
   top = chimney.top()
   rim = Path2D("M-40 0H40Q42-8 26-9Q14-11 8-16H-8Q-14-11-26-9Q-42-8-40 0Z")
-  press.placed(top.at, tilt: top.tilt, () => press.outlined(rim, inks.player(side)))
+  press.placed(top.at, tilt: top.tilt, () => press.outlined(rim, inks.player(chimney.side)))
 }
 
 // A point on a ring, where `across` runs from -1 at its left edge to 1 at its right.

@@ -49,6 +49,9 @@ fn draw_race(press: Press, edit settled: RubbleLayer, race: Race) {
   settled.draw(press, race.seabed)
   for side in Side.all { chimneys.draw_chimney(press, race.climbers.of(side).chimney) }
   plumbing.draw_bulge(press, race)
+
+  // The lips and the crabs come after the bulge, so it can't hide them wherever they lean.
+  for side in Side.all { chimneys.draw_lip(press, race.climbers.of(side).chimney) }
   rubble.draw_debris(press, race.debris)
   for side in Side.all { crabs.draw(press, race, side) }
   submarine.draw_basket(press, race, not Side.all.any(side => crabs.is_dining(race, side)))
