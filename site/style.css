@@ -114,6 +114,7 @@ kbd {
 }
 kbd:first-of-type { margin-left: auto; }
 .score { margin: 0.3em 0; font-size: 1.6em; font-weight: 700; }
+.venue { margin-top: 0.5em; }
 .picker { font-weight: 700; }
 
 .springs { display: grid; gap: 0.8em; margin: 0.7em 0 1.1em; }

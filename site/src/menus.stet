@@ -60,6 +60,7 @@ view Instructions() {
 pub view PauseMenu() {
   <dialog.Dialog aria-label="Paused" on.close={session.resume()} on.keydown={key_down(event)}>
     <h2 aria-label="Paused"><Lettering text="Paused"/></h2>
+    <p class="venue"><b>"{session.game.race.venue.title}. "</b>{about(session.game.race.venue)}</p>
     <Instructions/>
     <div class="choices">
       <button class="yellow" autofocus on.click={session.resume()}>"Carry on"</button>

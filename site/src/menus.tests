@@ -17,6 +17,13 @@ fn match_after(buttons: [Str]) -> BrowserTab {
 
 fn result(tab: BrowserTab) -> List<Text> { tab.texts(css(".score, .picker, .springs b")) }
 
+fn pause_menu(tab: BrowserTab) -> List<Text> {
+  tab.click("Pause")
+  venue = tab.texts(css("dialog .venue"))
+  tab.click("Carry on")
+  venue
+}
+
 test "the loser picks each spring, until a crab has three lunches" {
   set_time_limit(10m)
   tab = match_after(["Two players"])
@@ -31,6 +38,7 @@ test "the loser picks each spring, until a crab has three lunches" {
 
   for key in ["tab", "enter"] { tab.press(key) }
   expect tab.texts(css(".height")) == ["0.3 of 6.2 m", "0.3 of 6.2 m"]
+  expect pause_menu(tab) == ["The Ruins. A higher line, over old rubble."]
   finish_race(tab, ["s", "down"])
   expect result(tab)
     == ["Pink 1, Blue 1", "Pink picks the next spring.", "Home", "The Narrows", "The Hiccup"]
@@ -53,6 +61,7 @@ test "the loser picks each spring, until a crab has three lunches" {
   expect layout_faults(tab) == []
 
   tab.click("New match")
+  expect pause_menu(tab) == ["Home. Steady water and a bare seabed."]
   expect tab.texts(css(".lunches")) == ["0 lunches", "0 lunches"]
   expect tab.texts(css(".figures h2")) == ["Pink", "Blue"] and result(tab) == []
 }

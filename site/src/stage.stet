@@ -18,7 +18,7 @@ data PrintShop { size: (F64, F64), venue: Venue, press: Press, rubble: RubbleLay
 pub view Stage() {
   <canvas
     role="img"
-    aria-label="Two crabs ride two chimneys up toward a sandwich in a submarine's basket"
+    aria-label="{session.game.race.venue.title}. Two crabs ride two chimneys up toward a sandwich in a submarine's basket"
     on.mount={await animate(element)}
   ></canvas>
 }

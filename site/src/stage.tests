@@ -1,6 +1,7 @@
 // These read the picture back from the canvas.
 import math { pi }
 import test_tabs { BrowserTab, css, open_tab, wait }
+import ./art/alphabet
 import ./art/inks { Ink }
 import ./art/submarine
 import ./helpers { FixedSeed, layout_faults }
@@ -666,5 +667,55 @@ test "at the Narrows each chimney is over its own pipe, and the bulge hides no c
 
     shell = patch(tab, Venue.narrows.vent_x(side) - 25, 54, 50, 6)
     expect shell.count(found => found == [ink_of(side)]) > 40
+  }
+}
+
+// Whether the countdown has this name over it, going by the upright stems of its letters, which
+// are solid yellow but for the grain.
+fn is_named(watched: Watched, name: Str) -> Bool {
+  line = alphabet.set(name)
+  middle = if watched.twin.race.venue == :ruins { Vector(100.0, 245.0) } else { Vector(0.0, 395.0) }
+
+  // A short name mustn't pass for the middle of a longer one.
+  margin = List.filled_by(50, i => middle - Vector(2.3 * line.width + 14.0 + F64(i), 0.0))
+  is_yellow = margin.map(point => inks_on(watched.tab, point) == [:yellow])
+  if is_yellow.chunks(5).any(run => not run.has(false)) { return false }
+  line.letters.filter(letter => letter.strokes.starts_with("M0 0V10")).all(letter => {
+    List
+        .filled_by(33, i => Vector(letter.x - line.width / 2.0, F64(i - 16) / 4.0) * 4.6)
+        .count(point => inks_on(watched.tab, middle + point) == [:yellow])
+      >= 8
+  })
+}
+
+test "the countdown names its spring, and the name goes once the race is on"
+    with Seeds = FixedSeed { seed: 1 } {
+  set_time_limit(10m)
+  venue = each(Venue.all)
+  var watched = if venue == :home { watch([], -1.5) } else { second_race(venue, []) }
+  watched.skip(0.5)
+  expect watched.twin.count() > 0
+  expect Venue.all.filter(named => is_named(watched, named.title)) == [venue]
+  watched.skip(2.5)
+  expect not is_named(watched, venue.title)
+}
+
+// The mean color of the water beside the race, within what the narrowest window shows.
+fn surroundings(venue: Venue) -> List<Int> {
+  var watched = if venue == :home { watch([], -1.5) } else { second_race(venue, []) }
+  watched.tab.resize(320, 480)
+  watched.play(0.25)
+  colors = List.filled_by(100, i => {
+    watched.tab.color_at(css("canvas"), F64(20 + 4 * (i % 10)), F64(50 + 9 * (i / 10)))
+  })
+
+  [colors.sum(it => it.r), colors.sum(it => it.g), colors.sum(it => it.b)].map(sum => sum / 100)
+}
+
+test "each spring looks unlike every other, even on a phone" with Seeds = FixedSeed { seed: 1 } {
+  set_time_limit(10m)
+  looks = Venue.all.map(surroundings)
+  for i, look in looks {
+    for other in looks[..i] { expect [0, 1, 2].sum(n => (look[n] - other[n]).abs()) > 45 }
   }
 }

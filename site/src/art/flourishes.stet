@@ -42,4 +42,5 @@ pub fn draw_countdown(press: Press, game: Game) {
   word = if game.count() > 0 { "{game.count()}" } else { "Go!" }
   lettering.write(press, word, Vector(6.0, 274.0), 120.0, inks.player(:blue))
   lettering.write(press, word, Vector(-4.0, 282.0), 120.0, inks.player(:pink))
+  lettering.shout(press, game.race.venue.title, Vector(0.0, 395.0), 46.0, inks.yellow)
 }

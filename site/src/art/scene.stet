@@ -6,6 +6,7 @@ import ../rules/side { Side }
 import ./chimneys
 import ./crabs
 import ./flourishes
+import ./landmarks
 import ./plumbing
 import ./press { Press }
 import ./rubble { RubbleLayer }
@@ -33,6 +34,7 @@ pub fn draw(press: Press, edit settled: RubbleLayer, game: Game, effects: Effect
 
 fn draw_setting(press: Press, race: Race, effects: Effects) {
   sea.draw_water(press, effects.time)
+  landmarks.draw(press, race.venue, effects.time)
   submarine.draw_beam(press, race)
   sea.draw_fish(press, effects)
   sea.draw_snow(press, effects, race.current())
