@@ -188,10 +188,11 @@ button.pad[aria-pressed="true"] { background: var(--yellow); box-shadow: none; t
   .springs { gap: 0.6em; margin-bottom: 0; }
 }
 
-/* In a low window, the result spreads sideways. */
+/* In a low window, the result and the pause menu spread sideways. */
 @media (max-height: 540px) and (min-aspect-ratio: 6 / 5) {
   .result { top: 5.2em; right: 1.2em; }
   .race-over { width: 35em; }
+  dialog { width: 40em; }
   .springs { grid-auto-flow: column; grid-auto-columns: 1fr; }
   .celebration { width: 27em; }
   .finishes { columns: 2; }

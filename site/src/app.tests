@@ -236,6 +236,10 @@ test "the menus and the pads fit on a phone, either way up" {
     expect box.width >= 44.0 and box.x >= 0.0
     expect box.x + box.width <= F64(width) and box.y + box.height <= F64(height)
   }
+
+  tab.click("Pause")
+  (menu, quit) = (tab.bounding_box(css("dialog")), tab.bounding_box("Quit"))
+  expect menu.y >= 0.0 and quit.y + quit.height <= min(menu.y + menu.height, F64(height))
 }
 
 test "a small phone on its side gives most of its height to the race" {
