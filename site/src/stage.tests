@@ -719,3 +719,27 @@ test "each spring looks unlike every other, even on a phone" with Seeds = FixedS
     for other in looks[..i] { expect [0, 1, 2].sum(n => (look[n] - other[n]).abs()) > 45 }
   }
 }
+
+// What the picture says of the tide, and whether the feed and both pipes are drawn fat.
+fn tide_shown(tab: BrowserTab) -> (Text, Bool) {
+  triangle = patch(tab, -250, 591, 20, 8)
+  is_warning = coverage(triangle, [:yellow]) > 80 and coverage(triangle, [:pink]) < 20
+  is_surging = coverage(patch(tab, -240, 617, 40, 14), [:yellow, :pink]) > 80
+  edges = [(-24.0, -142.0), (-139.0, -22.0), (139.0, -22.0)].map(((x, y)) => hue_at(tab, x, y))
+  expect edges.count(hue => hue == :hot) is 0 | 3
+  (if is_surging { "surge" } else if is_warning { "warning" } else { "" }, edges.has(:hot))
+}
+
+test "at the Hiccup the picture warns of each surge for a second, and then shows it"
+    with Seeds = FixedSeed { seed: 1 } {
+  set_time_limit(10m)
+  var watched = second_race(:hiccup, [])
+  watched.skip(2.0)
+  for (time, sign, is_fat) in [
+    (6.75, "", false), (7.25, "warning", false), (7.5, "warning", false), (7.75, "warning", false),
+    (8.25, "surge", true), (8.5, "surge", true), (9.75, "surge", true), (10.5, "", false),
+  ] {
+    watched.skip(((time - watched.twin.race.time) * 4.0).round() / 4.0)
+    expect (time, tide_shown(watched.tab)) == (time, (sign, is_fat))
+  }
+}

@@ -21,7 +21,8 @@ pub fn draw(press: Press, race: Race) {
     blue: 5,
   })
 
-  press.stroke(Path2D("M0-100C-12-125 10-135 0-160"), tint: inks.orange, width: 30.0)
+  feed_width = 15.0 * F64(race.tide().inflow())
+  press.stroke(Path2D("M0-100C-12-125 10-135 0-160"), tint: inks.orange, width: feed_width)
   for side in Side.all { draw_pipe(press, race, side) }
   press.fill(shapes.oval(chamber, 62.0 + 44.0 * swell, 36.0 + 24.0 * swell), inks.red)
   press.fill(shapes.oval(chamber, 52.0 + 40.0 * swell, 30.0 + 20.0 * swell), inks.orange)

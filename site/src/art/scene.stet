@@ -40,6 +40,7 @@ fn draw_setting(press: Press, race: Race, effects: Effects) {
   sea.draw_snow(press, effects, race.current())
   flourishes.draw_smoke(press, effects.smoke)
   signs.draw_lunch_line(press, race.venue.lunch_height)
+  signs.draw_tide(press, race)
   submarine.draw_rope(press, race)
   submarine.draw_hull(press, race)
   sea.draw_bedrock(press)

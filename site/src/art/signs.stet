@@ -1,9 +1,9 @@
-// The marks that help a player to judge things: the finish line, and advice over each crab.
+// The marks that help a player to judge things: the finish line, surges, and advice over each crab.
 import browser
 import ../rules/race { Race }
 import ../rules/side { Side }
 import ../rules/vector { Vector }
-import ./inks
+import ./inks { Tint }
 import ./lettering
 import ./press { Press }
 import ./shapes
@@ -22,6 +22,34 @@ pub fn draw_lunch_line(press: Press, lunch_height: F64) {
       )
     }
   }
+}
+
+// The whole sea changes color, for players who can't look away from their crabs. The signs are
+// beside the submarine, above where the crabs ride.
+pub fn draw_tide(press: Press, race: Race) {
+  if race.lunch is not none or race.tide() == :steady { return }
+  is_surging = race.tide() == :surging
+  press.wash(press.whole_sheet(), Tint { yellow: 4, pink: if is_surging { 2 } else { 0 } })
+  for side in Side.all {
+    // On a narrow sheet, the page's buttons are where the second sign would be.
+    if side == :blue and press.corner.x < 480.0 { continue }
+    at = Vector(220.0 * side.outward, race.venue.lunch_height + 115.0)
+    press.placed(at, tilt: 0.06 * (14.0 * race.time).sin(), () => {
+      if is_surging { draw_surge(press) } else { draw_warning(press) }
+    })
+  }
+}
+
+fn draw_warning(press: Press) {
+  press.outlined(Path2D("M0 68L42 0H-42Z"), inks.yellow)
+  lettering.write(press, "!", Vector(0.0, 27.0), 32.0, inks.dark)
+  lettering.shout(press, "Surge", Vector(0.0, -24.0), 26.0, inks.yellow)
+  lettering.shout(press, "coming", Vector(0.0, -60.0), 26.0, inks.yellow)
+}
+
+fn draw_surge(press: Press) {
+  press.outlined(shapes.star(Vector {}, Vector(88.0, 72.0), 15, 0.76), inks.red)
+  lettering.shout(press, "Hic!", Vector {}, 36.0, inks.yellow)
 }
 
 type Advice = get_up | go_left | go_right
