@@ -70,6 +70,12 @@ task sound_countdown {
   speaker.play([noises.for_count(@count)])
 }
 
+task sound_celebration {
+  run while @is_over and @game.scorecard.champion() is not none
+
+  speaker.play(noises.for_champion())
+}
+
 task sound_warnings {
   run while @is_running
 

@@ -743,3 +743,26 @@ test "at the Hiccup the picture warns of each surge for a second, and then shows
     expect (time, tide_shown(watched.tab)) == (time, (sign, is_fat))
   }
 }
+
+test "confetti falls in the champion's ink when the match is won, and not for one race"
+    with Seeds = FixedSeed { seed: 1 } {
+  set_time_limit(10m)
+  var watched = watch([:down], 36.0)
+  expect watched.tab.texts(css(".score")) == ["Pink 1, Blue 0"] and pink_scraps(watched.tab) == 0
+  for venue in [Venue.hiccup, :home] {
+    watched.pick(venue, [:down])
+    watched.skip(38.0)
+  }
+
+  expect watched.tab.texts(css(".score")) == ["3 to 0"] and pink_scraps(watched.tab) >= 5
+  watched.tab.click("New match")
+  watched.play(0.5)
+  expect pink_scraps(watched.tab) == 0 and is_named(watched, "Home")
+}
+
+// How many points in the open water, well to the left of the race, are solid pink.
+fn pink_scraps(tab: BrowserTab) -> Int {
+  List
+    .filled_by(400, i => inks_at(tab, -490 + 9 * (i % 16), 330 + 13 * (i / 16)))
+    .count(found => found == [:pink])
+}

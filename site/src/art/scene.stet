@@ -30,6 +30,9 @@ pub fn draw(press: Press, edit settled: RubbleLayer, game: Game, effects: Effect
   }
 
   flourishes.draw_countdown(press, game)
+  if game.scorecard.champion() is some(champion) {
+    flourishes.draw_confetti(press, champion, game.race.seconds_since_lunch())
+  }
 }
 
 fn draw_setting(press: Press, race: Race, effects: Effects) {

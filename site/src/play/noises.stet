@@ -33,12 +33,16 @@ pub fn for_event(event: Event) -> List<Note> {
     :rock_landed(_, at) => [
       Note { from: 110.0 + at.x.floor_mod(90.0), to: 45.0, seconds: 0.12, volume: 0.1 },
     ]
-    :won(_) => fanfare()
+    :won(_) => fanfare([392.0, 523.3, 659.3, 784.0, 659.3, 1046.5])
   }
 }
 
-fn fanfare() -> List<Note> {
-  tune = [392.0, 523.3, 659.3, 784.0, 659.3, 1046.5]
+// This follows the last race's own fanfare.
+pub fn for_champion() -> List<Note> {
+  fanfare([523.3, 523.3, 659.3, 784.0, 587.3, 587.3, 698.5, 880.0, 784.0, 987.8, 1174.7, 1568.0])
+}
+
+fn fanfare(tune: [F64]) -> List<Note> {
   List.filled_by(tune.size, i => Note {
     from: tune[i],
     to: tune[i],
