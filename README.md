@@ -26,8 +26,9 @@ leave the window. Against the computer you're pink, with either set of keys.
   and streaks in the water mean a gust.
 - **Sit,** and yours stops and thickens while theirs shoots up thin. You can't balance while you
   sit, and once you stand it's a moment before you can sit again.
-- **If you both sit,** the seabed bulges for a second and a half, and fires whoever sat first. Stand
-  up sooner, and the stored water comes up your chimney. Nobody can sit down until it has all gone.
+- **If you both sit,** the seabed bulges for a second and a half, or less in a surge, and fires
+  whoever sat first. Stand up sooner, and the stored water comes up your chimney. Nobody can sit
+  down until it has all gone.
 - **A falling chimney** knocks the other crab off, but only breaks the ring that it hits if that's a
   noodle. A noodle is what a blast lays down, and it's drawn in plain ink, with no seams, until
   sitting or rubble has made it 25 cm wide. Any other ring takes the blow, though the jolt can still
@@ -54,7 +55,9 @@ leave the window. Against the computer you're pink, with either set of keys.
   nil all, with the same opponent.
 - **The computer is Dozy, Fair or Sharp,** as you choose. Its panel says which, and that lasts the
   match, whatever the score. It has the same three keys as you, and knows only what the screen shows
-  and what a practiced player would.
+  and what a practiced player would. Dozy and Fair react later than Sharp, look less far ahead, and
+  sit less often. All three like to sit out a surge, and at the Ruins and the Hiccup they stop
+  blasting you further from the line.
 
 ### The springs
 
@@ -74,9 +77,24 @@ Each has its own look and its own heckles, and none starts either crab with an a
 
 ## The rules that it keeps
 
-These are proved for every tick of a race, whatever the players do. Most of the claims are on
-`Race.advance`, in site/src/rules/race.stet, and their times are by the race's clock.
+These are proved of a match, in site/src/rules/scorecard.stet and site/src/play/game.stet.
 
+- **A match has just one winner, the first crab with three lunches.** Each race counts once, for the
+  crab that won it, and none follows the deciding one.
+- **The first race is at Home.** A later one begins only after a race that didn't end the match, and
+  can be at any spring but the one just raced. Who picks is only tested, and so is what the menus
+  show.
+- **The computer keeps the skill that was chosen,** from race to race.
+- **Both crabs start alike at every spring:** on equal chimneys and equal footings, as far from the
+  middle as each other, and with nobody seated. It's only tested that the old rubble is mirrored,
+  and that the Ruins has any.
+
+These are proved for every tick of a race at every spring, whatever the players do. Most of the
+claims are on `Race.advance`, in site/src/rules/race.stet, and their times are by the race's clock.
+
+- **The spring gives the same water in every tick,** but for the Hiccup, which gives twice that in
+  the last two seconds of every ten. The second before each surge, and no other, counts as its
+  warning. Drawing the warning and the surge is only tested.
 - **No water is lost.** All of it comes out of a vent or is stored as pressure. Open vents share it
   alike. A vent that's sat on gets none, and then an open one gets at least the whole spring.
   Pressure falls in every tick that it has a way out. How fast it falls is only tested, and so is
@@ -86,16 +104,17 @@ These are proved for every tick of a race, whatever the players do. Most of the 
   takes 0.6 seconds is proved of the crab alone, and only tested in a race.
 - **A chimney that's sat on doesn't grow.** It's only tested that it thickens, and that it gains no
   height as its wobble dies away.
-- **After a second and a half of both sitting, whoever sat first is fired,** and the other crab
-  keeps its seat. The first is the one that was already seated, or the quicker if both sat in one
-  tick, and it never changes while both sit. Telling from the keys who was quicker is only tested.
+- **Once both sitting has stored a second and a half of the usual water, whoever sat first is
+  fired,** and the other crab keeps its seat. The first is the one that was already seated, or the
+  quicker if both sat in one tick, and it never changes while both sit. Telling from the keys who
+  was quicker is only tested.
 - **Shuffling does nothing to a crab that's seated or in flight.** That's proved of the crab alone.
   That the race tells it when it's seated is only tested.
 - **Rubble stays where it lands.** A falling rock becomes rubble just when it reaches the ground,
   within a centimeter each way of where it is, but no lower than the bare seabed. No settled piece
   is ever moved or removed, and no footing shrinks. A piece that settles near a vent adds to that
   vent's footing. It's only tested how high the ground is, how near is near, that the race hands
-  each landed rock to the seabed, and that no rock gets past the seabed's edge, 8 m out, where it
+  each landed rock to the seabed, and that no rock gets past the seabed's edge, 12 m out, where it
   would be pulled back in.
 - **A thrown crab is back on its chimney within two seconds.** No second blow can delay that, and it
   can't be thrown again for half a second more.
@@ -105,7 +124,7 @@ These are proved for every tick of a race, whatever the players do. Most of the 
 - **The sandwich goes to a crab that's on its chimney at the height of the line,** as soon as there
   is one, and the winner never changes and is never thrown again. If both get there in the same tick
   it goes to the higher, or to pink if they're exactly level. Measuring a crab's height is only
-  tested, and so is the line's.
+  tested, and so is each spring's line.
 - **The official heights follow the chimneys until the winning tick,** and never change after it.
   That the panels show them is only tested.
 - **A crab is told to shuffle against a lean of 24 cm or more,** but never while it's seated or in
@@ -122,15 +141,18 @@ These are only tested:
 - That a gust bends both chimneys its own way, and that a crab's weight tips its own chimney.
 - That each collapse adds to its own footing, and that a broader footing carries a taller chimney.
   A worse-played or blasted attempt can still end lower than the one before.
-- That good play wins, over seeds 0 to 199 and on either side. Steering alone beats an idle crab in
-  at least 140 races if it's sharp, and 120 if it's fair. The sharp computer beats its own steering
-  without the sitting in at least 110, and the dozy computer in just over half.
-- That the slapstick stays, over the same seeds. Between sharp computers, at least 180 races have a
-  collapse, at least 100 have a clobbering, and the mean race takes 35 to 70 seconds. Two idle crabs
-  finish within three minutes.
+- That good play wins, over seeds 0 to 199 and on either side. At Home, Sharp beats Fair, and Fair
+  beats Dozy, in at least 115 races, and steering alone beats an idle crab in at least 140 if it's
+  sharp, and 120 if it's fair. Elsewhere sharp steering does so in at least 130. At every spring,
+  Sharp beats its own steering without the sitting in at least 110.
+- That the slapstick stays at every spring, over the same seeds. Between Sharps, at least 180 races
+  have a collapse, at least 100 have a clobbering, and the mean race takes 35 to 70 seconds at Home,
+  and 25 to 75 elsewhere. Two idle crabs finish within three minutes.
+- That two Sharps have the races at Home that they had before there were other springs.
+- How far apart each spring's vents are, and that each race starts afresh.
 - That keys and pads reach the right crab, in the order that they were pressed and for as long as
-  they're held, and that a standing crab shuffles as it's told. Also the countdown, pausing, the
-  score and the computer's play.
+  they're held, and that a standing crab shuffles as it's told. Also the countdown, pausing,
+  picking a spring, the heckles and the computer's play.
 - That no crab jumps from one place to another, and that the page fits windows from 320 by 480
   pixels, either way up.
 - That the picture shows the flow, the pressure, the chimneys, the rubble, the cracks, the studs, a
@@ -139,6 +161,9 @@ These are only tested:
   the arrows, "Get up!", the submarine, its sandwich, the worms and their bubble, and crabs that are
   seated, fired, on their backs and at lunch.
 - That each chimney shows in front of the rubble, with its lip, cracks and studs, in four races.
+- That each spring looks different and is named in its countdown, that the Ruins shows its old
+  rubble and fits the smallest window, that the bulge hides no crab or lip at the Narrows, and that
+  the champion gets confetti.
 
 The balance was tuned on races between computer players, and nobody has listened to the sound.
 Without a GPU, a full-size window ran at only 15 to 20 frames a second. The race keeps its pace down
@@ -148,8 +173,10 @@ to four frames a second. It hasn't been timed with a GPU.
 
 Everything is in site/src.
 
-- **rules/** is one race, as plain values and functions.
-- **play/** surrounds it with controls, a score, smoke, heckles and noises, also as plain values.
+- **rules/** is a race and a match's scorecard, as plain values and functions. The four springs are
+  its *venues*, since `Spring` is the plumbing.
+- **play/** surrounds them with controls, a countdown, smoke, heckles and noises, also as plain
+  values.
 - **art/** draws on three plates, in pink, blue and yellow, and prints them over each other a little
   out of register. There's no black ink: the smoke and the outlines are pink over blue.
 - session.stet has the page's state, and the other files beside it have its views, its keyboard, its
@@ -158,4 +185,6 @@ Everything is in site/src.
 Of Stet's own parts it uses the starter's look, the icons and widgets/dialog. It leaves
 widgets/shortcuts, which reports presses, because these keys are held. It leaves widgets/toasts,
 because the heckles belong in the picture, and widgets/tooltips, because the only buttons without
-words are the usual icons for pause and sound.
+words are the usual icons for pause and sound. The springs are plain buttons and not widgets/menus
+or widgets/list_keys, which take the arrow keys that a player may still be holding. The match's
+races are a plain list, since they're never sorted or filtered as extra/data_table's rows are.
