@@ -57,7 +57,12 @@ pub fn draw_confetti(press: Press, champion: Side, seconds: F64) {
       x = press.corner.x * (2.0 * scatter(scrap) - 1.0) + 16.0 * turn.sin()
       at = Vector(x, press.corner.y - fallen.floor_mod(press.corner.y))
       (long, wide) = (Vector.along(turn) * 11.0, Vector(6.0, 0.0).turned(turn))
-      scraps.add_path(shapes.polygon([at + long + wide, at + long - wide, at - long - wide, at - long + wide]))
+      scraps.add_path(shapes.polygon([
+        at + long + wide,
+        at + long - wide,
+        at - long - wide,
+        at - long + wide,
+      ]))
     }
 
     press.fill(scraps, tint)
