@@ -59,6 +59,23 @@ leave the window. Against the computer you're pink, with either set of keys.
   sit less often. All three like to sit out a surge, and at the Ruins and the Hiccup they stop
   blasting you further from the line.
 
+### Restarting a race
+
+The pause menu has "Carry on", "Restart race" and "Quit". You can restart as often as you like, in
+the countdown or the race, against a friend or the computer.
+
+- **"Restart race" asks where to race,** with the present spring first. The match's rules still
+  hold, so the first race can only restart at Home, and a later one anywhere but the spring of the
+  last race that was finished.
+- **The game stays paused while you choose.** Tap a spring, or use Tab and Enter. No shuffle or sit
+  key picks anything. "Back" returns to the pause menu, and Escape carries on with the race.
+- **Picking a spring drops the race,** and counts down a new one there, with new weather and its
+  clock at nought. The score and the opponent stay, and a key that's still held counts.
+- **A dropped race leaves no mark on the match.** It gives nobody a lunch, isn't listed at the end,
+  and doesn't keep its spring from being picked next.
+- **A race that has been won can't be restarted,** since its lunch has been counted. So a pause
+  between the win and the result has no "Restart race".
+
 ### The springs
 
 Each has its own look and its own heckles, and none starts either crab with an advantage.
