@@ -62,6 +62,47 @@ pub fn Game.race_at(edit self, venue: Venue, seed: Int) {
   if card.begin(venue) { self = lined_up(@mode, card, venue, seed) }
 }
 
+// Drops this race and counts down a new one, if that spring is on offer for a restart.
+pub fn Game.restart_at(edit self, venue: Venue, seed: Int) {
+  claim @mode == old @mode and @scorecard.finishes == old @scorecard.finishes
+  claim if old @scorecard.restart_offers().has(venue) {
+    identical(@race, Race(seed, venue: venue)) and (@mode == :demo or @count() == 3)
+  } else {
+    identical(self, old self)
+  }
+
+  // Nobody can take back a win.
+  claim if old @race.lunch is not none { identical(self, old self) }
+
+  var card = copy @scorecard
+  if card.restart(venue) { self = lined_up(@mode, card, venue, seed) }
+}
+
+// Whatever happened in a dropped race, the game is just as if the new spring had been picked in the
+// first place. `waiting` is the same match before that pick.
+pub proof fn a_restart_leaves_no_mark(waiting: Game, dropped: Game, venue: Venue, seed: Int) {
+  require dropped.mode == waiting.mode and dropped.scorecard.finishes == waiting.scorecard.finishes
+  require dropped.race.lunch is none and waiting.scorecard.offers(venue)
+  claim identical(restarted(dropped, venue, seed), picked(waiting, venue, seed))
+}
+
+pub proof fn a_restarted_first_race_is_a_new_match(dropped: Game, seed: Int) {
+  require dropped.scorecard.finishes.is_empty()
+  claim identical(restarted(dropped, :home, seed), Game(dropped.mode, seed))
+}
+
+spec fn restarted(game: Game, venue: Venue, seed: Int) -> Game {
+  var after = copy game
+  after.restart_at(venue, seed)
+  after
+}
+
+spec fn picked(game: Game, venue: Venue, seed: Int) -> Game {
+  var after = copy game
+  after.race_at(venue, seed)
+  after
+}
+
 fn lined_up(mode: Mode, take scorecard: Scorecard, venue: Venue, seed: Int) -> Game {
   proved require scorecard.underway == venue
 

@@ -113,3 +113,37 @@ test "each race starts afresh, and the computer plays as it was chosen, whatever
     expect game.race.lunch == fresh.lunch
   }
 }
+
+test "a restarted race is played just as if its spring had been picked at first" {
+  mode = each(Mode.duel, Mode.solo(:sharp))
+  venue = each(Venue.narrows, Venue.ruins, Venue.hiccup)
+  var game = Game(mode, 1)
+  _ = game.finish([:s])
+  var undisturbed = copy game
+  undisturbed.race_at(venue, 7)
+
+  game.race_at(:hiccup, 3)
+  _ = game.advance(each(0.51, 10.76), Controls { holds: [Hold { key: :down }, Hold { key: :s }] })
+  game.restart_at(venue, 7)
+  expect game.count() == 3 and game.race.time == 0.0 and game.scorecard.finishes.size == 1
+  expect game.advance(60.0, down_arrow) == undisturbed.advance(60.0, down_arrow)
+  expect game.race.lunch == undisturbed.race.lunch and game.scorecard == undisturbed.scorecard
+}
+
+test "a restart in the surge leaves a flat seabed, empty seats and seven seconds to the warning" {
+  var game = Game(:duel, 1)
+  _ = game.finish([:down])
+  game.race_at(:hiccup, 1)
+  _ = game.advance(10.25, Controls {})
+  _ = game.advance(0.5, Controls { holds: [Hold { key: :s }, Hold { key: :down }] })
+  expect game.race.tide() == :surging and game.race.spring.fullness() > 0.6
+
+  game.restart_at(:hiccup, 2)
+  expect game.race.spring.pressure == 0 and game.race.spring.seats == :empty
+  _ = game.advance(2.5, Controls {})
+  expect game.race.spring.flow == Both { pink: 1, blue: 1 }
+  _ = game.advance(6.49, Controls {})
+  expect game.race.tide() == :steady
+  _ = game.advance(0.02, Controls {})
+  expect game.race.tide() == :gathering
+}

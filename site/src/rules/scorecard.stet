@@ -70,3 +70,30 @@ pub fn Scorecard.begin(edit self, venue: Venue) -> Bool {
   @underway = venue
   true
 }
+
+// Where the race that's underway can be restarted: its own spring, and then any other that it could
+// have begun at.
+pub fn Scorecard.restart_offers(self) -> List<Venue> {
+  claim result.first() == @underway
+  claim every venue: Venue {
+    result.has(venue)
+      == (@underway is not none
+        and if @finishes.last() is some(latest) { venue != latest.venue } else { venue == :home })
+  }
+
+  present = @underway else return []
+  latest = @finishes.last() else return [present]
+  [present] + Venue.all.filter(venue => venue != present and venue != latest.venue)
+}
+
+// Drops the race that's underway for one at this spring. Returns false, and drops nothing, unless
+// that spring is on offer.
+pub fn Scorecard.restart(edit self, venue: Venue) -> Bool {
+  claim result == old @restart_offers().has(venue)
+  claim @finishes == old @finishes
+  claim @underway == if result { some(venue) } else { old @underway }
+
+  if not @restart_offers().has(venue) { return false }
+  @underway = venue
+  true
+}

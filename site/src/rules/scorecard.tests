@@ -39,3 +39,31 @@ test "a race can't begin where the last one was, or while another is underway" {
   expect card.begin(:hiccup)
   expect not card.begin(:narrows) and card.underway == Venue.hiccup
 }
+
+test "the first race can only restart at Home" {
+  var card = Scorecard()
+  expect card.restart_offers() == [Venue.home]
+  expect not card.restart(each(Venue.narrows, Venue.ruins, Venue.hiccup))
+  expect card.restart(:home) and card == Scorecard()
+}
+
+test "a later race restarts at its own spring or another, but not where the last was finished" {
+  var card = Scorecard()
+  card.record(:pink)
+  expect card.begin(:ruins)
+  expect card.restart_offers() == [Venue.ruins, :narrows, :hiccup]
+  expect not card.restart(:home) and card.restart(:hiccup)
+  expect card.restart_offers() == [Venue.hiccup, :narrows, :ruins]
+
+  // The Ruins was dropped, so it doesn't count as raced.
+  card.record(:blue)
+  expect card.finishes.map(finish => finish.venue) == [Venue.home, :hiccup]
+  expect card.offered() == [Venue.home, :narrows, :ruins] and card.begin(:ruins)
+  expect card.restart_offers() == [Venue.ruins, :home, :narrows]
+}
+
+test "a race that has been won can't be restarted" (venue: Venue) {
+  var card = Scorecard()
+  card.record(:pink)
+  expect card.restart_offers() == [] and not card.restart(venue)
+}
