@@ -83,22 +83,26 @@ pub view Result(winner: Side) {
         " the next spring."
       </p>
     }
-    <div class="springs">
-      for i, venue in @offers key i {
-        <button
-          class="yellow"
-          aria-label={venue.title}
-          aria-describedby="about-{venue.name}"
-          autofocus={i == 0}
-          on.click={session.race_at(venue)}
-        >
-          <b>{venue.title}</b>
-          <small id="about-{venue.name}">{about(venue)}</small>
-        </button>
-      }
-    </div>
+    <Springs offers={@offers} on.pick={session.race_at(value)}/>
     <button class="quit" on.click={session.start(:demo)}>"Quit"</button>
   </section>
+}
+
+view Springs(offers: [Venue], on.pick: Venue) {
+  <div class="springs">
+    for i, venue in offers key i {
+      <button
+        class="yellow"
+        aria-label={venue.title}
+        aria-describedby="about-{venue.name}"
+        autofocus={i == 0}
+        on.click={on.pick(venue)}
+      >
+        <b>{venue.title}</b>
+        <small id="about-{venue.name}">{about(venue)}</small>
+      </button>
+    }
+  </div>
 }
 
 table about(venue: Venue) -> Str {
