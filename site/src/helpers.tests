@@ -15,6 +15,11 @@ pub fn finish_race(tab: BrowserTab, keys: [Str]) {
   for key in keys { tab.key_up(key) }
 }
 
+// Pauses the race, and restarts it at this spring.
+pub fn restart_at(tab: BrowserTab, spring: Str) {
+  for button in ["Pause", "Restart race", spring] { tab.click(button) }
+}
+
 // Names whatever is too small, cut off or in the way, in each of a range of windows.
 pub fn layout_faults(tab: BrowserTab) -> List<Text> {
   var faults = List<Text>()

@@ -58,14 +58,28 @@ view Instructions() {
 
 // A key's press never leaves a dialog, so this one has to listen for itself.
 pub view PauseMenu() {
+  var is_choosing_spring = false
+  live venue = session.game.race.venue
+  live offers = session.game.scorecard.restart_offers()
+
   <dialog.Dialog aria-label="Paused" on.close={session.resume()} on.keydown={key_down(event)}>
-    <h2 aria-label="Paused"><Lettering text="Paused"/></h2>
-    <p class="venue"><b>"{session.game.race.venue.title}. "</b>{about(session.game.race.venue)}</p>
-    <Instructions/>
-    <div class="choices">
-      <button class="yellow" autofocus on.click={session.resume()}>"Carry on"</button>
-      <button on.click={session.start(:demo)}>"Quit"</button>
-    </div>
+    if @is_choosing_spring {
+      <h2 aria-label="Restart race"><Lettering text="Restart race"/></h2>
+      <p class="picker">"Where will you race?"</p>
+      <Springs offers={@offers} on.pick={session.restart_at(value)}/>
+      <div class="choices"><button on.click={@is_choosing_spring = false}>"Back"</button></div>
+    } else {
+      <h2 aria-label="Paused"><Lettering text="Paused"/></h2>
+      <p class="venue"><b>"{@venue.title}. "</b>{about(@venue)}</p>
+      <Instructions/>
+      <div class="choices">
+        <button class="yellow" autofocus on.click={session.resume()}>"Carry on"</button>
+        if not @offers.is_empty() {
+          <button on.click={@is_choosing_spring = true}>"Restart race"</button>
+        }
+        <button on.click={session.start(:demo)}>"Quit"</button>
+      </div>
+    }
   </dialog.Dialog>
 }
 

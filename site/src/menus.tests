@@ -1,7 +1,7 @@
 // These play whole matches on the page. With seed 1, the keys that are held decide each race.
-import test_tabs { BrowserTab, css, open_tab, role, wait }
-import ./helpers { FixedSeed, finish_race, layout_faults }
-import ./seeds { Seeds }
+import test_tabs { BrowserTab, becomes_true, css, open_tab, role, wait }
+import ./helpers { FixedSeed, finish_race, layout_faults, restart_at }
+import ./seeds { RandomSeeds, Seeds }
 
 with test_tabs
 with Seeds = FixedSeed { seed: 1 }
@@ -99,4 +99,131 @@ test "a lone player keeps their opponent and always picks, and no key of the rac
   tab.press("enter")
   expect tab.texts(css(".figures h2")) == ["Pink", "Blue Dozy"]
   expect tab.texts(css(".lunches")) == ["0 lunches", "0 lunches"]
+}
+
+// A match for two in which blue has won at Home, as it begins to count down at this spring.
+fn second_race(spring: Str) -> BrowserTab {
+  tab = match_after(["Two players"])
+  finish_race(tab, ["down", "s"])
+  tab.click(spring)
+  tab
+}
+
+fn pause_buttons(tab: BrowserTab) -> List<Text> { tab.texts(css("dialog .choices button")) }
+
+fn offers(tab: BrowserTab) -> List<Text> { tab.texts(css("dialog .springs b")) }
+
+fn heights(tab: BrowserTab) -> List<Text> { tab.texts(css(".height")) }
+
+test "a spring that was picked by mistake can be changed, and leaves no mark on the match" {
+  set_time_limit(10m)
+  tab = match_after(["Two players"])
+  finish_race(tab, ["down"])
+  tab.tap("The Ruins")
+  wait(1s)
+  for button in ["Pause", "Restart race"] { tab.tap(button) }
+  expect offers(tab) == ["The Ruins", "The Narrows", "The Hiccup"]
+  expect tab.texts(css(".springs small")) == [
+    "A higher line, over old rubble.",
+    "Close vents, and closer neighbors.",
+    "A surge every ten seconds.",
+  ]
+
+  tab.tap("The Hiccup")
+  expect tab.count(css("dialog")) == 0 and heights(tab) == ["0.3 of 4.7 m", "0.3 of 4.7 m"]
+  expect tab.texts(css(".lunches")) == ["1 lunch", "0 lunches"]
+
+  finish_race(tab, ["down"])
+  expect result(tab)
+    == ["Pink 2, Blue 0", "Blue picks the next spring.", "Home", "The Narrows", "The Ruins"]
+  tab.tap("The Narrows")
+  finish_race(tab, ["down"])
+  expect tab.is_visible(role(:heading, "Pink wins the match!")) and result(tab) == ["3 to 0"]
+  expect tab.texts(css(".finishes li")) == ["Home Pink", "The Hiccup Pink", "The Narrows Pink"]
+}
+
+test "the race stays paused while a spring is chosen, and Back or Escape leaves it as it was" {
+  set_time_limit(10m)
+  tab = second_race("The Narrows")
+  wait(12s)
+  expect heights(tab) == ["2.1 of 4.7 m", "2.1 of 4.7 m"]
+  for key in ["escape", "tab", "enter"] { tab.press(key) }
+  wait(5s)
+  for key in ["a", "s", "d", "left", "down", "right", "up"] {
+    tab.press(key)
+    tab.key_down(key)
+    tab.key_repeat(key)
+    wait(500ms)
+    tab.key_up(key)
+    expect offers(tab) == ["The Narrows", "The Ruins", "The Hiccup"]
+    expect tab.is_focused("The Narrows") and heights(tab) == ["2.1 of 4.7 m", "2.1 of 4.7 m"]
+  }
+
+  tab.click("Back")
+  expect pause_buttons(tab) == ["Carry on", "Restart race", "Quit"] and tab.is_focused("Carry on")
+  tab.click("Restart race")
+  tab.press("escape")
+
+  // The gust that was blowing snaps blue's chimney half a second later, as it does with no pause.
+  wait(1500ms)
+  expect heights(tab) == ["2.5 of 4.7 m", "0.4 of 4.7 m"]
+  tab.press("escape")
+  expect pause_buttons(tab) == ["Carry on", "Restart race", "Quit"] and offers(tab) == []
+
+  for key in ["tab", "enter", "tab", "space"] { tab.press(key) }
+  expect heights(tab) == ["0.3 of 6.2 m", "0.3 of 6.2 m"]
+}
+
+test "a key that's held through a restart counts, and no number of restarts changes the score" {
+  set_time_limit(10m)
+  tab = second_race("The Narrows")
+  tab.key_down("s")
+  wait(3s)
+  for _ in 0..3 {
+    restart_at(tab, "The Narrows")
+    wait(1750ms)
+    expect tab.texts(css(".activity")) == ["Rising", "Rising"]
+    wait(500ms)
+    expect tab.texts(css(".activity")) == ["Thickening", "Full blast"]
+    expect tab.texts(css(".lunches")) == ["0 lunches", "1 lunch"]
+  }
+}
+
+test "the first race can only restart at Home, and not at all once it has been won" {
+  set_time_limit(10m)
+  tab = match_after(["Two players", "Pause", "Restart race"])
+  expect offers(tab) == ["Home"]
+  tab.click("Home")
+  for key in ["down", "s"] { tab.key_down(key) }
+  expect becomes_true(30s, () => tab.texts(css(".activity")) == ["Hungry", "Eating"])
+  tab.click("Pause")
+  expect pause_buttons(tab) == ["Carry on", "Quit"]
+  tab.click("Carry on")
+  finish_race(tab, [])
+  expect result(tab)[0] == "Pink 0, Blue 1"
+}
+
+// Whether the panels tell the same story of a blasted chimney before a restart and after it.
+fn repeats_after_a_restart() -> Bool {
+  tab = match_after(["Two players"])
+  tab.key_down("s")
+  stories = List.filled_by(2, _ => {
+    restart_at(tab, "Home")
+    List.filled_by(15, _ => {
+      wait(1s)
+      heights(tab)
+    })
+  })
+
+  stories[0] == stories[1]
+}
+
+test "a restarted race has new weather" with Seeds = RandomSeeds {} {
+  set_time_limit(10m)
+  expect not repeats_after_a_restart()
+}
+
+test "only its weather sets a restarted race apart from the one that was dropped" {
+  set_time_limit(10m)
+  expect repeats_after_a_restart()
 }

@@ -37,6 +37,13 @@ pub fn race_at(venue: Venue) {
   @effects.clear()
 }
 
+// The inputs are kept, so that a key that's still held counts in the new race.
+pub fn restart_at(venue: Venue) {
+  @game.restart_at(venue, Seeds.next())
+  @effects.clear()
+  resume()
+}
+
 pub fn pause() { @is_paused = @is_racing }
 
 pub fn resume() { @is_paused = false }
