@@ -67,6 +67,8 @@ button:active { translate: 0.15em 0.15em; box-shadow: 0.1em 0.1em 0 var(--dark);
 button:focus-visible { outline: 0.14em dashed var(--dark); outline-offset: 0.35em; }
 
 .choices { display: flex; flex-wrap: wrap; gap: 1em; margin-top: 1.2em; }
+.one-row { gap: 0.7em; }
+.one-row button { flex: auto; padding-inline: 0.3em; }
 .tools { position: absolute; top: 1em; right: 1.2em; display: flex; gap: 0.8em; }
 .tools button { padding: max(0.5em, 8px); }
 
@@ -116,6 +118,7 @@ kbd:first-of-type { margin-left: auto; }
 .score { margin: 0.3em 0; font-size: 1.6em; font-weight: 700; }
 .venue { margin-top: 0.5em; }
 .picker { font-weight: 700; }
+dialog .picker { margin-top: 0.5em; }
 
 .springs { display: grid; gap: 0.8em; margin: 0.7em 0 1.1em; }
 .springs button { display: block; padding: 0.4em 0.7em; line-height: 1.25; text-align: left; white-space: normal; }

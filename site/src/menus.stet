@@ -72,7 +72,7 @@ pub view PauseMenu() {
       <h2 aria-label="Paused"><Lettering text="Paused"/></h2>
       <p class="venue"><b>"{@venue.title}. "</b>{about(@venue)}</p>
       <Instructions/>
-      <div class="choices">
+      <div class="choices one-row">
         <button class="yellow" autofocus on.click={session.resume()}>"Carry on"</button>
         if not @offers.is_empty() {
           <button on.click={@is_choosing_spring = true}>"Restart race"</button>

@@ -1,6 +1,6 @@
 // These play whole matches on the page. With seed 1, the keys that are held decide each race.
 import test_tabs { BrowserTab, becomes_true, css, open_tab, role, wait }
-import ./helpers { FixedSeed, finish_race, layout_faults, restart_at }
+import ./helpers { FixedSeed, dialog_faults, finish_race, layout_faults, restart_at }
 import ./seeds { RandomSeeds, Seeds }
 
 with test_tabs
@@ -226,4 +226,13 @@ test "a restarted race has new weather" with Seeds = RandomSeeds {} {
 test "only its weather sets a restarted race apart from the one that was dropped" {
   set_time_limit(10m)
   expect repeats_after_a_restart()
+}
+
+test "the pause menu's buttons and the choice of springs fit in any window" {
+  set_time_limit(10m)
+  tab = second_race("The Narrows")
+  tab.click("Pause")
+  expect pause_buttons(tab).size == 3 and dialog_faults(tab) == []
+  tab.click("Restart race")
+  expect offers(tab).size == 3 and dialog_faults(tab) == []
 }
