@@ -4,13 +4,13 @@ import test_tabs { BrowserTab, css, open_tab, wait }
 import ./art/alphabet
 import ./art/inks { Ink }
 import ./art/submarine
-import ./helpers { FixedSeed, layout_faults }
+import ./helpers { FixedSeed, finish_race, layout_faults, restart_at }
 import ./play/controls { Controls, Hold, Key }
 import ./play/game { Game }
 import ./rules/chimney { Chimney, Joint }
 import ./rules/crab { Shuffle }
 import ./rules/debris { Debris }
-import ./rules/seabed { Rubble }
+import ./rules/seabed { Rubble, Seabed }
 import ./rules/side { Side }
 import ./rules/vector { Vector }
 import ./rules/venue { Venue }
@@ -303,6 +303,11 @@ fn Watched.pick(edit self, venue: Venue, keys: [Key]) {
   @tab.click(venue.title)
   @twin.race_at(venue, Seeds.next())
   for key in keys { @press(key) }
+}
+
+fn Watched.restart(edit self, venue: Venue) {
+  restart_at(@tab, venue.title)
+  @twin.restart_at(venue, Seeds.next())
 }
 
 // Plays on in a small window, and ends with a frame in which a unit of the scene is one pixel.
@@ -765,4 +770,98 @@ fn pink_scraps(tab: BrowserTab) -> Int {
   List
     .filled_by(400, i => inks_at(tab, -490 + 9 * (i % 16), 330 + 13 * (i / 16)))
     .count(found => found == [:pink])
+}
+
+// The waist and the belly of a 3 are where no other count has any ink.
+fn is_count_three(tab: BrowserTab) -> Bool {
+  [(-12, 288), (31, 245)].all(((x, y)) => coverage(patch(tab, x - 4, y - 4, 8, 8), [:pink]) > 70)
+}
+
+test "a restart at another spring counts down from 3 again, under its name and on its seabed"
+    with Seeds = FixedSeed { seed: 1 } {
+  set_time_limit(10m)
+  var watched = second_race(:ruins, [])
+  tab = watched.tab
+  watched.play(1.0)
+  watched.restart(:hiccup)
+  watched.play(0.25)
+  expect is_count_three(tab) and middle_ground(tab).all(hue => hue == :pale)
+  expect Venue.all.filter(named => is_named(watched, named.title)) == [Venue.hiccup]
+  for _ in 0..2 {
+    watched.play(0.75)
+    expect not is_count_three(tab)
+  }
+}
+
+// How many pixels of the water over the Ruins' vents have soot on them.
+fn soot_at_the_ruins(tab: BrowserTab) -> Int {
+  pixels = List.filled_by(400, i => inks_at_the_ruins(tab, 9 * (i % 40) - 180, 470 + 7 * (i / 40)))
+  coverage(pixels, [:pink, :blue])
+}
+
+// How much blue lettering there is where pink's worms have their bubble.
+fn heckle_at_the_ruins(tab: BrowserTab) -> Int { coverage(patch(tab, -380, 70, 100, 45), [:blue]) }
+
+test "a restart at the Ruins keeps the old rubble and the opponent, but no rock, smoke or heckle"
+    with Seeds = FixedSeed { seed: 1 } {
+  set_time_limit(10m)
+  tab = open_tab("/")
+  tab.resize(320, 480)
+  tab.set_frame_rate(4)
+  for button in ["Play the computer", "Sharp"] { tab.click(button) }
+  finish_race(tab, ["s"])
+  tab.click("The Ruins")
+  tab.resize(1200, 960)
+  wait(250ms)
+  (ground, soot, silence) = (ruined_ground(tab), soot_at_the_ruins(tab), heckle_at_the_ruins(tab))
+
+  // From the last resize on, the same layer of rubble is in use.
+  tab.resize(320, 480)
+  wait(31s)
+  tab.resize(1200, 960)
+  tab.key_down("s")
+  wait(750ms)
+  tab.key_up("s")
+  expect ruined_ground(tab) != ground
+  expect soot_at_the_ruins(tab) > soot + 10
+  expect heckle_at_the_ruins(tab) > silence + 10
+
+  for button in ["Pause", "Restart race"] { tab.click(button) }
+  expect tab.is_focused("The Ruins")
+  tab.press("enter")
+  wait(250ms)
+  expect ruined_ground(tab) == ground
+  expect exposed(Seabed(:ruins).rubble).all(piece => is_old_stone(tab, piece))
+  expect soot_at_the_ruins(tab) == soot and heckle_at_the_ruins(tab) <= silence + 2
+  expect tab.texts(css(".height")) == ["0.3 of 6.2 m", "0.3 of 6.2 m"]
+  expect tab.texts(css(".blue .figures h2, .lunches")) == ["0 lunches", "Blue Sharp", "1 lunch"]
+}
+
+test "a restart in a surge's standoff leaves no bulge, no sitter, and the whole wait for a warning"
+    with Seeds = FixedSeed { seed: 1 } {
+  set_time_limit(10m)
+  var watched = second_race(:hiccup, [])
+  tab = watched.tab
+  watched.skip(10.25)
+  expect tide_shown(tab) == ("surge", true)
+  for key in [Key.s, :down] { watched.press(key) }
+  watched.play(0.5)
+  expect hue_at(tab, 0.0, 30.0) == :hot
+  expect tab.texts(css(".activity")) == ["Thickening", "Thickening"]
+
+  for button in ["Pause", "Restart race"] { tab.click(button) }
+  for key in [Key.s, :down] { watched.release(key) }
+  tab.click("The Hiccup")
+  watched.twin.restart_at(:hiccup, Seeds.next())
+  for seconds in [0.25, 2.25] {
+    watched.play(seconds)
+    expect tide_shown(tab) == ("", false) and hue_at(tab, 0.0, 30.0) == :pale
+    expect tab.texts(css(".activity")) == ["Rising", "Rising"]
+  }
+
+  expect pipes(tab) == (Hue.hot, Hue.hot)
+  watched.skip(6.25)
+  expect tide_shown(tab) == ("", false)
+  watched.play(0.5)
+  expect tide_shown(tab) == ("warning", false)
 }
