@@ -73,6 +73,8 @@ the countdown or the race, against a friend or the computer.
   clock at nought. The score and the opponent stay, and a key that's still held counts.
 - **A dropped race leaves no mark on the match.** It gives nobody a lunch, isn't listed at the end,
   and doesn't keep its spring from being picked next.
+- **The picture is cleared as it is between any two races.** The fish and the marine snow drift on,
+  and the worms go on to their next lines.
 - **A race that has been won can't be restarted,** since its lunch has been counted. So a pause
   between the win and the result has no "Restart race".
 
@@ -96,11 +98,15 @@ Each has its own look and its own heckles, and none starts either crab with an a
 
 These are proved of a match, in site/src/rules/scorecard.stet and site/src/play/game.stet.
 
-- **A match has just one winner, the first crab with three lunches.** Each race counts once, for the
-  crab that won it, and none follows the deciding one.
+- **A match has just one winner, the first crab with three lunches.** Each race that's won counts
+  once, for its winner, and none follows the deciding one.
 - **The first race is at Home.** A later one begins only after a race that didn't end the match, and
-  can be at any spring but the one just raced. Who picks is only tested, and so is what the menus
-  show.
+  can be at any spring but the one just finished. A restart is offered just the springs that those
+  rules allow, with the present one first. Who picks is only tested, and so is what the menus show.
+- **A dropped race leaves no mark on the match or the next race.** After a restart, the score, the
+  race, the countdown and the computer are exactly as if that spring had been picked in the first
+  place, or, in the first race, as in a new match. A race that has been won can't be restarted. It's
+  only tested that the page gives the new race new weather, and clears the picture.
 - **The computer keeps the skill that was chosen,** from race to race.
 - **Both crabs start alike at every spring:** on equal chimneys and equal footings, as far from the
   middle as each other, and with nobody seated. It's only tested that the old rubble is mirrored,
@@ -169,9 +175,9 @@ These are only tested:
 - How far apart each spring's vents are, and that each race starts afresh.
 - That keys and pads reach the right crab, in the order that they were pressed and for as long as
   they're held, and that a standing crab shuffles as it's told. Also the countdown, pausing,
-  picking a spring, the heckles and the computer's play.
+  picking a spring, restarting from the pause menu, the heckles and the computer's play.
 - That no crab jumps from one place to another, and that the page fits windows from 320 by 480
-  pixels, either way up.
+  pixels, either way up, as do the pause menu and its choice of springs.
 - That the picture shows the flow, the pressure, the chimneys, the rubble, the cracks, the studs, a
   gust's streaks and the dashed line, and that its inks are grainy, out of register and overprinted
   as smoke. Tests read those back from the canvas, each in one race. They also read a plain noodle,
@@ -181,6 +187,7 @@ These are only tested:
 - That each spring looks different and is named in its countdown, that the Ruins shows its old
   rubble and fits the smallest window, that the bulge hides no crab or lip at the Narrows, and that
   the champion gets confetti.
+- That a restarted race shows none of the dropped one's rocks, smoke, heckles, bulge or surge.
 
 The balance was tuned on races between computer players, and nobody has listened to the sound.
 Without a GPU, a full-size window ran at only 15 to 20 frames a second. The race keeps its pace down
