@@ -96,68 +96,70 @@ Each has its own look and its own heckles, and none starts either crab with an a
 
 ## The rules that it keeps
 
-These are proved of a match, in site/src/rules/scorecard.stet and site/src/play/game.stet.
+The proofs cover the rules, and not the page around them. So for every rule below, it's only tested
+that the keys, pads and menus ask for the right thing, that the picture and the panels show what
+happened, and that the race's clock keeps real time. The proofs also say nothing of a step that
+stops on an error, such as an index that's out of range.
+
+### Proved of a match
+
+The claims are in site/src/rules/scorecard.stet and site/src/play/game.stet.
 
 - **A match has just one winner, the first crab with three lunches.** Each race that's won counts
   once, for its winner, and none follows the deciding one.
-- **The first race is at Home.** A later one begins only after a race that didn't end the match, and
-  can be at any spring but the one just finished. A restart is offered just the springs that those
-  rules allow, with the present one first. Who picks is only tested, and so is what the menus show.
+- **The first race is at Home, and a later one can be at any spring but the one just finished.** A
+  restart offers the same springs, with the present one first. Who picks is only tested.
 - **A dropped race leaves no mark on the match or the next race.** After a restart, the score, the
-  race, the countdown and the computer are exactly as if that spring had been picked in the first
-  place, or, in the first race, as in a new match. A race that has been won can't be restarted. It's
-  only tested that the page gives the new race new weather, and clears the picture.
-- **The computer keeps the skill that was chosen,** from race to race.
+  race, the countdown and the computer are just as if that spring had been picked in the first
+  place. That the weather is new is only tested.
+- **A race that has been won can't be restarted.**
+- **The computer stays Dozy, Fair or Sharp for the whole match.** How each plays is only tested.
 - **Both crabs start alike at every spring:** on equal chimneys and equal footings, as far from the
-  middle as each other, and with nobody seated. It's only tested that the old rubble is mirrored,
-  and that the Ruins has any.
+  middle as each other, and with nobody seated. It's only tested that the Ruins has old rubble, and
+  that it's mirrored.
 
-These are proved for every tick of a race at every spring, whatever the players do. Most of the
-claims are on `Race.advance`, in site/src/rules/race.stet, and their times are by the race's clock.
+### Proved of a race
 
-- **The spring gives the same water in every tick,** but for the Hiccup, which gives twice that in
-  the last two seconds of every ten. The second before each surge, and no other, counts as its
-  warning. Drawing the warning and the surge is only tested.
-- **No water is lost.** All of it comes out of a vent or is stored as pressure. Open vents share it
-  alike. A vent that's sat on gets none, and then an open one gets at least the whole spring.
-  Pressure falls in every tick that it has a way out. How fast it falls is only tested, and so is
-  turning water into chimney.
-- **A crab sits just when its player asks,** if it's on its chimney and the race isn't won. To sit
-  down afresh, it also has to have stretched, and the stored water has to have gone. That a stretch
-  takes 0.6 seconds is proved of the crab alone, and only tested in a race.
+These hold at every spring, whatever the players do. A race moves in ticks, 120 to the second, and
+most of the claims are on `Race.advance`, in site/src/rules/race.stet, which plays one tick. The
+proofs take a chimney's height and lean, the height of the ground and each spring's line as given.
+Those are only tested.
+
+- **The spring gives the same water in every tick,** but the Hiccup gives twice that in the last two
+  seconds of every ten. Its warning is the second before each surge, and no other.
+- **No water is lost.** All of it comes out of a vent or is stored as pressure. Two open vents share
+  it alike. A vent that's sat on gets none, and an open one beside it gets at least the whole
+  spring. Pressure falls whenever it has a way out. It's only tested how fast it falls, and that
+  water turns into chimney.
+- **A crab sits just when its player asks,** if it's on its chimney and the race isn't won. It can't
+  sit down until any stored water has gone, or until it has stretched after its last sit.
+- **A stretch takes 0.6 seconds, and shuffling does nothing to a crab that's seated or in flight.**
+  These are proved of the crab alone. That the race tells it when it's seated is only tested.
 - **A chimney that's sat on doesn't grow.** It's only tested that it thickens, and that it gains no
   height as its wobble dies away.
-- **Once both sitting has stored a second and a half of the usual water, whoever sat first is
-  fired,** and the other crab keeps its seat. The first is the one that was already seated, or the
-  quicker if both sat in one tick, and it never changes while both sit. Telling from the keys who
-  was quicker is only tested.
-- **Shuffling does nothing to a crab that's seated or in flight.** That's proved of the crab alone.
-  That the race tells it when it's seated is only tested.
-- **Rubble stays where it lands.** A falling rock becomes rubble just when it reaches the ground,
-  within a centimeter each way of where it is, but no lower than the bare seabed. No settled piece
-  is ever moved or removed, and no footing shrinks. A piece that settles near a vent adds to that
-  vent's footing. It's only tested how high the ground is, how near is near, that the race hands
-  each landed rock to the seabed, and that no rock gets past the seabed's edge, 12 m out, where it
-  would be pulled back in.
+- **If both sit until the seabed is full, whoever sat first is fired,** and the other keeps its
+  seat. The seabed holds a second and a half of the usual water. Who was first never changes while
+  both sit. If they sit in the same tick, telling whose key was quicker is only tested.
+- **Rubble stays where it lands.** A loose rock becomes rubble as it reaches the ground, within a
+  centimeter of where it is, and never below the bare seabed. After that it's never moved or
+  removed. It's only tested that every rock that lands is added to the seabed, and that none gets
+  past the seabed's edge, 12 m out, where it would be pulled back in.
+- **Rubble that settles near a vent adds to its footing, and no footing shrinks.** It's only tested
+  how near that has to be, and that a footing broadens its chimney.
 - **A thrown crab is back on its chimney within two seconds.** No second blow can delay that, and it
   can't be thrown again for half a second more.
-- **A blow takes nothing off a chimney whose rings are all at least 25 cm wide.** That's proved of
-  the blow alone, and its jolt may still snap the chimney later. It's only tested that a blow knocks
-  the crab off, and that it breaks the ring that it hits just when that's a noodle.
-- **The sandwich goes to a crab that's on its chimney at the height of the line,** as soon as there
-  is one, and the winner never changes and is never thrown again. If both get there in the same tick
-  it goes to the higher, or to pink if they're exactly level. Measuring a crab's height is only
-  tested, and so is each spring's line.
-- **The official heights follow the chimneys until the winning tick,** and never change after it.
-  That the panels show them is only tested.
-- **A crab is told to shuffle against a lean of 24 cm or more,** but never while it's seated or in
-  flight, or once the race is won. Just the first sitter in a standoff is told to get up. Measuring
-  the lean and drawing the advice are only tested.
+- **A falling chimney breaks nothing off a neighbor whose rings are all at least 25 cm wide.**
+  That's proved of the blow alone, and its jolt may still snap the neighbor later. It's only tested
+  that the blow knocks the crab off, and that it breaks the ring that it hits just when that's a
+  noodle.
+- **The sandwich goes to the first crab that's on its chimney at or above the line.** If both get
+  there in the same tick it goes to the higher, or to pink if they're exactly level. The winner
+  never changes, and is never thrown again.
+- **The heights for the panels follow the chimneys until the win,** and never change after it.
+- **A player is told to shuffle against a lean of 24 cm or more,** but never while their crab is
+  seated or in flight, or once the race is won. When both sit, only the first is told to get up.
 
-The proofs say nothing of a tick that panics. Any index, sum or `require` that the compiler couldn't
-show to be safe is checked at run time, but none of the rules above is.
-
-These are only tested:
+### Only tested
 
 - The physics: growing, thickening, wobbling, swaying, snapping, clobbering, what a stout ring
   stops, and the path of a falling rock.
