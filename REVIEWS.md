@@ -58,3 +58,56 @@ no crab was away for over two seconds, and no rock got beyond 6.8 m of the seabe
   spring that the loser had, and doesn't say whose choice it is.
 - **Should Dozy lose to one held key?** At Home, a player who only holds A beat it in 30 races of
   40, and one who touched nothing in 19. At the Ruins, holding A beat even Sharp in 18 of 40.
+
+## 2027-01-08, a second review, at 0c9bf43
+
+Two more bugs, both in what's shown. Again none was found in the rules. The code is as it was for
+the review above, so that review's three bugs still stand.
+
+**What I tried.** I looked where the first review didn't, in the built page in headless Chromium: a
+graphics reset, dark and high-contrast themes, blocked or full storage, no audio, when notes are
+played, other keyboard layouts, the focus, and pads let go in a pause. The layouts, themes and touch
+were emulated. I also tried the title screen and a race on small phones, windows from 1 by 1 to 5120
+by 1440, 150 resizes in a row, and 16 minutes of the demo, and saw no error or runaway memory. In
+5,000 races on seeds that the tests don't use, the margins of good play that I tried from README.md
+all held. In 800 more, cracks showed before all but six of 4,402 snaps, and those six came while the
+crab was already in flight.
+
+### Bugs, worst first
+
+**1. After the browser resets its graphics, the race is drawn upside down, without pink.**
+
+- Input: in a window of 700 by 400, click "Two players", and pause after the countdown. Restart
+  Chromium's GPU process, which I did by the DevTools command `Browser.crashGpuProcess`. Wait five
+  seconds, and click "Carry on". A player would meet this when a graphics driver resets, or when a
+  phone takes back a background tab's graphics memory. I couldn't try either of those here.
+- Right answer: the picture comes back as it was. The browser restored every canvas, and said so
+  with `contextrestored`. The page and the match were still alive.
+- What it did: it drew the scene upside down and twice the size, from the top left corner. Blue hung
+  from the top edge, and pink, the dashed line and the sandwich were out of sight. The race ran on,
+  and its lunch counted. With accelerated canvases, on an emulated GPU, it drew only bare water.
+- The picture stayed upside down through "Restart race" at the same spring, and through "Quit" and a
+  new match. Resizing the window mended it, and so did a race at another spring.
+
+**2. In a dark high-contrast theme, the menus' headings are invisible, even the one naming the
+winner.**
+
+- Input: emulate `forced-colors: active` with `prefers-color-scheme: dark`, as Windows' dark
+  contrast themes set them. Play a match for two, and hold S in each race, so that blue wins.
+- Right answer: the results read "Blue gets lunch!", and then "Blue wins the match!", as they do in
+  the usual colors.
+- What it did: each had a blank black strip for its heading, so the match ended on "3 to 0" and the
+  list of races. "Paused" and "How to get lunch" were blank too, and so was the game's title in an
+  upright window of 390 by 700. Ordinary dark mode is fine.
+
+### For the owner to decide
+
+- **Should pink's keys be labeled for the player's keyboard?** They go by their place, but the pads,
+  the instructions and README.md always say A, S and D. On a French keyboard the A key does nothing,
+  and Q shuffles left. On Dvorak the S key does nothing.
+- **Should the panels cover the crabs on a phone on its side?** At Home, at 667 by 320, they hide
+  half of a crab that's seated at the start, both chimneys' feet, and all of a tumbled crab but its
+  stars. At 480 by 320 they hide both pipes. Only the Ruins keeps its picture clear of the panels.
+- **Should Sharp be harder than Fair at the Hiccup?** It beat Fair there in 210 races of 400, half
+  on each side, which is no better than chance. At Home it won 285. The restart ticket accepts a
+  narrow gap at the Hiccup between Fair and Dozy, but doesn't mention this one.
