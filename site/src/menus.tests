@@ -1,5 +1,5 @@
 // These play whole matches on the page. With seed 1, the keys that are held decide each race.
-import test_tabs { BrowserTab, becomes_true, css, open_tab, role, wait }
+import test_tabs { BoundingBox, BrowserTab, becomes_true, css, open_tab, role, wait }
 import ./helpers { FixedSeed, dialog_faults, finish_race, layout_faults, restart_at }
 import ./seeds { RandomSeeds, Seeds }
 
@@ -235,4 +235,67 @@ test "the pause menu's buttons and the choice of springs fit in any window" {
   expect pause_buttons(tab).size == 3 and dialog_faults(tab) == []
   tab.click("Restart race")
   expect offers(tab).size == 3 and dialog_faults(tab) == []
+}
+
+// A match for two in a window of this size, where pink has a lunch and the second race is on.
+fn one_up(width: Int, height: Int) -> BrowserTab {
+  tab = match_after(["Two players"])
+  finish_race(tab, ["down"])
+  tab.click("The Narrows")
+  wait(2s)
+  tab.resize(width, height)
+  tab
+}
+
+fn lunches(tab: BrowserTab) -> List<Text> { tab.texts(css(".lunches")) }
+
+fn activities(tab: BrowserTab) -> List<Text> { tab.texts(css(".activity")) }
+
+// A test can't aim at what's behind a dialog, so this measures from the dialog's corner.
+fn tap_in_pause(tab: BrowserTab, place: BoundingBox) {
+  menu = tab.bounding_box(css("dialog"))
+  (x, y) = (place.x + place.width / 2.0, place.y + place.height / 2.0)
+  tab.finger_down(css("dialog"), x - menu.x, y - menu.y)
+  tab.finger_up()
+}
+
+test "neither lifting a finger from a pad nor tapping its place does anything in a pause" {
+  set_time_limit(10m)
+  tab = one_up(480, 320)
+  for (width, height) in [(480, 320), (568, 320), (667, 375), (844, 390), (320, 480)] {
+    tab.resize(width, height)
+    pads = tab.bounding_boxes(css(".pad"))
+    for is_choosing in [false, true] {
+      tab.finger_down("Blue sit", 20.0, 20.0)
+      wait(250ms)
+      tab.press("escape")
+      if is_choosing { tab.press_in("Restart race", "enter") }
+      menu = tab.screen()
+      tab.finger_up()
+      expect tab.screen() == menu
+      for pad in pads {
+        tap_in_pause(tab, pad)
+        expect tab.screen() == menu
+      }
+
+      if is_choosing { tab.tap("Back") }
+      tab.tap("Carry on")
+      wait(250ms)
+      expect lunches(tab) == ["1 lunch", "0 lunches"] and activities(tab) == ["Rising", "Rising"]
+    }
+  }
+}
+
+test "a click outside the pause menu does nothing, Escape closes it, and one click quits" {
+  tab = match_after(["Two players"])
+  tab.resize(1280, 800)
+  tab.click("Pause")
+  tab.point_at(css("dialog"), -100.0, 100.0)
+  tab.pointer_down()
+  tab.pointer_up()
+  expect tab.is_visible("Carry on") and tab.is_focused("Carry on")
+  tab.press("escape")
+  expect not tab.is_visible("Carry on")
+  for button in ["Pause", "Quit"] { tab.click(button) }
+  expect tab.is_visible("Two players")
 }
