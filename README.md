@@ -21,6 +21,9 @@ It's written in Stet, whose pages are experimental. It has only been tried in Ch
 The pads on the screen do the same, and Escape pauses. A key stays held through a pause, unless you
 leave the window. Against the computer you're pink, with either set of keys.
 
+**Working the pads never quits a match, restarts a race or ends a pause.** No menu opens over them,
+and a tap or click outside the pause menu does nothing. "Carry on" and Escape resume.
+
 - **Ride your chimney up to the dashed line.** When it leans one way, shuffle the other. From 24 cm
   of lean an arrow shows which way, unless you're seated. Yellow cracks mean that it's about to go,
   and streaks in the water mean a gust.

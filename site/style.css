@@ -20,6 +20,8 @@
 
 /* Text is sized by the window, so that it keeps its place in the picture. */
 main {
+  /* How far up the window the pads reach. */
+  --pads-top: 6.2em;
   position: fixed;
   inset: 0;
   background: var(--water);
@@ -91,7 +93,14 @@ button:focus-visible { outline: 0.14em dashed var(--dark); outline-offset: 0.35e
   color: var(--dark);
 }
 .leaflet { position: absolute; top: max(10%, 4.6em); right: max(1em, 50% - 38.5em); rotate: 1.2deg; }
-dialog { width: 28em; font-size: inherit; }
+
+/* The pause menu stays above the pads, where thumbs are still at work as it opens. */
+dialog {
+  inset-block: 0.4em calc(var(--pads-top) + 0.6em);
+  width: 28em;
+  max-height: calc(100% - var(--pads-top) - 1em);
+  font-size: inherit;
+}
 dialog::backdrop { background: rgb(11 41 131 / 45%); backdrop-filter: none; }
 
 .instructions { display: block; font-size: 0.92em; }
@@ -191,11 +200,18 @@ button.pad[aria-pressed="true"] { background: var(--yellow); box-shadow: none; t
   .springs { gap: 0.6em; margin-bottom: 0; }
 }
 
-/* In a low window, the result and the pause menu spread sideways. */
+/* In a low window, the pause menu is wider and tighter. */
+@media (max-height: 540px) {
+  dialog { width: 40em; padding-block: 0.6em 1em; }
+  dialog .instructions dt { margin: 0.3em 0 0; }
+  dialog .venue { margin-top: 0.1em; }
+  dialog .choices { margin-top: 0.6em; }
+}
+
+/* In a low window on its side, the result and the choice of springs spread sideways. */
 @media (max-height: 540px) and (min-aspect-ratio: 6 / 5) {
   .result { top: 5.2em; right: 1.2em; }
   .race-over { width: 35em; }
-  dialog { width: 40em; }
   .springs { grid-auto-flow: column; grid-auto-columns: 1fr; }
   .celebration { width: 27em; }
   .finishes { columns: 2; }
@@ -212,6 +228,7 @@ button.pad[aria-pressed="true"] { background: var(--yellow); box-shadow: none; t
 
 /* A small phone on its side has only just room for both panels. */
 @media (max-width: 660px) and (min-aspect-ratio: 6 / 5) {
+  main { --pads-top: 4.8em; }
   .panel { gap: 0.5em; padding: 0.3em 0.5em 0.5em; }
   .figures { line-height: 1.15; }
   .figures h2 { font-size: 1.15em; }
@@ -221,7 +238,12 @@ button.pad[aria-pressed="true"] { background: var(--yellow); box-shadow: none; t
 
 /* An upright window has no room beside the race, so everything else goes above or below it. */
 @media (max-aspect-ratio: 6 / 5) {
-  main { display: flex; flex-direction: column; font-size: clamp(12px, min(3.4vw, 2.4dvh), 17px); }
+  main {
+    --pads-top: 6.5em;
+    display: flex;
+    flex-direction: column;
+    font-size: clamp(12px, min(3.4vw, 2.4dvh), 17px);
+  }
   canvas { flex: 1 1 0; min-height: 0; }
 
   .demo canvas { flex: 1 0 56dvh; }

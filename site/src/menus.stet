@@ -56,13 +56,19 @@ view Instructions() {
   </dl>
 }
 
-// A key's press never leaves a dialog, so this one has to listen for itself.
+// A key's press never leaves a dialog, so this one has to listen for itself. The pads are outside
+// it, so a press there neither closes it nor takes the focus from its buttons.
 pub view PauseMenu() {
   var is_choosing_spring = false
   live venue = session.game.race.venue
   live offers = session.game.scorecard.restart_offers()
 
-  <dialog.Dialog aria-label="Paused" on.close={session.resume()} on.keydown={key_down(event)}>
+  <dialog.AlertDialog
+    aria-label="Paused"
+    on.close={session.resume()}
+    on.keydown={key_down(event)}
+    on.mousedown={if event.target_is_self { event.prevent_default() }}
+  >
     if @is_choosing_spring {
       <h2 aria-label="Restart race"><Lettering text="Restart race"/></h2>
       <p class="picker">"Where will you race?"</p>
@@ -80,7 +86,7 @@ pub view PauseMenu() {
         <button on.click={session.start(:demo)}>"Quit"</button>
       </div>
     }
-  </dialog.Dialog>
+  </dialog.AlertDialog>
 }
 
 pub view Result(winner: Side) {
