@@ -299,3 +299,75 @@ test "a click outside the pause menu does nothing, Escape closes it, and one cli
   for button in ["Pause", "Quit"] { tab.click(button) }
   expect tab.is_visible("Two players")
 }
+
+fn is_sound_on(tab: BrowserTab) -> Bool { tab.attribute("Sound", "aria-pressed") == "true" }
+
+test "a finger stays on a pad while another pauses, carries on, mutes and restarts" {
+  set_time_limit(10m)
+  tab = one_up(844, 390)
+  tab.finger_down("Pink sit", 20.0, 20.0, finger: 2)
+  wait(250ms)
+  tab.tap("Pause")
+  expect pause_buttons(tab) == ["Carry on", "Restart race", "Quit"]
+  tab.tap("Carry on")
+  wait(250ms)
+  expect pause_buttons(tab) == [] and activities(tab) == ["Thickening", "Full blast"]
+  for is_on in [false, true] {
+    tab.tap("Sound")
+    expect is_sound_on(tab) == is_on
+  }
+
+  for button in ["Pause", "Restart race", "The Narrows"] { tab.tap(button) }
+  wait(1750ms)
+  expect activities(tab) == ["Rising", "Rising"]
+  wait(500ms)
+  expect activities(tab) == ["Thickening", "Full blast"]
+}
+
+test "a finger stays on a pad while another picks each spring, and then a new match" {
+  set_time_limit(10m)
+  tab = match_after(["Two players"])
+  tab.resize(844, 390, pixel_ratio: 0.5)
+  tab.finger_down("Blue sit", 20.0, 20.0, finger: 2)
+  for (button, score) in [
+    ("The Narrows", "1 lunch"), ("The Hiccup", "2 lunches"), ("New match", "0 lunches"),
+  ] {
+    finish_race(tab, [])
+    tab.tap(button)
+    expect result(tab) == [] and lunches(tab) == [score, "0 lunches"]
+    wait(1750ms)
+    expect activities(tab) == ["Rising", "Rising"]
+    wait(500ms)
+    expect activities(tab) == ["Full blast", "Thickening"]
+  }
+}
+
+test "a lone finger, a click and Enter each act once" {
+  tab = match_after(["Two players"])
+  tab.tap("Sound")
+  expect not is_sound_on(tab)
+  tab.click("Sound")
+  expect is_sound_on(tab)
+  tab.press_in("Sound", "enter")
+  expect not is_sound_on(tab)
+}
+
+test "a finger that's on a pad as the match is quit presses nothing, and holds nothing after" {
+  set_time_limit(3m)
+  tab = match_after([])
+  tab.resize(480, 320)
+  tab.click("Play the computer")
+  sharp = tab.bounding_box("Sharp")
+  for button in ["Back", "Two players"] { tab.click(button) }
+
+  // "Sharp" will open under the finger.
+  expect tab.bounding_box("Pink sit").overlaps(sharp)
+  tab.finger_down("Pink sit", 20.0, 2.0)
+  tab.press("escape")
+  for button in ["Quit", "Play the computer"] { tab.press_in(button, "enter") }
+  tab.finger_up()
+  expect tab.is_visible("Dozy")
+  tab.tap("Dozy")
+  wait(2500ms)
+  expect tab.attribute("Pink sit", "aria-pressed") == "false"
+}
