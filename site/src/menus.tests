@@ -371,3 +371,54 @@ test "a finger that's on a pad as the match is quit presses nothing, and holds n
   wait(2500ms)
   expect tab.attribute("Pink sit", "aria-pressed") == "false"
 }
+
+type Hand = mouse | fingers
+
+// These press every button of every menu. "race" stands for blue sitting until pink has won.
+const tour: List<Text> = [
+  "Sound", "Play the computer", "Back", "Play the computer", "Dozy", "Pause", "Quit",
+  "Play the computer", "Fair", "Pause", "Quit", "Play the computer", "Sharp", "Sound", "Pause",
+  "Quit", "Two players", "Pause", "Carry on", "Pause", "Restart race", "Back", "Restart race",
+  "Home", "race", "The Ruins", "Pause", "Restart race", "The Narrows", "race", "The Hiccup", "race",
+  "New match", "race", "Quit", "Two players", "race", "The Hiccup", "race", "The Narrows", "race",
+  "Quit",
+]
+
+// What the page offers and says after each step of the tour. One finger wanders over the picture
+// all the while, which a browser takes for the start of a scroll or a pinch.
+fn take_tour(hand: Hand) -> List<List<Text>> {
+  tab = match_after([])
+  tab.resize(480, 320, pixel_ratio: 0.25)
+  if hand == :fingers { tab.finger_down(css("canvas"), 210.0, 150.0, finger: 2) }
+  var sights = List<List<Text>>()
+  for i, step in tour {
+    if hand == :fingers and tab.count(css("dialog")) == 0 {
+      tab.finger_move(css("canvas"), 180.0 + 40.0 * F64(i % 2), 150.0, finger: 2)
+    }
+
+    match (step, hand) {
+      ("race", :mouse) => finish_race(tab, ["down"])
+      ("race", :fingers) => {
+        tab.finger_down("Blue sit", 20.0, 20.0)
+        finish_race(tab, [])
+        tab.finger_up()
+      }
+      (_, :mouse) => tab.click(step)
+      (_, :fingers) => tab.tap(step)
+    }
+
+    labels = tab.texts(css("button:not(.pad, :has(*)), .springs b"))
+    expect labels.all(label => tour.has(label))
+    sights.push(
+      labels + tab.texts(css(".figures h2, .height, .lunches")) + ["sound: {is_sound_on(tab)}"]
+    )
+  }
+
+  tab.close()
+  sights
+}
+
+test "a tap on any button does just what a click does, whatever another finger is doing" {
+  set_time_limit(10m)
+  expect take_tour(:fingers) == take_tour(:mouse)
+}
