@@ -24,6 +24,10 @@ leave the window. Against the computer you're pink, with either set of keys.
 **Working the pads never quits a match, restarts a race or ends a pause.** No menu opens over them,
 and a tap or click outside the pause menu does nothing. "Carry on" and Escape resume.
 
+**A tap on a button acts exactly once, whatever other fingers are down.** It acts as the finger
+lifts from the button that it landed on, unless it slid over 15 pixels. A held pad stays held, even
+into a new match.
+
 - **Ride your chimney up to the dashed line.** When it leans one way, shuffle the other. From 24 cm
   of lean an arrow shows which way, unless you're seated. Yellow cracks mean that it's about to go,
   and streaks in the water mean a gust.

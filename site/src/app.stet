@@ -1,5 +1,6 @@
 // Sit on the Vent: two crabs race up two chimneys that share one hot spring.
 import icons { Icon }
+import ./button { Button }
 import ./keyboard { key_down, key_up }
 import ./menus
 import ./panel { Panel }
@@ -42,11 +43,11 @@ view Page() {
     if session.is_paused { <menus.PauseMenu/> }
     <div class="tools">
       if session.is_racing {
-        <button aria-label="Pause" on.click={session.pause()}><Icon name={icons.pause}/></button>
+        <Button aria-label="Pause" on.press={session.pause()}><Icon name={icons.pause}/></Button>
       }
-      <button aria-label="Sound" aria-pressed={speaker.is_on} on.click={speaker.toggle()}>
+      <Button aria-label="Sound" aria-pressed={speaker.is_on} on.press={speaker.toggle()}>
         <Icon name={if speaker.is_on { icons.volume_2 } else { icons.volume_x }}/>
-      </button>
+      </Button>
     </div>
   </main>
 }

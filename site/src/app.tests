@@ -96,6 +96,17 @@ test "two fingers can play at once, and an interrupted touch lets go" {
   expect activities(tab) == ["Rising", "Rising"]
 }
 
+test "a finger that slides off a button doesn't press it, though one that only rolls does" {
+  tab = race("Two players")
+  tab.finger_down("Pink sit", 20.0, 20.0, finger: 2)
+  for (slide, is_pressed) in [(-80.0, false), (-6.0, true)] {
+    tab.finger_down("Pause", 10.0, 10.0)
+    tab.finger_move("Pause", 10.0 + slide, 10.0)
+    tab.finger_up()
+    expect tab.is_visible("Carry on") == is_pressed
+  }
+}
+
 test "a pad lets go when the pointer lifts somewhere else" {
   tab = race("Two players")
   tab.point_at("Pink sit", 20.0, 20.0)

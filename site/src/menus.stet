@@ -2,6 +2,7 @@
 import icons { Icon }
 import widgets/dialog
 import ./art/alphabet
+import ./button { Button }
 import ./keyboard { key_down }
 import ./rules/bot { Skill }
 import ./rules/side { Side }
@@ -17,17 +18,17 @@ pub view TitleScreen() {
       <p>"Which computer will you play?"</p>
       <div class="choices opponents">
         for skill in Skill.all {
-          <button class="blue" autofocus={skill == :dozy} on.click={session.start(:solo(skill))}>
+          <Button class="blue" autofocus={skill == :dozy} on.press={session.start(:solo(skill))}>
             {skill.title}
-          </button>
+          </Button>
         }
-        <button on.click={@is_choosing_opponent = false}>"Back"</button>
+        <Button on.press={@is_choosing_opponent = false}>"Back"</Button>
       </div>
     } else {
       <p>"Two crabs. Four hot springs. First to three lunches."</p>
       <div class="choices">
-        <button class="pink" autofocus on.click={session.start(:duel)}>"Two players"</button>
-        <button class="blue" on.click={@is_choosing_opponent = true}>"Play the computer"</button>
+        <Button class="pink" autofocus on.press={session.start(:duel)}>"Two players"</Button>
+        <Button class="blue" on.press={@is_choosing_opponent = true}>"Play the computer"</Button>
       </div>
     }
   </section>
@@ -73,17 +74,17 @@ pub view PauseMenu() {
       <h2 aria-label="Restart race"><Lettering text="Restart race"/></h2>
       <p class="picker">"Where will you race?"</p>
       <Springs offers={@offers} on.pick={session.restart_at(value)}/>
-      <div class="choices"><button on.click={@is_choosing_spring = false}>"Back"</button></div>
+      <div class="choices"><Button on.press={@is_choosing_spring = false}>"Back"</Button></div>
     } else {
       <h2 aria-label="Paused"><Lettering text="Paused"/></h2>
       <p class="venue"><b>"{@venue.title}. "</b>{about(@venue)}</p>
       <Instructions/>
       <div class="choices one-row">
-        <button class="yellow" autofocus on.click={session.resume()}>"Carry on"</button>
+        <Button class="yellow" autofocus on.press={session.resume()}>"Carry on"</Button>
         if not @offers.is_empty() {
-          <button on.click={@is_choosing_spring = true}>"Restart race"</button>
+          <Button on.press={@is_choosing_spring = true}>"Restart race"</Button>
         }
-        <button on.click={session.start(:demo)}>"Quit"</button>
+        <Button on.press={session.start(:demo)}>"Quit"</Button>
       </div>
     }
   </dialog.AlertDialog>
@@ -104,23 +105,23 @@ pub view Result(winner: Side) {
       </p>
     }
     <Springs offers={@offers} on.pick={session.race_at(value)}/>
-    <button class="quit" on.click={session.start(:demo)}>"Quit"</button>
+    <Button class="quit" on.press={session.start(:demo)}>"Quit"</Button>
   </section>
 }
 
 view Springs(offers: [Venue], on.pick: Venue) {
   <div class="springs">
     for i, venue in offers key i {
-      <button
+      <Button
         class="yellow"
         aria-label={venue.title}
         aria-describedby="about-{venue.name}"
         autofocus={i == 0}
-        on.click={on.pick(venue)}
+        on.press={on.pick(venue)}
       >
         <b>{venue.title}</b>
         <small id="about-{venue.name}">{about(venue)}</small>
-      </button>
+      </Button>
     }
   </div>
 }
@@ -147,10 +148,10 @@ pub view Celebration(champion: Side) {
       }
     </ol>
     <div class="choices">
-      <button class="yellow" autofocus on.click={session.start(session.game.mode)}>
+      <Button class="yellow" autofocus on.press={session.start(session.game.mode)}>
         "New match"
-      </button>
-      <button on.click={session.start(:demo)}>"Quit"</button>
+      </Button>
+      <Button on.press={session.start(:demo)}>"Quit"</Button>
     </div>
   </section>
 }

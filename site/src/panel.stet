@@ -1,6 +1,7 @@
 // A player's corner of the screen: their score and height, and pads that stand in for their keys.
 import icons { Icon }
-import ./play/controls { Hold, Key, Move }
+import ./fingers
+import ./play/controls { Hold, Holder, Key, Move }
 import ./play/game { is_computer }
 import ./rules/crab { Order }
 import ./rules/race { Race }
@@ -34,8 +35,19 @@ pub view Panel(side: Side) {
 }
 
 // The empty `on.pointermove` makes the pad follow a pointer that slides off it, until that lifts.
+// A finger is a pointer too, but only while no other is scrolling.
 view Pad(stands_for: Key, is_bot: Bool) {
   live is_down = asks_for(session.game.orders.of(stands_for.side), stands_for.move)
+
+  fn press(holder: Holder, at: F64) {
+    if not is_bot { session.press(Hold { key: stands_for, holder }, at) }
+  }
+
+  fn release(holder: Holder, at: F64) { session.release(Hold { key: stands_for, holder }, at) }
+
+  fn lift(handle: EventHandle) {
+    for finger in fingers.of(handle) { release(:finger(finger.number), finger.at) }
+  }
 
   <button
     class="pad"
@@ -43,17 +55,15 @@ view Pad(stands_for: Key, is_bot: Bool) {
     aria-label="{stands_for.side.title} {stands_for.move.name}"
     aria-pressed={@is_down}
     disabled={is_bot}
-    on.pointerdown={
-      if not is_bot {
-        session.press(Hold { key: stands_for, pointer: event.id }, event.time_stamp)
-      }
-    }
+    on.pointerdown={press(:pointer(event.id), event.time_stamp)}
     on.pointermove={}
-    on.pointerup={session.release(Hold { key: stands_for, pointer: event.id }, event.time_stamp)}
-    on.pointercancel={session.release(
-      Hold { key: stands_for, pointer: event.id },
-      event.time_stamp,
-    )}
+    on.pointerup={release(:pointer(event.id), event.time_stamp)}
+    on.pointercancel={release(:pointer(event.id), event.time_stamp)}
+    on.touchstart={
+      for finger in fingers.of(event.handle) { press(:finger(finger.number), finger.at) }
+    }
+    on.touchend={lift(event.handle)}
+    on.touchcancel={lift(event.handle)}
     on.contextmenu.prevent={}
   >
     <b>{stands_for.cap}</b>

@@ -28,8 +28,10 @@ pub fn start(mode: Mode) {
   if mode != :demo { speaker.wake() }
   @game = Game(mode, Seeds.next())
   @effects.clear()
-  @inputs = Inputs()
   @is_paused = false
+
+  // The title screen has no pads, so it won't hear of a finger that's lifted from one.
+  if mode == :demo { @inputs = Inputs() } else { @inputs.keep_only_pads() }
 }
 
 pub fn race_at(venue: Venue) {

@@ -16,8 +16,9 @@ pub table Key | code: Str    | cap: Str | side: Side | move: Move {
 
 pub fn key_at(code: Str) -> Key? { Key.all.first_where(key => key.code == code) }
 
-// A key is held on the keyboard, or by a pointer on its pad.
-pub data Hold { key: Key, pointer: Int? = none }
+// A key is held on the keyboard, or on its pad. The browser numbers pointers and fingers apart.
+pub type Holder = keyboard | pointer(Int) | finger(Int)
+pub data Hold { key: Key, holder: Holder = :keyboard }
 
 // The holds are in the order that they began.
 pub data Controls { holds: List<Hold> = [] }

@@ -23,9 +23,9 @@ test "a key that repeats keeps its place in line" {
 
 test "a pad stays down until the last finger lifts" {
   var controls = Controls {}
-  for pointer in [1, 2] { controls.press(Hold { key: :s, pointer }) }
-  controls.release(Hold { key: :s, pointer: 1 })
+  for finger in [1, 2] { controls.press(Hold { key: :s, holder: :finger(finger) }) }
+  controls.release(Hold { key: :s, holder: :finger(1) })
   expect controls.order([:pink]).wants_to_sit
-  controls.release(Hold { key: :s, pointer: 2 })
+  controls.release(Hold { key: :s, holder: :finger(2) })
   expect not controls.order([:pink]).wants_to_sit
 }

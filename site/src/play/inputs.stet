@@ -12,6 +12,11 @@ pub fn Inputs.new() -> Inputs { Inputs {} }
 
 pub fn Inputs.hear(edit self, change: Change) { @waiting.push(change) }
 
+pub fn Inputs.keep_only_pads(edit self) {
+  @controls.holds.retain(hold => hold.holder != :keyboard)
+  @waiting.retain(change => change.hold.holder != :keyboard)
+}
+
 // Plays the `seconds` that led up to `now`, with each change at the moment that it was made.
 pub fn Inputs.play(edit self, edit game: Game, seconds: F64, now: F64) -> List<Event> {
   var events = List<Event>(), unplayed = seconds

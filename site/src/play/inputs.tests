@@ -43,3 +43,15 @@ test "a tap that's made while a frame is running late counts in the next one" {
   expect inputs.play(edit game, 2.1, 2100.0).is_empty()
   expect inputs.play(edit game, 0.1, 2200.0) == [:sat(:pink)]
 }
+
+test "keeping only the pads lets go of a key, whether or not a frame has played it" {
+  is_played = each(false, true)
+  var game = Game(:duel, 1), inputs = Inputs()
+  for hold in [Hold { key: :s }, Hold { key: :down, holder: :finger(1) }] {
+    inputs.hear(Change { hold, is_down: true, at: 0.0 })
+  }
+
+  if is_played { _ = inputs.play(edit game, 0.1, 100.0) }
+  inputs.keep_only_pads()
+  expect inputs.play(edit game, 2.1, 2200.0) == [:sat(:blue)]
+}
