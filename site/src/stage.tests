@@ -1,6 +1,6 @@
 // These read the picture back from the canvas.
 import math { pi }
-import test_tabs { BrowserTab, css, open_tab, wait }
+import test_tabs { BoundingBox, BrowserTab, css, open_tab, wait }
 import ./art/alphabet
 import ./art/inks { Ink }
 import ./art/submarine
@@ -10,6 +10,7 @@ import ./play/game { Game }
 import ./rules/chimney { Chimney, Joint }
 import ./rules/crab { Shuffle }
 import ./rules/debris { Debris }
+import ./rules/race { Race }
 import ./rules/seabed { Rubble, Seabed }
 import ./rules/side { Side }
 import ./rules/vector { Vector }
@@ -606,21 +607,31 @@ test "the rocks of one race don't show in the next, though the window keeps its 
   expect ruined_ground(watched.tab) == at_first
 }
 
-// Names each part of the Ruins that's off the canvas, under a control, or not drawn.
-fn missing_parts(tab: BrowserTab) -> List<Text> {
+// Where a point of the scene is on the canvas, whose corner is the window's.
+fn on_sheet(sheet: BoundingBox, venue: Venue, point: Vector) -> (F64, F64) {
+  scale = min(sheet.width / 620.0, sheet.height / (venue.lunch_height + 340.0))
+  (sheet.width / 2.0 + point.x * scale, sheet.height - (150.0 + point.y) * scale)
+}
+
+fn is_covered(covers: [BoundingBox], x: F64, y: F64) -> Bool {
+  covers.any(box => box.x <= x <= box.x + box.width and box.y <= y <= box.y + box.height)
+}
+
+// Names each part of a race's countdown that's off the canvas, under a control, or not drawn.
+fn missing_parts(tab: BrowserTab, venue: Venue) -> List<Text> {
   sheet = tab.bounding_box(css("canvas"))
   covers = tab.bounding_boxes(css(".panel, .tools"))
-  scale = min(sheet.width / 620.0, sheet.height / 960.0)
+  (line, vent) = (venue.lunch_height, F64(venue.vent_offset))
   parts = [
-    ("the submarine", 5.0, 765.0), ("its tower", 0.0, 789.0), ("the line", -212.0, 620.0),
-    ("the line", 212.0, 620.0), ("pink", -130.0, 72.0), ("blue", 130.0, 72.0),
-    ("pink's pipe", -129.0, -22.0), ("blue's pipe", 129.0, -22.0), ("the chamber", 40.0, -92.0),
-    ("the feed", 0.0, -138.0),
+    ("the submarine", 5.0, line + 145.0), ("its tower", 0.0, line + 169.0),
+    ("the line", -212.0, line), ("the line", 212.0, line), ("pink", -vent, 72.0),
+    ("blue", vent, 72.0), ("pink's pipe", 1.0 - vent, -22.0), ("blue's pipe", vent - 1.0, -22.0),
+    ("the chamber", 40.0, -92.0), ("the feed", 0.0, -138.0),
   ]
 
   parts
     .filter(((name, across, up)) => {
-      (x, y) = (sheet.width / 2.0 + across * scale, sheet.height - (150.0 + up) * scale)
+      (x, y) = on_sheet(sheet, venue, Vector(across, up))
       is_drawn = [-1.0, 0.0, 1.0].any(slip => {
         color = tab.color_at(css("canvas"), x, y + slip)
         if name == "blue" {
@@ -630,8 +641,7 @@ fn missing_parts(tab: BrowserTab) -> List<Text> {
         }
       })
 
-      not is_drawn
-        or covers.any(box => box.x <= x <= box.x + box.width and box.y <= y <= box.y + box.height)
+      not is_drawn or is_covered(covers, x, y)
     })
     .map(((name, _, _)) => Text(name))
 }
@@ -643,10 +653,51 @@ test "the Ruins shows everything from the plumbing to the submarine, even in the
   for (width, height) in [(320, 480), (480, 320), (667, 375), (844, 390), (680, 560), (1024, 768)] {
     watched.tab.resize(width, height)
     watched.play(0.25)
-    expect (width, missing_parts(watched.tab)) == (width, [])
+    expect (width, missing_parts(watched.tab, :ruins)) == (width, [])
   }
 
   expect layout_faults(watched.tab) == []
+}
+
+// The edges of both chimneys, their crabs, their pipes and each rock, and the top of the gauge.
+fn outline_of(contest: Race) -> List<Vector> {
+  var points: List<Vector> = [Vector(0.0, -66.0)]
+  for side in Side.all {
+    chimney = contest.climbers.of(side).chimney
+    for hand in [-1.0, 1.0] {
+      for joint in chimney.spine() { points.push(joint.at + Vector(55.0 * hand, 0.0)) }
+      points.push(Vector(F64(chimney.vent_x) + 24.0 * hand, -40.0))
+      for piece in contest.seabed.rubble {
+        end = Vector(hand * F64(piece.width) / 2.0, 0.0).turned(F64(piece.degrees).to_radians())
+        points.push(Vector(F64(piece.x), F64(piece.y) - 8.0) + end)
+      }
+    }
+  }
+
+  points
+}
+
+test "on a phone on its side, the panels hide nothing while pink sits until blue's chimney snaps"
+    with Seeds = FixedSeed { seed: 1 } {
+  set_time_limit(10m)
+  venue = each(Venue.all)
+  var watched = if venue == :home { watch([:s], -1.5) } else { second_race(venue, [:s]) }
+  tab = watched.tab
+  for width in [667, 480] {
+    tab.resize(width, 320)
+    watched.restart(venue)
+    watched.play(0.25)
+    expect (width, missing_parts(tab, venue)) == (width, [])
+    while not watched.twin.race.seabed.rubble.any(piece => piece.side == :blue)
+        or is_commotion(watched.twin) {
+      watched.play(0.5)
+      (sheet, panels) = (tab.bounding_box(css("canvas")), tab.bounding_boxes(css(".panel")))
+      for point in outline_of(watched.twin.race) {
+        (x, y) = on_sheet(sheet, venue, point)
+        expect not is_covered(panels, x, y)
+      }
+    }
+  }
 }
 
 test "at the Narrows each chimney is over its own pipe, and the bulge hides no crab or lip"
