@@ -38,7 +38,7 @@ pub fn dialog_faults(tab: BrowserTab) -> List<Text> {
 }
 
 // The windows are phones, tablets and desktops, and others on both sides of each change of layout.
-fn in_each_window(tab: BrowserTab, find_faults: fn(F64, F64) -> List<Text>) -> List<Text> {
+pub fn in_each_window(tab: BrowserTab, find_faults: fn(F64, F64) -> List<Text>) -> List<Text> {
   var faults = List<Text>()
   for (short, long) in [
     (320, 480), (320, 568), (320, 667), (320, 1400), (360, 640), (375, 667), (390, 844), (400, 480),

@@ -4,7 +4,7 @@ import test_tabs { BoundingBox, BrowserTab, css, open_tab, wait }
 import ./art/alphabet
 import ./art/inks { Ink }
 import ./art/submarine
-import ./helpers { FixedSeed, finish_race, layout_faults, restart_at }
+import ./helpers { FixedSeed, finish_race, in_each_window, layout_faults, restart_at }
 import ./play/controls { Controls, Hold, Key }
 import ./play/game { Game }
 import ./rules/chimney { Chimney, Joint }
@@ -698,6 +698,32 @@ test "on a phone on its side, the panels hide nothing while pink sits until blue
       }
     }
   }
+}
+
+// All of the canvas that a race can use: the water, the 40 cm of ground that a rock on its end can
+// stick into, and the plumbing below that.
+fn race_areas(sheet: BoundingBox, venue: Venue) -> List<BoundingBox> {
+  (left, ground) = on_sheet(sheet, venue, Vector(-160.0, -40.0))
+  [
+    BoundingBox { ..sheet, height: ground },
+    BoundingBox { ..sheet, x: left, width: sheet.width - 2.0 * left },
+  ]
+}
+
+test "in any window and at any spring, the panels are clear of wherever the race can go"
+    with Seeds = FixedSeed { seed: 1 } {
+  set_time_limit(10m)
+  venue = each(Venue.all)
+  Watched { tab, .. } = if venue == :home { watch([], -1.5) } else { second_race(venue, []) }
+  faults = in_each_window(tab, (width, height) => {
+    sheet = tab.bounding_box(css("canvas"))
+    expect (sheet.x, sheet.y, sheet.width) == (0.0, 0.0, width) and sheet.height <= height
+    covers = tab.bounding_boxes(css(".panel, .pad, .figures"))
+    is_hidden = race_areas(sheet, venue).any(area => covers.any(box => box.overlaps(area)))
+    if is_hidden { ["a panel is in the way"] } else { [] }
+  })
+
+  expect faults == []
 }
 
 test "at the Narrows each chimney is over its own pipe, and the bulge hides no crab or lip"
