@@ -21,7 +21,7 @@
 /* Text is sized by the window, so that it keeps its place in the picture. */
 main {
   /* How far up the window the pads reach. */
-  --pads-top: 6.2em;
+  --pads-top: 5.5em;
   position: fixed;
   inset: 0;
   background: var(--water);
@@ -141,7 +141,7 @@ dialog .picker { margin-top: 0.5em; }
 /* In a wide window, the worms' words are in the picture. */
 .heckle { display: none; }
 
-/* The players' panels, which lie on the bedrock */
+/* The players' panels, which lie on the bedrock if there's room */
 
 .panels {
   position: absolute;
@@ -185,11 +185,6 @@ button.pad {
 .pad:disabled { opacity: 0.55; }
 button.pad[aria-pressed="true"] { background: var(--yellow); box-shadow: none; translate: 0 0.3em; }
 
-/* In a low window the bedrock is thinner than the panels, so they bring their own. */
-@media (max-height: 540px) {
-  .panel { border-radius: 1em 1em 0 0; background: var(--dark); }
-}
-
 /* Where there's little room for the result, "Quit" goes beside the score. */
 @media (max-height: 540px), (max-aspect-ratio: 6 / 5) {
   .result { padding: 0.8em 1em 1em; rotate: none; }
@@ -219,18 +214,24 @@ button.pad[aria-pressed="true"] { background: var(--yellow); box-shadow: none; t
   .celebration .choices { margin-top: 0.6em; }
 }
 
-/* The Ruins is drawn smaller, so in a small window the panels would cover its plumbing and crabs. */
-@media (max-height: 540px) and (min-aspect-ratio: 6 / 5), (max-width: 800px) and (min-aspect-ratio: 6 / 5) {
-  .at-ruins { display: flex; flex-direction: column; }
-  .at-ruins canvas { flex: 1 1 0; min-height: 0; }
-  .at-ruins .panels { position: static; background: var(--dark); }
+/* The panels are low enough to lie under the deepest rubble, even where the Ruins is drawn small. */
+@media (min-aspect-ratio: 6 / 5) {
+  .panel { padding-block: 0 0.5em; }
+  .figures { line-height: 1.15; }
+  .figures h2 { line-height: 1; }
+}
+
+/* In a small window the text stops shrinking and outgrows the bedrock, so the race goes above it. */
+@media (max-height: 540px) and (min-aspect-ratio: 6 / 5), (max-width: 880px) and (min-aspect-ratio: 6 / 5) {
+  main:not(.demo) { display: flex; flex-direction: column; }
+  main:not(.demo) canvas { flex: 1 1 0; min-height: 0; }
+  .panels { position: static; padding-top: 0.3em; background: var(--dark); }
 }
 
 /* A small phone on its side has only just room for both panels. */
 @media (max-width: 660px) and (min-aspect-ratio: 6 / 5) {
   main { --pads-top: 4.8em; }
-  .panel { gap: 0.5em; padding: 0.3em 0.5em 0.5em; }
-  .figures { line-height: 1.15; }
+  .panel { gap: 0.5em; padding-inline: 0.5em; }
   .figures h2 { font-size: 1.15em; }
   .pads { gap: 0.3em; }
   button.pad { width: 44px; height: 44px; }

@@ -18,7 +18,7 @@ view Page() {
     session.effects.hecklers.remark().map(remark => "“{remark.lines.join(" ")}”") else ""
 
   <main
-    class="light at-{session.game.race.venue.name}"
+    class="light"
     class.demo={@is_demo}
     on.keydown={key_down(event)}
     on.keyup={key_up(event)}
