@@ -1,5 +1,10 @@
 #!/usr/bin/env -S python3 -B
-"""A race looks the same after the browser has reset its graphics as it would have without that."""
+"""A race looks the same after the browser has reset its graphics as it would have without that.
+
+Any arguments are flags for Chromium.
+"""
+import sys
+
 from support.chromium import open_tab
 
 WATCH_CANVASES = """
@@ -12,6 +17,8 @@ HTMLCanvasElement.prototype.getContext = function (...options) {
   return pens.at(-1)
 }
 """
+
+IS_RESTORED = "restorations > 0 && !pens.some(pen => pen.isContextLost())"
 
 
 def race_after(tab, mishap):
@@ -38,17 +45,36 @@ def race_after(tab, mishap):
 def restart_gpu(tab):
     tab.run("restorations = 0")
     tab.tell_browser("Browser.crashGpuProcess")
-    tab.wait_until("restorations > 0 && !pens.some(pen => pen.isContextLost())")
+    tab.wait_until(IS_RESTORED)
 
 
-def check(tab, mishaps):
+def restart_gpu_twice_while_drawing(tab):
+    """The page goes on drawing while it has no graphics, and is resized meanwhile."""
+    for width in [600, 700]:
+        tab.run("restorations = 0")
+        tab.tell_browser("Browser.crashGpuProcess")
+        tab.wait_until("restorations > 0 || pens.some(pen => pen.isContextLost())")
+        tab.resize(width, 400)
+        while not tab.run(IS_RESTORED):
+            tab.play(0.25)
+
+
+def wipe_canvas(index):
+    """A browser gives its canvases back one at a time, each blank and with a new pen's settings."""
+    return lambda tab: tab.run(f"pens.filter(pen => pen.canvas.width == 700)[{index}].reset()")
+
+
+with open_tab(["--disable-gpu-process-crash-limit", *sys.argv[1:]], WATCH_CANVASES) as tab:
     figures, picture = race_after(tab, lambda _: None)
+    sheets = tab.run("pens.filter(pen => pen.canvas.width == 700).length")
+    mishaps = {
+        "a restart of the GPU": restart_gpu,
+        "two restarts, with frames in them": restart_gpu_twice_while_drawing,
+        **{f"losing canvas {index} alone": wipe_canvas(index) for index in range(sheets)},
+    }
+
     for name, mishap in mishaps.items():
         figures_after, picture_after = race_after(tab, mishap)
         changed = sum(before != after for before, after in zip(picture, picture_after, strict=True))
         assert figures_after == figures, f"after {name}, the panels say {figures_after}"
         assert changed == 0, f"after {name}, {changed} of {len(picture)} pixels have changed"
-
-
-with open_tab(before_the_page=WATCH_CANVASES) as tab:
-    check(tab, {"a restart of the GPU": restart_gpu})

@@ -18,7 +18,7 @@ import threading
 import time
 
 # The longest that a script may take, so that a browser that hangs can't hang the tests.
-TIME_LIMIT = 600
+TIME_LIMIT = 900
 
 BEFORE_THE_PAGE = """
 let now = 0, waiting = [], seed = 1
