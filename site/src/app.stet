@@ -17,12 +17,7 @@ view Page() {
   live heckle =
     session.effects.hecklers.remark().map(remark => "“{remark.lines.join(" ")}”") else ""
 
-  <main
-    class="light"
-    class.demo={@is_demo}
-    on.keydown={key_down(event)}
-    on.keyup={key_up(event)}
-  >
+  <main class="light" class.demo={@is_demo} on.keydown={key_down(event)} on.keyup={key_up(event)}>
     <Stage/>
     if @is_demo {
       <menus.TitleScreen/>

@@ -12,8 +12,11 @@ const longest_frame = 0.25
 // Each frame is drawn several times over, so a very large screen gets a coarser print.
 const most_pixels = 2_600_000.0
 
-// All that has to be made again when the canvas changes size, or the race is at another spring.
+// All that has to be made again when the canvas changes size, the race is at another spring, or the
+// browser has reset its graphics.
 data PrintShop { size: (F64, F64), venue: Venue, press: Press, rubble: RubbleLayer }
+
+fn PrintShop.is_wiped(self) -> Bool { @press.is_wiped() or @rubble.layer.is_wiped() }
 
 pub view Stage() {
   <canvas
@@ -32,7 +35,9 @@ fn animate(canvas: HTMLCanvasElement) {
     now = await Window.next_frame()
     session.advance(min((now - last_frame) / 1000.0, longest_frame), now)
     last_frame = now
-    if wanted_size(canvas) != shop.size or session.game.race.venue != shop.venue {
+    if wanted_size(canvas) != shop.size
+        or session.game.race.venue != shop.venue
+        or shop.is_wiped() {
       shop = fit(canvas)
     }
 

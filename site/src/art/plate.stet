@@ -32,6 +32,13 @@ pub fn Plate.new(ink: Ink, width: F64, height: F64, scale: F64) -> Plate {
   }
 }
 
+// Whether the browser has taken this canvas away and given it back. It's then blank, its patterns
+// are gone, and its pen has forgotten every setting, such as its round cap.
+pub fn Plate.is_wiped(self) -> Bool {
+  // A browser that can't say whether a canvas is away never takes one.
+  @pen.line_cap != :round and not (@pen.is_context_lost() catch _ { false })
+}
+
 pub fn Plate.cover(self, shape: Path2D, tone: Tone) {
   match tone {
     0 => @pen.fill_style = "white"

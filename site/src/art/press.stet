@@ -41,6 +41,8 @@ pub fn Press.new(width: F64, height: F64, lunch_height: F64) -> Press {
   Press { corner: Vector(width / scale / 2.0, bottom + height / scale), scale, plates }
 }
 
+pub fn Press.is_wiped(self) -> Bool { @plates.any(plate => plate.is_wiped()) }
+
 pub fn Press.whole_sheet(self) -> Path2D {
   margin = Vector(4.0, 4.0)
   shapes.box(Vector(-@corner.x, bottom) - margin, @corner + margin)
