@@ -31,7 +31,8 @@ into a new match.
 **In every window from 320 by 480, either way up, the panels hide nothing of the race.** In a large
 one they lie on the bedrock, beside the plumbing. In any other they're below the picture.
 
-If the browser resets its graphics, the picture is back, rubble and all, as soon as they are.
+If the browser resets its graphics, the picture is back, rubble and all, as soon as they are. In a
+high-contrast theme, the title and the headings take the theme's colors.
 
 - **Ride your chimney up to the dashed line.** When it leans one way, shuffle the other. From 24 cm
   of lean an arrow shows which way, unless you're seated. Yellow cracks mean that it's about to go,

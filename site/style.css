@@ -269,3 +269,11 @@ button.pad[aria-pressed="true"] { background: var(--yellow); box-shadow: none; t
   .panel, .panel.pink { flex: 1; flex-direction: column; align-items: stretch; gap: 0.6em; padding-inline: 0; }
   button.pad { flex: 1; width: auto; height: 4.6em; }
 }
+
+/* A high-contrast theme takes away the paper that the inks are printed on. The title may be over
+   the picture, so each line brings the theme's own background. */
+@media (forced-colors: active) {
+  .lettering { background: Canvas; }
+  .lettering g { stroke: CanvasText; mix-blend-mode: normal; }
+  .lettering .pink { display: none; }
+}
