@@ -942,3 +942,45 @@ test "a restart in a surge's standoff leaves no bulge, no sitter, and the whole 
   watched.play(0.5)
   expect tide_shown(tab) == ("warning", false)
 }
+
+// Whether there's a red dash in the 21 cm of the line that begin this far from the middle, on both
+// sides. A unit of the scene has to be one pixel.
+fn has_dashes(watched: Watched, from: Int) -> Bool {
+  is_ruins = watched.twin.race.venue == :ruins
+  [-1, 1].all(hand => {
+    pixels = List.filled_by(21, i => hand * (from + i)).map(x => {
+      if is_ruins { inks_at_the_ruins(watched.tab, x, 621) } else { inks_at(watched.tab, x, 471) }
+    })
+
+    coverage(pixels, [:pink, :yellow]) >= 4
+  })
+}
+
+// Plays until the race has been won, and returns how far from the middle blue won it.
+fn Watched.blue_wins_at(edit self) -> Int {
+  while @twin.race.seconds_since_lunch() < 1.5 { @play(0.25) }
+  lunch = @twin.race.lunch else panic("the race has been won")
+  expect lunch.winner == :blue and @tab.texts(css(".activity")) == ["Hungry", "Eating"]
+  lunch.takeoff.x.to_int_clamped()
+}
+
+test "the dashes reach past a win that's 2.5 m out at Home" with Seeds = FixedSeed { seed: 152 } {
+  set_time_limit(10m)
+  var watched = watch([:s, :right], 0.0)
+  watched.tab.resize(320, 480)
+  x = watched.blue_wins_at()
+  watched.skip(0.5)
+  expect 245 <= x < 255 and has_dashes(watched, x)
+}
+
+test "the dashes reach past a win that's 2.9 m out at the Ruins"
+    with Seeds = FixedSeed { seed: 65 } {
+  set_time_limit(10m)
+  var watched = watch([:s, :right], 0.0)
+  watched.tab.resize(320, 480)
+  _ = watched.blue_wins_at()
+  watched.pick(:ruins, [:s, :right])
+  x = watched.blue_wins_at()
+  watched.skip(0.5)
+  expect 285 <= x < 295 and has_dashes(watched, x)
+}
