@@ -984,3 +984,14 @@ test "the dashes reach past a win that's 2.9 m out at the Ruins"
   watched.skip(0.5)
   expect 285 <= x < 295 and has_dashes(watched, x)
 }
+
+test "a crab can win anywhere along the line, so its dashes run from the basket to both edges"
+    with Seeds = FixedSeed { seed: 1 } {
+  set_time_limit(10m)
+  venue = each(Venue.all)
+  var watched = if venue == :home { watch([], -1.5) } else { second_race(venue, []) }
+  watched.skip(0.5)
+  edge = (watched.tab.bounding_box(css("canvas")).width / 2.0).to_int_clamped()
+  stretches = List.filled_by((edge - 60) / 21, i => 60 + 21 * i)
+  expect stretches.filter(from => not has_dashes(watched, from)) == []
+}
