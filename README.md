@@ -53,6 +53,7 @@ high-contrast theme, the title and the headings take the theme's colors.
   to stay seated. If that takes the chimney past the line, the crab wins as it lands.
 - **A crab that lands on a failing noodle** may be thrown again after its half second, or win while
   the noodle holds.
+- **The line runs right across the picture,** since a crab can win however far out it leans.
 - **A seated crab wins** if its leaning chimney swings up to the line.
 - **Pink wins an exact dead heat.**
 - **From the win until the next race,** both panels keep the heights of the winning moment, though

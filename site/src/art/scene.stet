@@ -16,7 +16,7 @@ import ./submarine
 import ./worms
 
 pub fn draw(press: Press, edit settled: RubbleLayer, game: Game, effects: Effects) {
-  draw_setting(press, game.race, effects)
+  draw_setting(press, game, effects)
   draw_race(press, edit settled, game.race)
   for side in Side.all {
     worms.draw_clump(press, side, effects.hecklers, effects.time, game.race.current())
@@ -35,14 +35,18 @@ pub fn draw(press: Press, edit settled: RubbleLayer, game: Game, effects: Effect
   }
 }
 
-fn draw_setting(press: Press, race: Race, effects: Effects) {
+fn draw_setting(press: Press, game: Game, effects: Effects) {
+  race = game.race
   sea.draw_water(press, effects.time)
   landmarks.draw(press, race.venue, effects.time)
   submarine.draw_beam(press, race)
   sea.draw_fish(press, effects)
   sea.draw_snow(press, effects, race.current())
   flourishes.draw_smoke(press, effects.smoke)
-  signs.draw_lunch_line(press, race.venue.lunch_height)
+
+  // A crab can win however far out it leans. In the demo, the line stops short of the title.
+  reach = if game.mode == :demo { 220.0 } else { press.corner.x }
+  signs.draw_lunch_line(press, race.venue.lunch_height, reach)
   signs.draw_tide(press, race)
   submarine.draw_rope(press, race)
   submarine.draw_hull(press, race)

@@ -11,17 +11,17 @@ import ./shapes
 // From this much lean, an arrow points the way to shuffle.
 const worrying_lean = 24.0
 
-pub fn draw_lunch_line(press: Press, lunch_height: F64) {
-  for hand in [-1.0, 1.0] {
-    for dash in 0..8 {
-      x = hand * (60.0 + 21.0 * F64(dash))
-      press.stroke(
-        shapes.line([Vector(x, lunch_height), Vector(x + hand * 10.0, lunch_height)]),
-        tint: inks.red,
-        width: 3.5,
-      )
+// The dashes run from beside the basket until they're `reach` from the middle.
+pub fn draw_lunch_line(press: Press, lunch_height: F64, reach: F64) {
+  dashes = Path2D()
+  for x in 60..reach.to_int_clamped() by 21 {
+    for hand in [-1.0, 1.0] {
+      dashes.move_to(hand * F64(x), lunch_height)
+      dashes.line_to(hand * F64(x + 10), lunch_height)
     }
   }
+
+  press.stroke(dashes, tint: inks.red, width: 3.5)
 }
 
 // The whole sea changes color, for players who can't look away from their crabs. The signs are
