@@ -7,6 +7,7 @@ match is three to five races, across four springs.
 
     stet run --watch    # serves it at http://127.0.0.1:8080
     stet test           # the page's tests need Chromium
+    stet test --scripts # also runs those in test/, which need Python 3.10 too
     stet prove
 
 It's written in Stet, whose pages are experimental. It has only been tried in Chromium.
@@ -20,19 +21,6 @@ It's written in Stet, whose pages are experimental. It has only been tried in Ch
 
 The pads on the screen do the same, and Escape pauses. A key stays held through a pause, unless you
 leave the window. Against the computer you're pink, with either set of keys.
-
-**Working the pads never quits a match, restarts a race or ends a pause.** No menu opens over them,
-and a tap or click outside the pause menu does nothing. "Carry on" and Escape resume.
-
-**A tap on a button acts exactly once, whatever other fingers are down.** It acts as the finger
-lifts from the button that it landed on, unless it slid over 15 pixels. A held pad stays held, even
-into a new match.
-
-**In every window from 320 by 480, either way up, the panels hide nothing of the race.** In a large
-one they lie on the bedrock, beside the plumbing. In any other they're below the picture.
-
-If the browser resets its graphics, the picture is back, rubble and all, as soon as they are. In a
-high-contrast theme, the title and the headings take the theme's colors.
 
 - **Ride your chimney up to the dashed line.** When it leans one way, shuffle the other. From 24 cm
   of lean an arrow shows which way, unless you're seated. Yellow cracks mean that it's about to go,
@@ -107,6 +95,28 @@ Each has its own look and its own heckles, and none starts either crab with an a
   The picture warns for the second before, and shows the surge. Two open vents then both lay down
   noodles, and beside a sitter the open one gets it all. The seabed holds the usual amount, so a
   surge fills it twice as fast, and it fires the first sitter as soon as it's full or over.
+
+### Touch, windows and themes
+
+- **Working the pads never quits a match, restarts a race or ends a pause.** No menu opens over
+  them, and a tap or click outside the pause menu does nothing. "Carry on" and Escape resume.
+- **A tap on a button acts exactly once, whatever other fingers are down.** It acts as the finger
+  lifts, on the button where it landed, unless it slid over 15 pixels.
+- **A held pad stays held** while other fingers tap, even into a new match.
+- **In every window from 320 by 480, either way up, the panels hide nothing of the race.** In a
+  large, wide one they lie on the bedrock, beside the plumbing. Otherwise they're below the picture.
+- **If the browser resets its graphics,** the picture comes back with them, rubble and all.
+- **In a high-contrast theme,** the title and the headings take the theme's colors.
+
+### Limits
+
+- **Keys go by their place, and are labeled as on a US keyboard.** On a French one, the pad that
+  says A is the Q key.
+- **A key that's held from before a match begins has to be pressed again.**
+- **Either player may restart a race,** and so change the loser's pick.
+- **Sharp is barely harder than Fair at the Hiccup.**
+- **Just holding outward is strong against the computer.** Over seeds 0 to 199, holding A beats Dozy
+  in 152 races at Home, and Sharp in 109 at the Ruins.
 
 ## The rules that it keeps
 
@@ -192,8 +202,13 @@ Those are only tested.
 - That keys and pads reach the right crab, in the order that they were pressed and for as long as
   they're held, and that a standing crab shuffles as it's told. Also the countdown, pausing,
   picking a spring, restarting from the pause menu, the heckles and the computer's play.
-- That no crab jumps from one place to another, and that the page fits windows from 320 by 480
-  pixels, either way up, as do the pause menu and its choice of springs.
+- That a tap on each button does what a click does while another finger is down, that a held pad
+  stays held, and that a touch on a pad's place does nothing in a pause. The touches are emulated,
+  and nobody has tried a real touch screen.
+- That no crab jumps from one place to another.
+- In 52 windows, from 320 by 480 pixels either way up: that the page and its menus fit, that no
+  button is within 16 pixels of a pad, and that at each spring the panels are clear of the water,
+  the plumbing and the top 40 cm of the ground.
 - That the picture shows the flow, the pressure, the chimneys, the rubble, the cracks, the studs, a
   gust's streaks and the dashed line, and that its inks are grainy, out of register and overprinted
   as smoke. Tests read those back from the canvas, each in one race. They also read a plain noodle,
@@ -204,6 +219,10 @@ Those are only tested.
   rubble and fits the smallest window, that the bulge hides no crab or lip at the Narrows, and that
   the champion gets confetti.
 - That a restarted race shows none of the dropped one's rocks, smoke, heckles, bulge or surge.
+- That the dashes run from the basket to both edges at every spring.
+- That the picture is the same, pixel for pixel, after Chromium's GPU process restarts, and that
+  each heading has a contrast of 7 to 1 in emulated dark and light high-contrast themes. These are
+  the scripts in test/. The one in slow/ resets an emulated GPU, and has to be run by hand.
 
 The balance was tuned on races between computer players, and nobody has listened to the sound.
 Without a GPU, a full-size window ran at only 15 to 20 frames a second. The race keeps its pace down
@@ -211,7 +230,7 @@ to four frames a second. It hasn't been timed with a GPU.
 
 ## The code
 
-Everything is in site/src.
+Everything but the test scripts is in site/src.
 
 - **rules/** is a race and a match's scorecard, as plain values and functions. The four springs are
   its *venues*, since `Spring` is the plumbing.
@@ -220,7 +239,8 @@ Everything is in site/src.
 - **art/** draws on three plates, in pink, blue and yellow, and prints them over each other a little
   out of register. There's no black ink: the smoke and the outlines are pink over blue.
 - session.stet has the page's state, and the other files beside it have its views, its keyboard, its
-  speaker and its seeds.
+  fingers, its speaker and its seeds. Use button.stet's `Button` for any new button, since a plain
+  one ignores a second finger.
 
 Of Stet's own parts it uses the starter's look, the icons and widgets/dialog. It leaves
 widgets/shortcuts, which reports presses, because these keys are held. It leaves widgets/toasts,
