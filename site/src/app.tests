@@ -107,6 +107,18 @@ test "a finger that slides off a button doesn't press it, though one that only r
   }
 }
 
+test "two taps on Sound both count, though its icon changes under the second" {
+  tab = race("Two players")
+  for finger in [1, 2] {
+    tab.finger_down(css(".tools :last-child > svg"), 22.0, 12.0, finger: finger)
+  }
+
+  for (finger, is_on) in [(1, "false"), (2, "true")] {
+    tab.finger_up(finger: finger)
+    expect tab.attribute("Sound", "aria-pressed") == is_on
+  }
+}
+
 test "a pad lets go when the pointer lifts somewhere else" {
   tab = race("Two players")
   tab.point_at("Pink sit", 20.0, 20.0)
