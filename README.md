@@ -114,6 +114,7 @@ Each has its own look and its own heckles, and none starts either crab with an a
   says A is the Q key.
 - **A key that's held from before a match begins has to be pressed again.**
 - **Either player may restart a race,** and so change the loser's pick.
+- **A toppling crab may leave the side of a narrow upright window for a moment.**
 - **Sharp is barely harder than Fair at the Hiccup.**
 - **Just holding outward is strong against the computer.** Over seeds 0 to 199, holding A beats Dozy
   in 152 races at Home, and Sharp in 109 at the Ruins.
