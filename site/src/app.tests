@@ -1,5 +1,5 @@
 import test_tabs { BrowserTab, becomes_true, css, open_tab, role, wait }
-import ./helpers { FixedSeed, finish_race, layout_faults }
+import ./helpers/page { FixedSeed, finish_race, layout_faults }
 import ./seeds { Seeds }
 
 with test_tabs

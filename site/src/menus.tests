@@ -1,6 +1,6 @@
 // These play whole matches on the page. With seed 1, the keys that are held decide each race.
 import test_tabs { BoundingBox, BrowserTab, becomes_true, css, open_tab, role, wait }
-import ./helpers { FixedSeed, dialog_faults, finish_race, layout_faults, restart_at }
+import ./helpers/page { FixedSeed, dialog_faults, finish_race, layout_faults, restart_at }
 import ./seeds { RandomSeeds, Seeds }
 
 with test_tabs

@@ -4,7 +4,8 @@ import test_tabs { BoundingBox, BrowserTab, css, open_tab, wait }
 import ./art/alphabet
 import ./art/inks { Ink }
 import ./art/submarine
-import ./helpers { FixedSeed, finish_race, in_each_window, layout_faults, restart_at }
+import ./helpers/page { FixedSeed, finish_race, in_each_window, layout_faults, restart_at }
+import ./helpers/picture { Hue, Picture, coverage, ink_of, resize_to_life_size }
 import ./play/controls { Controls, Hold, Key }
 import ./play/game { Game }
 import ./rules/chimney { Chimney, Joint }
@@ -19,8 +20,6 @@ import ./seeds { Seeds }
 
 with test_tabs
 
-type Hue = pink | blue | hot | dark | pale
-
 // Starts a race in a window where a unit of the scene is one pixel, and waits out the countdown.
 // If it `is_calm`, a bang doesn't knock the inks out of place.
 fn race(is_calm: Bool = false) -> BrowserTab {
@@ -30,65 +29,57 @@ fn race(is_calm: Bool = false) -> BrowserTab {
     tab.reload()
   }
 
-  tab.resize(1000, 810)
+  resize_to_life_size(tab, :home)
   tab.set_frame_rate(4)
   tab.click("Two players")
   wait(2s)
   tab
 }
 
-// The hue around a point of the scene. Averaging evens out the grain and the halftone dots.
-fn hue_at(tab: BrowserTab, x: F64, y: F64) -> Hue {
-  colors =
-    [-2.0, -1.0, 1.0, 2.0].map(step => tab.color_at(css("canvas"), 500.0 + x, 660.0 - y + step))
-  (red, green, blue) =
-    (colors.sum(it => it.r) / 4, colors.sum(it => it.g) / 4, colors.sum(it => it.b) / 4)
-  if red < 120 {
-    return if green < 90 { :dark } else { :blue }
-  }
-
-  if blue < 90 { :hot } else if green < 170 { :pink } else { :pale }
+fn pipes(picture: Picture) -> (Hue, Hue) {
+  (picture.hue_at(-129.0, -22.0), picture.hue_at(129.0, -22.0))
 }
-
-fn pipes(tab: BrowserTab) -> (Hue, Hue) { (hue_at(tab, -129.0, -22.0), hue_at(tab, 129.0, -22.0)) }
 
 test "the picture shows where the water goes: up both pipes, up one, or into the bulge" {
   set_time_limit(3m)
   tab = race()
+  picture = Picture(tab, :home)
   wait(500ms)
-  expect pipes(tab) == (Hue.hot, Hue.hot)
+  expect pipes(picture) == (Hue.hot, Hue.hot)
   tab.key_down("s")
   wait(500ms)
-  expect pipes(tab) == (Hue.dark, Hue.hot) and hue_at(tab, 0.0, 50.0) == :pale
+  expect pipes(picture) == (Hue.dark, Hue.hot) and picture.hue_at(0.0, 50.0) == :pale
   tab.key_down("down")
   wait(1250ms)
-  expect pipes(tab) == (Hue.dark, Hue.dark) and hue_at(tab, 0.0, 50.0) == :hot
+  expect pipes(picture) == (Hue.dark, Hue.dark) and picture.hue_at(0.0, 50.0) == :hot
 }
 
 test "each chimney is in its own ink, and only the open one is drawn taller" {
   set_time_limit(3m)
   tab = race()
+  picture = Picture(tab, :home)
   tab.key_down("down")
   wait(2250ms)
-  expect hue_at(tab, -128.0, 30.0) == :pink and hue_at(tab, 132.0, 17.0) == :blue
+  expect picture.hue_at(-128.0, 30.0) == :pink and picture.hue_at(132.0, 17.0) == :blue
   across = List.filled_by(13, i => 8.0 * F64(i - 6))
-  expect across.any(x => hue_at(tab, x - 130.0, 112.0) == :pink)
-  expect across.count(x => hue_at(tab, x + 130.0, 112.0) == :pale) == 13
+  expect across.any(x => picture.hue_at(x - 130.0, 112.0) == :pink)
+  expect across.count(x => picture.hue_at(x + 130.0, 112.0) == :pale) == 13
 }
 
 // All the ground between the chimneys, in steps that are too small to miss a rock.
-fn middle_ground(tab: BrowserTab) -> List<Hue> {
-  [6.0, 12.0, 18.0].flat_map(y => List.filled_by(37, i => hue_at(tab, 4.0 * F64(i - 18), y)))
+fn middle_ground(picture: Picture) -> List<Hue> {
+  [6.0, 12.0, 18.0].flat_map(y => List.filled_by(37, i => picture.hue_at(4.0 * F64(i - 18), y)))
 }
 
 test "rubble stays in the picture through a resize, and a new race has a clear seabed" {
   set_time_limit(3m)
   tab = race()
-  bare = middle_ground(tab)
+  picture = Picture(tab, :home)
+  bare = middle_ground(picture)
   tab.key_down("d")
   tab.key_down("left")
   wait(11s)
-  strewn = middle_ground(tab)
+  strewn = middle_ground(picture)
   expect strewn.has(:pink) and strewn.has(:blue) and bare.all(hue => hue == :pale)
 
   for width in [700, 1000] {
@@ -96,30 +87,20 @@ test "rubble stays in the picture through a resize, and a new race has a clear s
     wait(500ms)
   }
 
-  expect middle_ground(tab) == strewn
+  expect middle_ground(picture) == strewn
 
   for button in ["Pause", "Quit", "Two players"] { tab.click(button) }
   wait(500ms)
-  expect middle_ground(tab) == bare
-}
-
-// The inks on one pixel. Each of them takes most of the light out of one channel.
-fn inks_at(tab: BrowserTab, x: Int, y: Int) -> List<Ink> {
-  color = tab.color_at(css("canvas"), F64(500 + x), F64(660 - y))
-  Ink.all.filter(ink => match ink {
-    :yellow => color.b < 90
-    :pink => color.g < 100
-    :blue => color.r < 120
-  })
+  expect middle_ground(picture) == bare
 }
 
 // Which of a chimney's lowest rings have yellow in the middle. They have to be nearly upright.
-fn yellowed_rings(tab: BrowserTab, side: Side, rings: [Int]) -> List<Int> {
+fn yellowed_rings(picture: Picture, side: Side, rings: [Int]) -> List<Int> {
   rings.filter(ring => {
     across = List.filled_by(11, i => (2 * i - 10, 7))
     upward = List.filled_by(5, i => (0, 2 + i))
     (across + upward).any(
-      ((x, y)) => inks_at(tab, Venue.home.vent_x(side) + x, 12 * ring + y).has(:yellow)
+      ((x, y)) => picture.inks_at(Venue.home.vent_x(side) + x, 12 * ring + y).has(:yellow)
     )
   })
 }
@@ -127,6 +108,7 @@ fn yellowed_rings(tab: BrowserTab, side: Side, rings: [Int]) -> List<Int> {
 test "a ring gets its gold studs when sitting has made it stout, and no sooner" {
   set_time_limit(3m)
   tab = race(is_calm: true)
+  picture = Picture(tab, :home)
   wait(3s)
 
   // Pink leans away, so that its noodles miss blue.
@@ -136,24 +118,25 @@ test "a ring gets its gold studs when sitting has made it stout, and no sooner" 
   // Sitting adds 2.6 a second, and 46 is stout. Ring 2 starts at 41.5, and those above at about 30.
   rings = [1, 2, 3, 4, 5]
   wait(1500ms)
-  expect yellowed_rings(tab, :blue, rings) == [1]
+  expect yellowed_rings(picture, :blue, rings) == [1]
   wait(500ms)
-  expect yellowed_rings(tab, :blue, rings) == [1, 2]
+  expect yellowed_rings(picture, :blue, rings) == [1, 2]
   wait(5500ms)
-  expect yellowed_rings(tab, :blue, rings) == rings
+  expect yellowed_rings(picture, :blue, rings) == rings
 }
 
 test "yellow cracks give a second's warning of a snap, and a sound chimney has none" {
   set_time_limit(3m)
   tab = race()
+  picture = Picture(tab, :home)
   tab.key_down("right")
   wait(2s)
 
   // These rings are too thin to have studs.
   var cracked_frames = List<Bool>()
   while tab.texts(css(".activity")) == ["Rising", "Rising"] {
-    expect yellowed_rings(tab, :pink, [3, 4]).is_empty()
-    cracked_frames.push(not yellowed_rings(tab, :blue, [3, 4]).is_empty())
+    expect yellowed_rings(picture, :pink, [3, 4]).is_empty()
+    cracked_frames.push(not yellowed_rings(picture, :blue, [3, 4]).is_empty())
     wait(250ms)
   }
 
@@ -162,11 +145,11 @@ test "yellow cracks give a second's warning of a snap, and a sound chimney has n
 }
 
 // How many level blue lines, of ten pixels or more, cross a few columns of open water.
-fn streak_count(tab: BrowserTab) -> Int {
+fn streak_count(picture: Picture) -> Int {
   [-470, -420, -370, 370, 420, 470].sum(x => {
     List.filled_by(190, i => 270 + 2 * i).count(y => {
       [-1, 1].any(
-        way => List.filled_by(10, i => x + way * i).all(at => inks_at(tab, at, y) == [:blue])
+        way => List.filled_by(10, i => x + way * i).all(at => picture.inks_at(at, y) == [:blue])
       )
     })
   })
@@ -175,29 +158,27 @@ fn streak_count(tab: BrowserTab) -> Int {
 test "the water is streaked in a gust, and not before it" {
   set_time_limit(3m)
   tab = race()
+  picture = Picture(tab, :home)
   wait(7s)
-  expect streak_count(tab) == 0
+  expect streak_count(picture) == 0
   wait(3s)
-  expect streak_count(tab) >= 2
+  expect streak_count(picture) >= 2
 }
 
 // The inks on a hundred pixels that are spread over the water above a young chimney's crab.
-fn plume(tab: BrowserTab, side: Side) -> List<List<Ink>> {
+fn plume(picture: Picture, side: Side) -> List<List<Ink>> {
   List.filled_by(
     100,
-    i => inks_at(tab, Venue.home.vent_x(side) - 32 + 7 * (i % 10), 150 + 5 * (i / 10)),
+    i => picture.inks_at(Venue.home.vent_x(side) - 32 + 7 * (i % 10), 150 + 5 * (i / 10)),
   )
-}
-
-fn coverage(pixels: [List<Ink>], wanted: [Ink]) -> Int {
-  pixels.count(found => wanted.all(ink => found.has(ink)))
 }
 
 test "each open vent smokes in its own ink, printed over the others" {
   set_time_limit(3m)
   tab = race()
+  picture = Picture(tab, :home)
   wait(2s)
-  (pink, blue) = (plume(tab, :pink), plume(tab, :blue))
+  (pink, blue) = (plume(picture, :pink), plume(picture, :blue))
   expect coverage(pink, [:pink]) > coverage(pink, [:blue]) + 15
   expect coverage(blue, [:blue]) > coverage(blue, [:pink]) + 15
 
@@ -207,56 +188,55 @@ test "each open vent smokes in its own ink, printed over the others" {
 
   tab.key_down("s")
   wait(2s)
-  expect coverage(plume(tab, :pink), [:pink]) == 0
+  expect coverage(plume(picture, :pink), [:pink]) == 0
 }
 
 test "the dashed line is at the height of lunch, in inks that are grainy and out of register" {
   set_time_limit(3m)
   tab = race()
-  column = List.filled_by(30, i => 455 + i).filter(y => inks_at(tab, 170, y).has(:pink))
+  picture = Picture(tab, :home)
+  column = List.filled_by(30, i => 455 + i).filter(y => picture.inks_at(170, y).has(:pink))
   expect not column.is_empty() and column.all(y => (y - 470).abs() <= 3)
 
   // A red dash is pink over yellow, and each of those sticks out at one end.
-  dash = List.filled_by(21, i => inks_at(tab, 160 + i, 471)).filter(found => not found.is_empty())
+  dash =
+    List.filled_by(21, i => picture.inks_at(160 + i, 471)).filter(found => not found.is_empty())
   expect dash is [[:pink], .., [:yellow]] and coverage(dash, [:pink, :yellow]) >= 6
 
   // The bedrock is solid pink and blue, but for the specks where an ink didn't take.
-  bedrock = List.filled_by(400, i => inks_at(tab, 250 + i % 200, -60 - 10 * (i / 200)))
+  bedrock = List.filled_by(400, i => picture.inks_at(250 + i % 200, -60 - 10 * (i / 200)))
   expect 360 < coverage(bedrock, [:pink, :blue]) < 400
-}
-
-// The inks on a hundred pixels that are spread over a box of the scene.
-fn patch(tab: BrowserTab, left: Int, low: Int, width: Int, height: Int) -> List<List<Ink>> {
-  List.filled_by(100, i => inks_at(tab, left + width * (i % 10) / 10, low + height * (i / 10) / 10))
 }
 
 test "each crab is drawn on its vent in its own ink, and only the first sitter is told to get up" {
   set_time_limit(3m)
   tab = race()
+  picture = Picture(tab, :home)
   tab.key_down("down")
   tab.key_down("s")
   wait(750ms)
-  expect patch(tab, -155, 50, 50, 8).count(found => found == [:pink]) > 50
-  expect patch(tab, 105, 50, 50, 8).count(found => found == [:blue]) > 50
+  expect picture.patch(-155, 50, 50, 8).count(found => found == [:pink]) > 50
+  expect picture.patch(105, 50, 50, 8).count(found => found == [:blue]) > 50
 
   // The beam has some yellow of its own.
-  yellow = Side.all.map(side => coverage(patch(tab, Venue.home.vent_x(side) - 65, 108, 130, 28), [
-    :yellow,
-  ]))
+  yellow = Side.all.map(
+    side => coverage(picture.patch(Venue.home.vent_x(side) - 65, 108, 130, 28), [:yellow])
+  )
   expect yellow[1] > yellow[0] + 15
 }
 
 test "the submarine dangles its sandwich, and the worms heckle from a bubble" {
   set_time_limit(3m)
   tab = race()
-  expect hue_at(tab, 5.0, 615.0) == :hot
-  expect coverage(patch(tab, -20, 490, 40, 12), [:yellow]) > 70
-  expect coverage(patch(tab, -430, 125, 60, 40), [:pink, :yellow]) > 15
+  picture = Picture(tab, :home)
+  expect picture.hue_at(5.0, 615.0) == :hot
+  expect coverage(picture.patch(-20, 490, 40, 12), [:yellow]) > 70
+  expect coverage(picture.patch(-430, 125, 60, 40), [:pink, :yellow]) > 15
 
-  silence = coverage(patch(tab, -430, 220, 100, 45), [:blue])
+  silence = coverage(picture.patch(-430, 220, 100, 45), [:blue])
   tab.key_down("s")
   wait(500ms)
-  expect coverage(patch(tab, -430, 220, 100, 45), [:blue]) > silence + 10
+  expect coverage(picture.patch(-430, 220, 100, 45), [:blue]) > silence + 10
 }
 
 // A race on the page, and a twin of it that tells a test where things should be drawn. A key
@@ -278,10 +258,12 @@ fn watch(keys: [Key], seconds: F64) -> Watched {
   // full size.
   tab.resize(320, 480)
   watched.play(1.75 + seconds)
-  tab.resize(1000, 810)
+  resize_to_life_size(tab, :home)
   watched.play(0.25)
   watched
 }
+
+fn Watched.picture(self) -> Picture { Picture(@tab, @twin.race.venue) }
 
 fn Watched.press(edit self, key: Key) {
   @tab.key_down(key.name)
@@ -315,7 +297,7 @@ fn Watched.restart(edit self, venue: Venue) {
 fn Watched.skip(edit self, seconds: F64) {
   @tab.resize(320, 480)
   @play(seconds - 0.25)
-  if @twin.race.venue == :ruins { @tab.resize(1200, 960) } else { @tab.resize(1000, 810) }
+  resize_to_life_size(@tab, @twin.race.venue)
   @play(0.25)
 }
 
@@ -327,36 +309,21 @@ fn second_race(venue: Venue, keys: [Key]) -> Watched {
   watched
 }
 
-fn ink_of(side: Side) -> Ink {
-  if side == :pink { :pink } else { :blue }
-}
-
-fn inks_on(tab: BrowserTab, point: Vector) -> List<Ink> {
-  inks_at(tab, point.x.round().to_int_clamped(), point.y.round().to_int_clamped())
-}
-
-// The inks along a line that crosses a chimney `up` above this joint.
-fn row(tab: BrowserTab, joint: Joint, up: F64, width: F64) -> List<List<Ink>> {
-  List.filled_by((width / 2.0).to_int_clamped(1, 200), i => {
-    inks_on(tab, joint.at + Vector(2.0 * F64(i) - width / 2.0, up).turned(joint.tilt))
-  })
-}
-
 fn is_mostly(pixels: [List<Ink>], side: Side) -> Bool {
   2 * pixels.count(found => found == [ink_of(side)]) > pixels.size
 }
 
 // Names each part of a chimney that can't be seen where it should be.
-fn hidden_parts(tab: BrowserTab, chimney: Chimney) -> List<Text> {
+fn hidden_parts(picture: Picture, chimney: Chimney) -> List<Text> {
   var hidden = List<Text>()
-  if not is_mostly(row(tab, chimney.top(), -4.0, 60.0), chimney.side) { hidden.push("the lip") }
+  if not is_mostly(picture.row(chimney.top(), -4.0, 60.0), chimney.side) { hidden.push("the lip") }
 
   // The lip covers up to three rings.
   for i, joint in chimney.spine()[..max(0, chimney.rings.size - 3)] {
     ring = chimney.rings[i]
     if chimney.strain(ring) > 0.55 {
       // A crack begins as a hairline, which is too faint to read.
-      if chimney.strain(ring) > 0.7 and not is_cracked(tab, joint, ring.width) {
+      if chimney.strain(ring) > 0.7 and not is_cracked(picture, joint, ring.width) {
         hidden.push("ring {i}'s crack")
       }
 
@@ -364,10 +331,10 @@ fn hidden_parts(tab: BrowserTab, chimney: Chimney) -> List<Text> {
     }
 
     // Any rock would bring the other ink, if only in its outline.
-    middle = row(tab, joint, 6.0, 0.3 * ring.width)
+    middle = picture.row(joint, 6.0, 0.3 * ring.width)
     (own, other) = (ink_of(chimney.side), ink_of(chimney.side.rival()))
     if coverage(middle, [own]) == 0 or coverage(middle, [other]) > 0 { hidden.push("ring {i}") }
-    if ring.width >= 46.0 and yellow_spots(row(tab, joint, 7.0, 0.9 * ring.width)) < 2 {
+    if ring.width >= 46.0 and yellow_spots(picture.row(joint, 7.0, 0.9 * ring.width)) < 2 {
       hidden.push("ring {i}'s studs")
     }
   }
@@ -376,8 +343,8 @@ fn hidden_parts(tab: BrowserTab, chimney: Chimney) -> List<Text> {
 }
 
 // Whether yellow zigzags across nearly all of a ring.
-fn is_cracked(tab: BrowserTab, joint: Joint, width: F64) -> Bool {
-  rows = List.filled_by(9, up => row(tab, joint, F64(up), 0.8 * width))
+fn is_cracked(picture: Picture, joint: Joint, width: F64) -> Bool {
+  rows = List.filled_by(9, up => picture.row(joint, F64(up), 0.8 * width))
   columns = List.filled_by(rows[0].size, i => rows.any(pixels => pixels[i].has(:yellow)))
   5 * columns.count(is_yellow => is_yellow) >= 4 * columns.size
 }
@@ -390,24 +357,27 @@ fn yellow_spots(pixels: [List<Ink>]) -> Int {
     .count(it => it)
 }
 
-fn shows(tab: BrowserTab, piece: Rubble) -> Bool {
+fn shows(picture: Picture, piece: Rubble) -> Bool {
   side = piece.side else panic("there's no old rubble at Home")
-  inks_at(tab, piece.x, piece.y) == [ink_of(side)]
+  picture.inks_at(piece.x, piece.y) == [ink_of(side)]
 }
 
 test "a chimney shows in front of the rocks that are heaped over it, and they show on both sides"
     with Seeds = FixedSeed { seed: 90 } {
   set_time_limit(5m)
   Watched { tab, twin, .. } = watch([:a], 73.0)
+  picture = Picture(tab, :home)
   (pink, rubble) = (twin.race.climbers.pink, twin.race.seabed.rubble)
   over_the_vent = rubble.filter(piece => piece.side == :blue and (piece.x + 130).abs() < 40)
   expect over_the_vent.any(piece => F64(piece.y) > pink.height())
-  expect hidden_parts(tab, pink.chimney) == []
+  expect hidden_parts(picture, pink.chimney) == []
 
   // These are clear of both chimneys' skirts. Some lie under others.
   to_the_left = rubble.filter(piece => -310 < piece.x < -260)
   to_the_right = rubble.filter(piece => -10 < piece.x < 50 and piece.y > 25)
-  for beside in [to_the_left, to_the_right] { expect beside.count(piece => shows(tab, piece)) >= 3 }
+  for beside in [to_the_left, to_the_right] {
+    expect beside.count(piece => shows(picture, piece)) >= 3
+  }
 }
 
 test "whichever way the rubble has fallen, each chimney shows with its lip, cracks and studs"
@@ -418,7 +388,7 @@ test "whichever way the rubble has fallen, each chimney shows with its lip, crac
   for _ in 0..3 {
     while is_commotion(watched.twin) { watched.play(0.25) }
     for side in Side.all {
-      expect hidden_parts(watched.tab, watched.twin.race.climbers.of(side).chimney) == []
+      expect hidden_parts(watched.picture(), watched.twin.race.climbers.of(side).chimney) == []
     }
 
     watched.play(2.0)
@@ -433,21 +403,21 @@ fn is_commotion(twin: Game) -> Bool {
 
 // Which way each arrow of this side's ink points, of those that are level with its crab's eyes.
 fn arrows(watched: Watched, side: Side) -> List<Shuffle> {
-  top = watched.twin.race.climbers.of(side).chimney.top().at
+  (picture, top) = (watched.picture(), watched.twin.race.climbers.of(side).chimney.top().at)
   [Shuffle.left, :right].filter(way => {
     List
       .filled_by(200, i => top + Vector(F64(i - 100), 62.0))
-      .any(tail => is_arrow(watched.tab, side, tail, way))
+      .any(tail => is_arrow(picture, side, tail, way))
   })
 }
 
 // An arrow has a narrow shaft and then a broad head, and the other ink is only in its outline.
-fn is_arrow(tab: BrowserTab, side: Side, tail: Vector, way: Shuffle) -> Bool {
+fn is_arrow(picture: Picture, side: Side, tail: Vector, way: Shuffle) -> Bool {
   inside = [(4.0, 0.0), (11.0, 0.0), (18.0, 6.0), (18.0, -6.0), (25.0, 0.0)]
   outline = [(0.0, 0.0), (2.0, 6.0), (2.0, -6.0), (14.0, 13.0), (14.0, -13.0), (32.0, 0.0)]
-  inside.all(((x, y)) => inks_on(tab, tail + Vector(way.direction * x, y)) == [ink_of(side)])
+  inside.all(((x, y)) => picture.inks_on(tail + Vector(way.direction * x, y)) == [ink_of(side)])
     and outline.all(((x, y)) => [-1.0, 0.0, 1.0].any(slip => {
-      inks_on(tab, tail + Vector(way.direction * x + slip, y - slip)).has(ink_of(side.rival()))
+      picture.inks_on(tail + Vector(way.direction * x + slip, y - slip)).has(ink_of(side.rival()))
     }))
 }
 
@@ -464,21 +434,22 @@ test "each arrow points against its chimney's lean, and goes while its crab sits
 }
 
 // Whether a crab's body is centered here: a shell in its own ink, a pale belly, and two white eyes.
-fn is_crab(tab: BrowserTab, side: Side, body: Vector, tilt: F64) -> Bool {
+fn is_crab(picture: Picture, side: Side, body: Vector, tilt: F64) -> Bool {
   shell = [(0.0, 10.0), (8.0, 10.0), (19.0, 3.0), (-22.0, 2.0)]
   whites = [(-11.0, -8.0), (11.0, -9.0), (-10.0, 22.5), (10.0, 22.5)]
-  shell.all(((x, y)) => inks_on(tab, body + Vector(x, y).turned(tilt)) == [ink_of(side)])
-    and whites.count(((x, y)) => inks_on(tab, body + Vector(x, y).turned(tilt)).is_empty()) >= 3
+  shell.all(((x, y)) => picture.inks_on(body + Vector(x, y).turned(tilt)) == [ink_of(side)])
+    and whites.count(((x, y)) => picture.inks_on(body + Vector(x, y).turned(tilt)).is_empty()) >= 3
 }
 
 test "a fired crab shows in the water above its chimney" with Seeds = FixedSeed { seed: 1 } {
   set_time_limit(3m)
   Watched { tab, .. } = watch([:s, :down], 1.75)
+  picture = Picture(tab, :home)
   expect tab.texts(css(".activity")) == ["Fired", "Thickening"]
 
   // In a quarter of a second it has risen to about 3 m, and made three eighths of a turn.
   above = List.filled_by(40, i => Vector(-130.0, 285.0 + F64(i)))
-  expect above.any(body => is_crab(tab, :pink, body, 0.75 * pi))
+  expect above.any(body => is_crab(picture, :pink, body, 0.75 * pi))
 }
 
 test "a crab whose chimney has snapped shows on its back on the ground"
@@ -490,20 +461,26 @@ test "a crab whose chimney has snapped shows on its back on the ground"
   expect watched.tab.texts(css(".activity")) == ["Tumbling", "Rising"]
 
   x = watched.twin.race.climbers.pink.crab.takeoff.x + 70.0
-  expect is_crab(watched.tab, :pink, Vector(x, watched.twin.race.seabed.height_at(x) + 30.0), pi)
+  expect is_crab(
+    watched.picture(),
+    :pink,
+    Vector(x, watched.twin.race.seabed.height_at(x) + 30.0),
+    pi,
+  )
 }
 
 test "the winner shows in the basket, holding the sandwich" with Seeds = FixedSeed { seed: 1 } {
   set_time_limit(3m)
   Watched { tab, twin, .. } = watch([:down, :s], 25.0)
+  picture = Picture(tab, :home)
   expect tab.texts(css(".activity")) == ["Hungry", "Eating"]
 
   basket = submarine.basket_at(twin.race)
-  expect is_crab(tab, :blue, basket + Vector(0.0, 20.0), 0.0)
+  expect is_crab(picture, :blue, basket + Vector(0.0, 20.0), 0.0)
 
   // Until it's won, the sandwich lies too low to reach this.
   (x, y) = (basket.x.to_int_clamped(), basket.y.to_int_clamped())
-  expect coverage(patch(tab, x - 25, y + 72, 50, 10), [:yellow]) > 70
+  expect coverage(picture.patch(x - 25, y + 72, 50, 10), [:yellow]) > 70
 }
 
 test "a noodle is drawn plain until sitting has made it thick enough to take a blow"
@@ -523,10 +500,10 @@ test "a noodle is drawn plain until sitting has made it thick enough to take a b
 
 // Which of pink's rings, from 4 to 7, are solid ink but for the grain. Others have a highlight.
 fn plain_rings(watched: Watched) -> List<Int> {
-  joints = watched.twin.race.climbers.pink.chimney.spine()
+  (picture, joints) = (watched.picture(), watched.twin.race.climbers.pink.chimney.spine())
   [4, 5, 6, 7].filter(i => {
     inside = [4.0, 5.0, 6.0, 7.0, 8.0, 9.0].flat_map(
-      up => within_outline(row(watched.tab, joints[i], up, 50.0))
+      up => within_outline(picture.row(joints[i], up, 50.0))
     )
     10 * coverage(inside, [:pink]) > 9 * inside.size
   })
@@ -536,11 +513,6 @@ fn within_outline(pixels: [List<Ink>]) -> List<List<Ink>> {
   first = pixels.find_where(found => found.has(:pink)) else panic("there's no chimney here")
   last = pixels.find_last_where(found => found.has(:pink)) else first
   pixels[first..=last]
-}
-
-// The same as `inks_at`, in the larger window that the Ruins needs.
-fn inks_at_the_ruins(tab: BrowserTab, x: Int, y: Int) -> List<Ink> {
-  inks_at(tab, x + 100, y - 150)
 }
 
 // The old rocks whose middles aren't behind a young chimney, or under a later rock.
@@ -555,14 +527,14 @@ fn exposed(rubble: [Rubble]) -> List<Rubble> {
     .map(i => rubble[i])
 }
 
-fn is_old_stone(tab: BrowserTab, piece: Rubble) -> Bool {
-  middle = List.filled_by(9, i => inks_at_the_ruins(tab, piece.x + i - 4, piece.y + 1))
+fn is_old_stone(picture: Picture, piece: Rubble) -> Bool {
+  middle = List.filled_by(9, i => picture.inks_at(piece.x + i - 4, piece.y + 1))
   coverage(middle, [:yellow]) >= 7 and coverage(middle, [:pink]) == 0
 }
 
 // The inks along the foot of the Ruins.
-fn ruined_ground(tab: BrowserTab) -> List<List<Ink>> {
-  [3, 12].flat_map(y => List.filled_by(140, i => inks_at_the_ruins(tab, 5 * i - 350, y)))
+fn ruined_ground(picture: Picture) -> List<List<Ink>> {
+  [3, 12].flat_map(y => List.filled_by(140, i => picture.inks_at(5 * i - 350, y)))
 }
 
 test "the Ruins shows all its old rubble and no other, and Home is bare again after it"
@@ -572,56 +544,51 @@ test "the Ruins shows all its old rubble and no other, and Home is bare again af
   expect 0 < watched.twin.race.seabed.rubble.size < 44
   watched.pick(:ruins, [])
   watched.play(0.25)
-  watched.tab.resize(1200, 960)
+  resize_to_life_size(watched.tab, :ruins)
   watched.play(0.5)
 
-  tab = watched.tab
+  (tab, picture) = (watched.tab, watched.picture())
   old_rocks = exposed(watched.twin.race.seabed.rubble)
   expect watched.twin.count() > 0 and old_rocks.size == 6
-  expect old_rocks.filter(piece => not is_old_stone(tab, piece)) == []
+  expect old_rocks.filter(piece => not is_old_stone(picture, piece)) == []
   expect tab.texts(css(".height")) == ["0.3 of 6.2 m", "0.3 of 6.2 m"]
-  column = List.filled_by(200, i => 455 + i).filter(y => inks_at_the_ruins(tab, 170, y).has(:pink))
+  column = List.filled_by(200, i => 455 + i).filter(y => picture.inks_at(170, y).has(:pink))
   expect column.last() is some(618..=623)
 
   for key in [Key.s, :down] { watched.press(key) }
   watched.skip(43.0)
   watched.pick(:home, [])
-  watched.tab.resize(1000, 810)
+  resize_to_life_size(watched.tab, :home)
   watched.play(0.5)
-  expect middle_ground(tab).all(hue => hue == :pale)
-  expect inks_at(tab, 170, 471).has(:pink) and tab.texts(css(".height"))[0] == "0.3 of 4.7 m"
+  home = watched.picture()
+  expect middle_ground(home).all(hue => hue == :pale)
+  expect home.inks_at(170, 471).has(:pink) and tab.texts(css(".height"))[0] == "0.3 of 4.7 m"
 }
 
 test "the rocks of one race don't show in the next, though the window keeps its size"
     with Seeds = FixedSeed { seed: 1 } {
   set_time_limit(10m)
   var watched = watch([:down, :s], 24.0)
-  watched.tab.resize(1200, 960)
+  resize_to_life_size(watched.tab, :ruins)
   watched.play(0.25)
   watched.pick(:ruins, [])
   watched.play(0.25)
-  at_first = ruined_ground(watched.tab)
+  at_first = ruined_ground(watched.picture())
 
   // A resize prints everything afresh.
   watched.skip(0.5)
-  expect ruined_ground(watched.tab) == at_first
+  expect ruined_ground(watched.picture()) == at_first
 }
 
-// Where a point of the scene is on the canvas, whose corner is the window's.
-fn on_sheet(sheet: BoundingBox, venue: Venue, point: Vector) -> (F64, F64) {
-  scale = min(sheet.width / 620.0, sheet.height / (venue.lunch_height + 340.0))
-  (sheet.width / 2.0 + point.x * scale, sheet.height - (150.0 + point.y) * scale)
-}
-
-fn is_covered(covers: [BoundingBox], x: F64, y: F64) -> Bool {
+fn is_covered(covers: [BoundingBox], pixel: (F64, F64)) -> Bool {
+  (x, y) = pixel
   covers.any(box => box.x <= x <= box.x + box.width and box.y <= y <= box.y + box.height)
 }
 
 // Names each part of a race's countdown that's off the canvas, under a control, or not drawn.
-fn missing_parts(tab: BrowserTab, venue: Venue) -> List<Text> {
-  sheet = tab.bounding_box(css("canvas"))
-  covers = tab.bounding_boxes(css(".panel, .tools"))
-  (line, vent) = (venue.lunch_height, F64(venue.vent_offset))
+fn missing_parts(picture: Picture) -> List<Text> {
+  covers = picture.tab.bounding_boxes(css(".panel, .tools"))
+  (line, vent) = (picture.venue.lunch_height, F64(picture.venue.vent_offset))
   parts = [
     ("the submarine", 5.0, line + 145.0), ("its tower", 0.0, line + 169.0),
     ("the line", -212.0, line), ("the line", 212.0, line), ("pink", -vent, 72.0),
@@ -631,9 +598,9 @@ fn missing_parts(tab: BrowserTab, venue: Venue) -> List<Text> {
 
   parts
     .filter(((name, across, up)) => {
-      (x, y) = on_sheet(sheet, venue, Vector(across, up))
+      point = Vector(across, up)
       is_drawn = [-1.0, 0.0, 1.0].any(slip => {
-        color = tab.color_at(css("canvas"), x, y + slip)
+        color = picture.color_at(point, slip: slip)
         if name == "blue" {
           color.r < 120 and color.g > 90
         } else {
@@ -641,7 +608,7 @@ fn missing_parts(tab: BrowserTab, venue: Venue) -> List<Text> {
         }
       })
 
-      not is_drawn or is_covered(covers, x, y)
+      not is_drawn or is_covered(covers, picture.on_sheet(point))
     })
     .map(((name, _, _)) => Text(name))
 }
@@ -653,7 +620,7 @@ test "the Ruins shows everything from the plumbing to the submarine, even in the
   for (width, height) in [(320, 480), (480, 320), (667, 375), (844, 390), (680, 560), (1024, 768)] {
     watched.tab.resize(width, height)
     watched.play(0.25)
-    expect (width, missing_parts(watched.tab, :ruins)) == (width, [])
+    expect (width, missing_parts(watched.picture())) == (width, [])
   }
 
   expect layout_faults(watched.tab) == []
@@ -687,14 +654,13 @@ test "on a phone on its side, the panels hide nothing while pink sits until blue
     tab.resize(width, 320)
     watched.restart(venue)
     watched.play(0.25)
-    expect (width, missing_parts(tab, venue)) == (width, [])
+    expect (width, missing_parts(watched.picture())) == (width, [])
     while not watched.twin.race.seabed.rubble.any(piece => piece.side == :blue)
         or is_commotion(watched.twin) {
       watched.play(0.5)
-      (sheet, panels) = (tab.bounding_box(css("canvas")), tab.bounding_boxes(css(".panel")))
+      (picture, panels) = (watched.picture(), tab.bounding_boxes(css(".panel")))
       for point in outline_of(watched.twin.race) {
-        (x, y) = on_sheet(sheet, venue, point)
-        expect not is_covered(panels, x, y)
+        expect not is_covered(panels, picture.on_sheet(point))
       }
     }
   }
@@ -702,8 +668,9 @@ test "on a phone on its side, the panels hide nothing while pink sits until blue
 
 // All of the canvas that a race can use: the water, the 40 cm of ground that a rock on its end can
 // stick into, and the plumbing below that.
-fn race_areas(sheet: BoundingBox, venue: Venue) -> List<BoundingBox> {
-  (left, ground) = on_sheet(sheet, venue, Vector(-160.0, -40.0))
+fn race_areas(picture: Picture) -> List<BoundingBox> {
+  sheet = picture.sheet
+  (left, ground) = picture.on_sheet(Vector(-160.0, -40.0))
   [
     BoundingBox { ..sheet, height: ground },
     BoundingBox { ..sheet, x: left, width: sheet.width - 2.0 * left },
@@ -716,10 +683,11 @@ test "in any window and at any spring, the panels are clear of wherever the race
   venue = each(Venue.all)
   Watched { tab, .. } = if venue == :home { watch([], -1.5) } else { second_race(venue, []) }
   faults = in_each_window(tab, (width, height) => {
-    sheet = tab.bounding_box(css("canvas"))
+    picture = Picture(tab, venue)
+    sheet = picture.sheet
     expect (sheet.x, sheet.y, sheet.width) == (0.0, 0.0, width) and sheet.height <= height
     covers = tab.bounding_boxes(css(".panel, .pad, .figures"))
-    is_hidden = race_areas(sheet, venue).any(area => covers.any(box => box.overlaps(area)))
+    is_hidden = race_areas(picture).any(area => covers.any(box => box.overlaps(area)))
     if is_hidden { ["a panel is in the way"] } else { [] }
   })
 
@@ -731,41 +699,41 @@ test "at the Narrows each chimney is over its own pipe, and the bulge hides no c
   set_time_limit(10m)
   var watched = second_race(:narrows, [:s, :down])
   watched.skip(1.0)
-  tab = watched.tab
-  expect [-99.0, 99.0].all(x => hue_at(tab, x, -22.0) == :hot)
-    and pipes(tab) == (Hue.dark, Hue.dark)
-  expect hue_at(tab, -98.0, 30.0) == :pink and hue_at(tab, 102.0, 30.0) == :blue
+  (tab, picture) = (watched.tab, watched.picture())
+  expect [-99.0, 99.0].all(x => picture.hue_at(x, -22.0) == :hot)
+    and pipes(picture) == (Hue.dark, Hue.dark)
+  expect picture.hue_at(-98.0, 30.0) == :pink and picture.hue_at(102.0, 30.0) == :blue
 
   // The second wait ends a twentieth of a second before the cork.
   watched.skip(2.25)
   tab.set_frame_rate(5)
   watched.play(0.2)
-  expect watched.twin.race.spring.fullness() > 0.95 and hue_at(tab, 0.0, 90.0) == :hot
+  expect watched.twin.race.spring.fullness() > 0.95 and picture.hue_at(0.0, 90.0) == :hot
   expect tab.texts(css(".activity")) == ["Thickening", "Thickening"]
   for side in Side.all {
     // A sitter's legs hang over its lip. Neither has any yellow, and all of the bulge does.
-    lip = row(tab, watched.twin.race.climbers.of(side).chimney.top(), -4.0, 70.0)
+    lip = picture.row(watched.twin.race.climbers.of(side).chimney.top(), -4.0, 70.0)
     expect coverage(lip, [:yellow]) == 0 and coverage(lip, [ink_of(side)]) >= 30
 
-    shell = patch(tab, Venue.narrows.vent_x(side) - 25, 54, 50, 6)
+    shell = picture.patch(Venue.narrows.vent_x(side) - 25, 54, 50, 6)
     expect shell.count(found => found == [ink_of(side)]) > 40
   }
 }
 
 // Whether the countdown has this name over it, going by the upright stems of its letters, which
 // are solid yellow but for the grain.
-fn is_named(watched: Watched, name: Str) -> Bool {
+fn is_named(picture: Picture, name: Str) -> Bool {
   line = alphabet.set(name)
-  middle = if watched.twin.race.venue == :ruins { Vector(100.0, 245.0) } else { Vector(0.0, 395.0) }
+  middle = Vector(0.0, 395.0)
 
   // A short name mustn't pass for the middle of a longer one.
   margin = List.filled_by(50, i => middle - Vector(2.3 * line.width + 14.0 + F64(i), 0.0))
-  is_yellow = margin.map(point => inks_on(watched.tab, point) == [:yellow])
+  is_yellow = margin.map(point => picture.inks_on(point) == [:yellow])
   if is_yellow.chunks(5).any(run => not run.has(false)) { return false }
   line.letters.filter(letter => letter.strokes.starts_with("M0 0V10")).all(letter => {
     List
         .filled_by(33, i => Vector(letter.x - line.width / 2.0, F64(i - 16) / 4.0) * 4.6)
-        .count(point => inks_on(watched.tab, middle + point) == [:yellow])
+        .count(point => picture.inks_on(middle + point) == [:yellow])
       >= 8
   })
 }
@@ -777,9 +745,9 @@ test "the countdown names its spring, and the name goes once the race is on"
   var watched = if venue == :home { watch([], -1.5) } else { second_race(venue, []) }
   watched.skip(0.5)
   expect watched.twin.count() > 0
-  expect Venue.all.filter(named => is_named(watched, named.title)) == [venue]
+  expect Venue.all.filter(named => is_named(watched.picture(), named.title)) == [venue]
   watched.skip(2.5)
-  expect not is_named(watched, venue.title)
+  expect not is_named(watched.picture(), venue.title)
 }
 
 // The mean color of the water beside the race, within what the narrowest window shows.
@@ -803,11 +771,11 @@ test "each spring looks unlike every other, even on a phone" with Seeds = FixedS
 }
 
 // What the picture says of the tide, and whether the feed and both pipes are drawn fat.
-fn tide_shown(tab: BrowserTab) -> (Text, Bool) {
-  triangle = patch(tab, -250, 591, 20, 8)
+fn tide_shown(picture: Picture) -> (Text, Bool) {
+  triangle = picture.patch(-250, 591, 20, 8)
   is_warning = coverage(triangle, [:yellow]) > 80 and coverage(triangle, [:pink]) < 20
-  is_surging = coverage(patch(tab, -240, 617, 40, 14), [:yellow, :pink]) > 80
-  edges = [(-24.0, -142.0), (-139.0, -22.0), (139.0, -22.0)].map(((x, y)) => hue_at(tab, x, y))
+  is_surging = coverage(picture.patch(-240, 617, 40, 14), [:yellow, :pink]) > 80
+  edges = [(-24.0, -142.0), (-139.0, -22.0), (139.0, -22.0)].map(((x, y)) => picture.hue_at(x, y))
   expect edges.count(hue => hue == :hot) is 0 | 3
   (if is_surging { "surge" } else if is_warning { "warning" } else { "" }, edges.has(:hot))
 }
@@ -822,7 +790,7 @@ test "at the Hiccup the picture warns of each surge for a second, and then shows
     (8.25, "surge", true), (8.5, "surge", true), (9.75, "surge", true), (10.5, "", false),
   ] {
     watched.skip(((time - watched.twin.race.time) * 4.0).round() / 4.0)
-    expect (time, tide_shown(watched.tab)) == (time, (sign, is_fat))
+    expect (time, tide_shown(watched.picture())) == (time, (sign, is_fat))
   }
 }
 
@@ -830,54 +798,57 @@ test "confetti falls in the champion's ink when the match is won, and not for on
     with Seeds = FixedSeed { seed: 1 } {
   set_time_limit(10m)
   var watched = watch([:down], 36.0)
-  expect watched.tab.texts(css(".score")) == ["Pink 1, Blue 0"] and pink_scraps(watched.tab) == 0
+  expect watched.tab.texts(css(".score")) == ["Pink 1, Blue 0"]
+    and pink_scraps(watched.picture()) == 0
   for venue in [Venue.hiccup, :home] {
     watched.pick(venue, [:down])
     watched.skip(38.0)
   }
 
-  expect watched.tab.texts(css(".score")) == ["3 to 0"] and pink_scraps(watched.tab) >= 5
+  expect watched.tab.texts(css(".score")) == ["3 to 0"] and pink_scraps(watched.picture()) >= 5
   watched.tab.click("New match")
   watched.play(0.5)
-  expect pink_scraps(watched.tab) == 0 and is_named(watched, "Home")
+  expect pink_scraps(watched.picture()) == 0 and is_named(watched.picture(), "Home")
 }
 
 // How many points in the open water, well to the left of the race, are solid pink.
-fn pink_scraps(tab: BrowserTab) -> Int {
+fn pink_scraps(picture: Picture) -> Int {
   List
-    .filled_by(400, i => inks_at(tab, -490 + 9 * (i % 16), 330 + 13 * (i / 16)))
+    .filled_by(400, i => picture.inks_at(-490 + 9 * (i % 16), 330 + 13 * (i / 16)))
     .count(found => found == [:pink])
 }
 
 // The waist and the belly of a 3 are where no other count has any ink.
-fn is_count_three(tab: BrowserTab) -> Bool {
-  [(-12, 288), (31, 245)].all(((x, y)) => coverage(patch(tab, x - 4, y - 4, 8, 8), [:pink]) > 70)
+fn is_count_three(picture: Picture) -> Bool {
+  [(-12, 288), (31, 245)].all(((x, y)) => coverage(picture.patch(x - 4, y - 4, 8, 8), [:pink]) > 70)
 }
 
 test "a restart at another spring counts down from 3 again, under its name and on its seabed"
     with Seeds = FixedSeed { seed: 1 } {
   set_time_limit(10m)
   var watched = second_race(:ruins, [])
-  tab = watched.tab
   watched.play(1.0)
   watched.restart(:hiccup)
   watched.play(0.25)
-  expect is_count_three(tab) and middle_ground(tab).all(hue => hue == :pale)
-  expect Venue.all.filter(named => is_named(watched, named.title)) == [Venue.hiccup]
+  picture = watched.picture()
+  expect is_count_three(picture) and middle_ground(picture).all(hue => hue == :pale)
+  expect Venue.all.filter(named => is_named(picture, named.title)) == [Venue.hiccup]
   for _ in 0..2 {
     watched.play(0.75)
-    expect not is_count_three(tab)
+    expect not is_count_three(picture)
   }
 }
 
 // How many pixels of the water over the Ruins' vents have soot on them.
-fn soot_at_the_ruins(tab: BrowserTab) -> Int {
-  pixels = List.filled_by(400, i => inks_at_the_ruins(tab, 9 * (i % 40) - 180, 470 + 7 * (i / 40)))
+fn soot_at_the_ruins(picture: Picture) -> Int {
+  pixels = List.filled_by(400, i => picture.inks_at(9 * (i % 40) - 180, 470 + 7 * (i / 40)))
   coverage(pixels, [:pink, :blue])
 }
 
 // How much blue lettering there is where pink's worms have their bubble.
-fn heckle_at_the_ruins(tab: BrowserTab) -> Int { coverage(patch(tab, -380, 70, 100, 45), [:blue]) }
+fn heckle_at_the_ruins(picture: Picture) -> Int {
+  coverage(picture.patch(-480, 220, 100, 45), [:blue])
+}
 
 test "a restart at the Ruins keeps the old rubble and the opponent, but no rock, smoke or heckle"
     with Seeds = FixedSeed { seed: 1 } {
@@ -888,28 +859,30 @@ test "a restart at the Ruins keeps the old rubble and the opponent, but no rock,
   for button in ["Play the computer", "Sharp"] { tab.click(button) }
   finish_race(tab, ["s"])
   tab.click("The Ruins")
-  tab.resize(1200, 960)
+  resize_to_life_size(tab, :ruins)
   wait(250ms)
-  (ground, soot, silence) = (ruined_ground(tab), soot_at_the_ruins(tab), heckle_at_the_ruins(tab))
+  picture = Picture(tab, :ruins)
+  (ground, soot, silence) =
+    (ruined_ground(picture), soot_at_the_ruins(picture), heckle_at_the_ruins(picture))
 
   // From the last resize on, the same layer of rubble is in use.
   tab.resize(320, 480)
   wait(31s)
-  tab.resize(1200, 960)
+  resize_to_life_size(tab, :ruins)
   tab.key_down("s")
   wait(750ms)
   tab.key_up("s")
-  expect ruined_ground(tab) != ground
-  expect soot_at_the_ruins(tab) > soot + 10
-  expect heckle_at_the_ruins(tab) > silence + 10
+  expect ruined_ground(picture) != ground
+  expect soot_at_the_ruins(picture) > soot + 10
+  expect heckle_at_the_ruins(picture) > silence + 10
 
   for button in ["Pause", "Restart race"] { tab.click(button) }
   expect tab.is_focused("The Ruins")
   tab.press("enter")
   wait(250ms)
-  expect ruined_ground(tab) == ground
-  expect exposed(Seabed(:ruins).rubble).all(piece => is_old_stone(tab, piece))
-  expect soot_at_the_ruins(tab) == soot and heckle_at_the_ruins(tab) <= silence + 2
+  expect ruined_ground(picture) == ground
+  expect exposed(Seabed(:ruins).rubble).all(piece => is_old_stone(picture, piece))
+  expect soot_at_the_ruins(picture) == soot and heckle_at_the_ruins(picture) <= silence + 2
   expect tab.texts(css(".height")) == ["0.3 of 6.2 m", "0.3 of 6.2 m"]
   expect tab.texts(css(".blue .figures h2, .lunches")) == ["0 lunches", "Blue Sharp", "1 lunch"]
 }
@@ -918,12 +891,12 @@ test "a restart in a surge's standoff leaves no bulge, no sitter, and the whole 
     with Seeds = FixedSeed { seed: 1 } {
   set_time_limit(10m)
   var watched = second_race(:hiccup, [])
-  tab = watched.tab
   watched.skip(10.25)
-  expect tide_shown(tab) == ("surge", true)
+  (tab, picture) = (watched.tab, watched.picture())
+  expect tide_shown(picture) == ("surge", true)
   for key in [Key.s, :down] { watched.press(key) }
   watched.play(0.5)
-  expect hue_at(tab, 0.0, 30.0) == :hot
+  expect picture.hue_at(0.0, 30.0) == :hot
   expect tab.texts(css(".activity")) == ["Thickening", "Thickening"]
 
   for button in ["Pause", "Restart race"] { tab.click(button) }
@@ -932,26 +905,23 @@ test "a restart in a surge's standoff leaves no bulge, no sitter, and the whole 
   watched.twin.restart_at(:hiccup, Seeds.next())
   for seconds in [0.25, 2.25] {
     watched.play(seconds)
-    expect tide_shown(tab) == ("", false) and hue_at(tab, 0.0, 30.0) == :pale
+    expect tide_shown(picture) == ("", false) and picture.hue_at(0.0, 30.0) == :pale
     expect tab.texts(css(".activity")) == ["Rising", "Rising"]
   }
 
-  expect pipes(tab) == (Hue.hot, Hue.hot)
+  expect pipes(picture) == (Hue.hot, Hue.hot)
   watched.skip(6.25)
-  expect tide_shown(tab) == ("", false)
+  expect tide_shown(picture) == ("", false)
   watched.play(0.5)
-  expect tide_shown(tab) == ("warning", false)
+  expect tide_shown(picture) == ("warning", false)
 }
 
 // Whether there's a red dash in the 21 cm of the line that begin this far from the middle, on both
-// sides. A unit of the scene has to be one pixel.
-fn has_dashes(watched: Watched, from: Int) -> Bool {
-  is_ruins = watched.twin.race.venue == :ruins
+// sides.
+fn has_dashes(picture: Picture, from: Int) -> Bool {
+  y = if picture.venue == :ruins { 621 } else { 471 }
   [-1, 1].all(hand => {
-    pixels = List.filled_by(21, i => hand * (from + i)).map(x => {
-      if is_ruins { inks_at_the_ruins(watched.tab, x, 621) } else { inks_at(watched.tab, x, 471) }
-    })
-
+    pixels = List.filled_by(21, i => hand * (from + i)).map(x => picture.inks_at(x, y))
     coverage(pixels, [:pink, :yellow]) >= 4
   })
 }
@@ -970,7 +940,7 @@ test "the dashes reach past a win that's 2.5 m out at Home" with Seeds = FixedSe
   watched.tab.resize(320, 480)
   x = watched.blue_wins_at()
   watched.skip(0.5)
-  expect 245 <= x < 255 and has_dashes(watched, x)
+  expect 245 <= x < 255 and has_dashes(watched.picture(), x)
 }
 
 test "the dashes reach past a win that's 2.9 m out at the Ruins"
@@ -982,7 +952,7 @@ test "the dashes reach past a win that's 2.9 m out at the Ruins"
   watched.pick(:ruins, [:s, :right])
   x = watched.blue_wins_at()
   watched.skip(0.5)
-  expect 285 <= x < 295 and has_dashes(watched, x)
+  expect 285 <= x < 295 and has_dashes(watched.picture(), x)
 }
 
 test "a crab can win anywhere along the line, so its dashes run from the basket to both edges"
@@ -991,7 +961,8 @@ test "a crab can win anywhere along the line, so its dashes run from the basket 
   venue = each(Venue.all)
   var watched = if venue == :home { watch([], -1.5) } else { second_race(venue, []) }
   watched.skip(0.5)
-  edge = (watched.tab.bounding_box(css("canvas")).width / 2.0).to_int_clamped()
+  picture = watched.picture()
+  edge = (picture.sheet.width / 2.0).to_int_clamped()
   stretches = List.filled_by((edge - 60) / 21, i => 60 + 21 * i)
-  expect stretches.filter(from => not has_dashes(watched, from)) == []
+  expect stretches.filter(from => not has_dashes(picture, from)) == []
 }

@@ -1,5 +1,5 @@
 import test_tabs { BoundingBox, BrowserTab, becomes_true, css }
-import ./seeds { Seeds }
+import ../seeds { Seeds }
 
 // Gives every race on the page this seed.
 pub data FixedSeed { seed: Int }
