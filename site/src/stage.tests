@@ -6,11 +6,10 @@ import ./art/inks { Ink }
 import ./art/submarine
 import ./helpers/page { FixedSeed, finish_race, in_each_window, layout_faults, restart_at }
 import ./helpers/picture { Hue, Picture, coverage, ink_of, resize_to_life_size }
-import ./play/controls { Controls, Hold, Key }
-import ./play/game { Game }
+import ./helpers/watching { Watched, watch }
+import ./play/controls { Key }
 import ./rules/chimney { Chimney, Joint }
 import ./rules/crab { Shuffle }
-import ./rules/debris { Debris }
 import ./rules/race { Race }
 import ./rules/seabed { Rubble, Seabed }
 import ./rules/side { Side }
@@ -239,76 +238,6 @@ test "the submarine dangles its sandwich, and the worms heckle from a bubble" {
   expect coverage(picture.patch(-430, 220, 100, 45), [:blue]) > silence + 10
 }
 
-// A race on the page, and a twin of it that tells a test where things should be drawn. A key
-// that's pressed after the countdown can reach the page a little later than it does the twin.
-data Watched { tab: BrowserTab, twin: Game, held: Controls }
-
-// Plays the first `seconds` of a race for two, with these keys held from the start. It needs a
-// FixedSeed.
-fn watch(keys: [Key], seconds: F64) -> Watched {
-  tab = open_tab("/")
-  tab.set_reduced_motion(true)
-  tab.reload()
-  tab.set_frame_rate(4)
-  tab.click("Two players")
-  var watched = Watched { tab, twin: Game(:duel, Seeds.next()), held: Controls {} }
-  for key in keys { watched.press(key) }
-
-  // The countdown takes two seconds. A small window is quicker to draw, so only the last frame is
-  // full size.
-  tab.resize(320, 480)
-  watched.play(1.75 + seconds)
-  resize_to_life_size(tab, :home)
-  watched.play(0.25)
-  watched
-}
-
-fn Watched.picture(self) -> Picture { Picture(@tab, @twin.race.venue) }
-
-fn Watched.press(edit self, key: Key) {
-  @tab.key_down(key.name)
-  @held.press(Hold { key })
-}
-
-fn Watched.release(edit self, key: Key) {
-  @tab.key_up(key.name)
-  @held.release(Hold { key })
-}
-
-fn Watched.play(edit self, seconds: F64) {
-  wait(Duration.from_ms((1000.0 * seconds).to_int_clamped()))
-  _ = @twin.advance(seconds, @held)
-}
-
-// Picks the next spring from the result, and holds these keys in place of any others.
-fn Watched.pick(edit self, venue: Venue, keys: [Key]) {
-  for hold in copy @held.holds { @release(hold.key) }
-  @tab.click(venue.title)
-  @twin.race_at(venue, Seeds.next())
-  for key in keys { @press(key) }
-}
-
-fn Watched.restart(edit self, venue: Venue) {
-  restart_at(@tab, venue.title)
-  @twin.restart_at(venue, Seeds.next())
-}
-
-// Plays on in a small window, and ends with a frame in which a unit of the scene is one pixel.
-fn Watched.skip(edit self, seconds: F64) {
-  @tab.resize(320, 480)
-  @play(seconds - 0.25)
-  resize_to_life_size(@tab, @twin.race.venue)
-  @play(0.25)
-}
-
-// A match that has had a short race at Home, and is about to count down at this spring. It needs
-// a FixedSeed of 1.
-fn second_race(venue: Venue, keys: [Key]) -> Watched {
-  var watched = watch([:down, :s], 24.0)
-  watched.pick(venue, keys)
-  watched
-}
-
 fn is_mostly(pixels: [List<Ink>], side: Side) -> Bool {
   2 * pixels.count(found => found == [ink_of(side)]) > pixels.size
 }
@@ -365,9 +294,10 @@ fn shows(picture: Picture, piece: Rubble) -> Bool {
 test "a chimney shows in front of the rocks that are heaped over it, and they show on both sides"
     with Seeds = FixedSeed { seed: 90 } {
   set_time_limit(5m)
-  Watched { tab, twin, .. } = watch([:a], 73.0)
-  picture = Picture(tab, :home)
-  (pink, rubble) = (twin.race.climbers.pink, twin.race.seabed.rubble)
+  var watched = watch(:home, keys: [:a])
+  watched.skip_into_the_race(73.0)
+  (picture, race) = (watched.picture(), watched.twin.race)
+  (pink, rubble) = (race.climbers.pink, race.seabed.rubble)
   over_the_vent = rubble.filter(piece => piece.side == :blue and (piece.x + 130).abs() < 40)
   expect over_the_vent.any(piece => F64(piece.y) > pink.height())
   expect hidden_parts(picture, pink.chimney) == []
@@ -384,21 +314,16 @@ test "whichever way the rubble has fallen, each chimney shows with its lip, crac
     with Seeds = FixedSeed { seed: 7 } {
   set_time_limit(5m)
   (pink, blue) = each((Key.a, Key.down), (Key.s, Key.left), (Key.d, Key.left))
-  var watched = watch([pink, blue], 34.0)
+  var watched = watch(:home, keys: [pink, blue])
+  watched.skip_into_the_race(34.0)
   for _ in 0..3 {
-    while is_commotion(watched.twin) { watched.play(0.25) }
+    while watched.is_commotion() { watched.play(0.25) }
     for side in Side.all {
       expect hidden_parts(watched.picture(), watched.twin.race.climbers.of(side).chimney) == []
     }
 
     watched.play(2.0)
   }
-}
-
-// Falling rocks and thrown crabs do pass in front of the chimneys.
-fn is_commotion(twin: Game) -> Bool {
-  twin.race.debris != Debris {}
-    or Side.all.any(side => twin.race.climbers.of(side).crab.recovery > 0)
 }
 
 // Which way each arrow of this side's ink points, of those that are level with its crab's eyes.
@@ -424,7 +349,8 @@ fn is_arrow(picture: Picture, side: Side, tail: Vector, way: Shuffle) -> Bool {
 test "each arrow points against its chimney's lean, and goes while its crab sits"
     with Seeds = FixedSeed { seed: 1 } {
   set_time_limit(3m)
-  var watched = watch([:a, :right], 4.5)
+  var watched = watch(:home, keys: [:a, :right])
+  watched.skip_into_the_race(4.5)
   expect arrows(watched, :pink) == [:right] and arrows(watched, :blue) == [:left]
 
   watched.press(:s)
@@ -443,9 +369,10 @@ fn is_crab(picture: Picture, side: Side, body: Vector, tilt: F64) -> Bool {
 
 test "a fired crab shows in the water above its chimney" with Seeds = FixedSeed { seed: 1 } {
   set_time_limit(3m)
-  Watched { tab, .. } = watch([:s, :down], 1.75)
-  picture = Picture(tab, :home)
-  expect tab.texts(css(".activity")) == ["Fired", "Thickening"]
+  var watched = watch(:home, keys: [:s, :down])
+  watched.skip_into_the_race(1.75)
+  picture = watched.picture()
+  expect watched.tab.texts(css(".activity")) == ["Fired", "Thickening"]
 
   // In a quarter of a second it has risen to about 3 m, and made three eighths of a turn.
   above = List.filled_by(40, i => Vector(-130.0, 285.0 + F64(i)))
@@ -455,7 +382,8 @@ test "a fired crab shows in the water above its chimney" with Seeds = FixedSeed 
 test "a crab whose chimney has snapped shows on its back on the ground"
     with Seeds = FixedSeed { seed: 1 } {
   set_time_limit(3m)
-  var watched = watch([:d], 4.0)
+  var watched = watch(:home, keys: [:d])
+  watched.skip_into_the_race(4.0)
   while watched.twin.race.climbers.pink.crab.is_riding() { watched.play(0.25) }
   watched.play(0.75)
   expect watched.tab.texts(css(".activity")) == ["Tumbling", "Rising"]
@@ -471,11 +399,12 @@ test "a crab whose chimney has snapped shows on its back on the ground"
 
 test "the winner shows in the basket, holding the sandwich" with Seeds = FixedSeed { seed: 1 } {
   set_time_limit(3m)
-  Watched { tab, twin, .. } = watch([:down, :s], 25.0)
-  picture = Picture(tab, :home)
-  expect tab.texts(css(".activity")) == ["Hungry", "Eating"]
+  var watched = watch(:home, keys: [:down, :s])
+  watched.skip_into_the_race(25.0)
+  (picture, race) = (watched.picture(), watched.twin.race)
+  expect watched.tab.texts(css(".activity")) == ["Hungry", "Eating"]
 
-  basket = submarine.basket_at(twin.race)
+  basket = submarine.basket_at(race)
   expect is_crab(picture, :blue, basket + Vector(0.0, 20.0), 0.0)
 
   // Until it's won, the sandwich lies too low to reach this.
@@ -486,7 +415,8 @@ test "the winner shows in the basket, holding the sandwich" with Seeds = FixedSe
 test "a noodle is drawn plain until sitting has made it thick enough to take a blow"
     with Seeds = FixedSeed { seed: 1 } {
   set_time_limit(3m)
-  var watched = watch([:down], 1.75)
+  var watched = watch(:home, keys: [:down])
+  watched.skip_into_the_race(1.75)
   expect plain_rings(watched) == [4, 5, 6, 7]
 
   // A blast lays down rings of 18.4 to 21.6, sitting adds 2.6 a second, and 25 is enough.
@@ -540,7 +470,8 @@ fn ruined_ground(picture: Picture) -> List<List<Ink>> {
 test "the Ruins shows all its old rubble and no other, and Home is bare again after it"
     with Seeds = FixedSeed { seed: 1 } {
   set_time_limit(10m)
-  var watched = watch([:down, :s], 24.0)
+  var watched = watch(:home)
+  watched.finish_a_short_race()
   expect 0 < watched.twin.race.seabed.rubble.size < 44
   watched.pick(:ruins, [])
   watched.play(0.25)
@@ -568,7 +499,8 @@ test "the Ruins shows all its old rubble and no other, and Home is bare again af
 test "the rocks of one race don't show in the next, though the window keeps its size"
     with Seeds = FixedSeed { seed: 1 } {
   set_time_limit(10m)
-  var watched = watch([:down, :s], 24.0)
+  var watched = watch(:home)
+  watched.finish_a_short_race()
   resize_to_life_size(watched.tab, :ruins)
   watched.play(0.25)
   watched.pick(:ruins, [])
@@ -616,7 +548,7 @@ fn missing_parts(picture: Picture) -> List<Text> {
 test "the Ruins shows everything from the plumbing to the submarine, even in the smallest window"
     with Seeds = FixedSeed { seed: 1 } {
   set_time_limit(10m)
-  var watched = second_race(:ruins, [])
+  var watched = watch(:ruins)
   for (width, height) in [(320, 480), (480, 320), (667, 375), (844, 390), (680, 560), (1024, 768)] {
     watched.tab.resize(width, height)
     watched.play(0.25)
@@ -648,7 +580,7 @@ test "on a phone on its side, the panels hide nothing while pink sits until blue
     with Seeds = FixedSeed { seed: 1 } {
   set_time_limit(10m)
   venue = each(Venue.all)
-  var watched = if venue == :home { watch([:s], -1.5) } else { second_race(venue, [:s]) }
+  var watched = watch(venue, keys: [:s])
   tab = watched.tab
   for width in [667, 480] {
     tab.resize(width, 320)
@@ -656,7 +588,7 @@ test "on a phone on its side, the panels hide nothing while pink sits until blue
     watched.play(0.25)
     expect (width, missing_parts(watched.picture())) == (width, [])
     while not watched.twin.race.seabed.rubble.any(piece => piece.side == :blue)
-        or is_commotion(watched.twin) {
+        or watched.is_commotion() {
       watched.play(0.5)
       (picture, panels) = (watched.picture(), tab.bounding_boxes(css(".panel")))
       for point in outline_of(watched.twin.race) {
@@ -681,7 +613,7 @@ test "in any window and at any spring, the panels are clear of wherever the race
     with Seeds = FixedSeed { seed: 1 } {
   set_time_limit(10m)
   venue = each(Venue.all)
-  Watched { tab, .. } = if venue == :home { watch([], -1.5) } else { second_race(venue, []) }
+  tab = watch(venue).tab
   faults = in_each_window(tab, (width, height) => {
     picture = Picture(tab, venue)
     sheet = picture.sheet
@@ -697,7 +629,7 @@ test "in any window and at any spring, the panels are clear of wherever the race
 test "at the Narrows each chimney is over its own pipe, and the bulge hides no crab or lip"
     with Seeds = FixedSeed { seed: 1 } {
   set_time_limit(10m)
-  var watched = second_race(:narrows, [:s, :down])
+  var watched = watch(:narrows, keys: [:s, :down])
   watched.skip(1.0)
   (tab, picture) = (watched.tab, watched.picture())
   expect [-99.0, 99.0].all(x => picture.hue_at(x, -22.0) == :hot)
@@ -742,7 +674,7 @@ test "the countdown names its spring, and the name goes once the race is on"
     with Seeds = FixedSeed { seed: 1 } {
   set_time_limit(10m)
   venue = each(Venue.all)
-  var watched = if venue == :home { watch([], -1.5) } else { second_race(venue, []) }
+  var watched = watch(venue)
   watched.skip(0.5)
   expect watched.twin.count() > 0
   expect Venue.all.filter(named => is_named(watched.picture(), named.title)) == [venue]
@@ -752,7 +684,7 @@ test "the countdown names its spring, and the name goes once the race is on"
 
 // The mean color of the water beside the race, within what the narrowest window shows.
 fn surroundings(venue: Venue) -> List<Int> {
-  var watched = if venue == :home { watch([], -1.5) } else { second_race(venue, []) }
+  var watched = watch(venue)
   watched.tab.resize(320, 480)
   watched.play(0.25)
   colors = List.filled_by(100, i => {
@@ -783,7 +715,7 @@ fn tide_shown(picture: Picture) -> (Text, Bool) {
 test "at the Hiccup the picture warns of each surge for a second, and then shows it"
     with Seeds = FixedSeed { seed: 1 } {
   set_time_limit(10m)
-  var watched = second_race(:hiccup, [])
+  var watched = watch(:hiccup)
   watched.skip(2.0)
   for (time, sign, is_fat) in [
     (6.75, "", false), (7.25, "warning", false), (7.5, "warning", false), (7.75, "warning", false),
@@ -797,7 +729,8 @@ test "at the Hiccup the picture warns of each surge for a second, and then shows
 test "confetti falls in the champion's ink when the match is won, and not for one race"
     with Seeds = FixedSeed { seed: 1 } {
   set_time_limit(10m)
-  var watched = watch([:down], 36.0)
+  var watched = watch(:home, keys: [:down])
+  watched.skip_into_the_race(36.0)
   expect watched.tab.texts(css(".score")) == ["Pink 1, Blue 0"]
     and pink_scraps(watched.picture()) == 0
   for venue in [Venue.hiccup, :home] {
@@ -826,7 +759,10 @@ fn is_count_three(picture: Picture) -> Bool {
 test "a restart at another spring counts down from 3 again, under its name and on its seabed"
     with Seeds = FixedSeed { seed: 1 } {
   set_time_limit(10m)
-  var watched = second_race(:ruins, [])
+  var watched = watch(:ruins)
+
+  // The window keeps its size through the restart, so no resize prints the seabed afresh.
+  resize_to_life_size(watched.tab, :hiccup)
   watched.play(1.0)
   watched.restart(:hiccup)
   watched.play(0.25)
@@ -890,7 +826,7 @@ test "a restart at the Ruins keeps the old rubble and the opponent, but no rock,
 test "a restart in a surge's standoff leaves no bulge, no sitter, and the whole wait for a warning"
     with Seeds = FixedSeed { seed: 1 } {
   set_time_limit(10m)
-  var watched = second_race(:hiccup, [])
+  var watched = watch(:hiccup)
   watched.skip(10.25)
   (tab, picture) = (watched.tab, watched.picture())
   expect tide_shown(picture) == ("surge", true)
@@ -936,7 +872,7 @@ fn Watched.blue_wins_at(edit self) -> Int {
 
 test "the dashes reach past a win that's 2.5 m out at Home" with Seeds = FixedSeed { seed: 152 } {
   set_time_limit(10m)
-  var watched = watch([:s, :right], 0.0)
+  var watched = watch(:home, keys: [:s, :right])
   watched.tab.resize(320, 480)
   x = watched.blue_wins_at()
   watched.skip(0.5)
@@ -946,7 +882,7 @@ test "the dashes reach past a win that's 2.5 m out at Home" with Seeds = FixedSe
 test "the dashes reach past a win that's 2.9 m out at the Ruins"
     with Seeds = FixedSeed { seed: 65 } {
   set_time_limit(10m)
-  var watched = watch([:s, :right], 0.0)
+  var watched = watch(:home, keys: [:s, :right])
   watched.tab.resize(320, 480)
   _ = watched.blue_wins_at()
   watched.pick(:ruins, [:s, :right])
@@ -959,7 +895,7 @@ test "a crab can win anywhere along the line, so its dashes run from the basket 
     with Seeds = FixedSeed { seed: 1 } {
   set_time_limit(10m)
   venue = each(Venue.all)
-  var watched = if venue == :home { watch([], -1.5) } else { second_race(venue, []) }
+  var watched = watch(venue)
   watched.skip(0.5)
   picture = watched.picture()
   edge = (picture.sheet.width / 2.0).to_int_clamped()
