@@ -1,27 +1,15 @@
 import test_tabs { BrowserTab, becomes_true, css, open_tab, role, wait }
-import ./helpers/page { FixedSeed, finish_race, layout_faults }
+import ./helpers/page {
+  FixedSeed, activities, countdown, desktop, finish_race, heights, layout_faults, lunches,
+  start_match,
+}
 import ./seeds { Seeds }
 
 with test_tabs
 
-// Starts a race for "Two players", or against the computer that `button` names, with these keys
-// `held`, and waits out its countdown. Few frames keep the tests quick.
-fn race(button: Str, held: [Str] = []) -> BrowserTab {
-  tab = open_tab("/")
-  tab.set_frame_rate(5)
-  if button != "Two players" { tab.click("Play the computer") }
-  tab.click(button)
-  for key in held { tab.key_down(key) }
-  wait(2s)
-  tab
-}
-
-fn activities(tab: BrowserTab) -> List<Text> { tab.texts(css(".activity")) }
-
-fn heights(tab: BrowserTab) -> List<Text> { tab.texts(css(".height")) }
-
 test "sitting stops your chimney, and gives your rival's the whole blast" {
-  tab = race("Two players")
+  tab = start_match(desktop)
+  wait(countdown)
   expect activities(tab) == ["Rising", "Rising"]
   tab.key_down("s")
   wait(2s)
@@ -38,7 +26,8 @@ test "whoever sat first is fired, and is playing again two seconds later" {
   set_time_limit(3m)
   (first, second, expected) =
     each(("s", "down", "Fired, Thickening"), ("down", "s", "Thickening, Fired"))
-  tab = race("Two players")
+  tab = start_match(desktop)
+  wait(countdown)
   tab.key_down(first)
   tab.key_down(second)
   wait(1200ms)
@@ -51,7 +40,8 @@ test "whoever sat first is fired, and is playing again two seconds later" {
 
 test "each key works its own pad" {
   set_time_limit(3m)
-  tab = race("Two players")
+  tab = start_match(desktop)
+  wait(countdown)
   keys = [
     ("a", "Pink left"), ("s", "Pink sit"), ("d", "Pink right"), ("left", "Blue left"),
     ("down", "Blue sit"), ("right", "Blue right"),
@@ -65,7 +55,8 @@ test "each key works its own pad" {
 }
 
 test "against the computer, the arrows steer pink, and blue's pads are out of use" {
-  tab = race("Dozy")
+  tab = start_match(desktop, against: "Dozy")
+  wait(countdown)
   tab.key_down("down")
   wait(400ms)
   expect activities(tab) == ["Thickening", "Full blast"]
@@ -86,7 +77,8 @@ test "the computer can be Dozy, Fair or Sharp, and its panel says which" {
 }
 
 test "two fingers can play at once, and an interrupted touch lets go" {
-  tab = race("Two players")
+  tab = start_match(desktop)
+  wait(countdown)
   tab.finger_down("Pink sit", 20.0, 20.0)
   tab.finger_down("Blue sit", 20.0, 20.0, finger: 2)
   wait(400ms)
@@ -97,7 +89,8 @@ test "two fingers can play at once, and an interrupted touch lets go" {
 }
 
 test "a finger that slides off a button doesn't press it, though one that only rolls does" {
-  tab = race("Two players")
+  tab = start_match(desktop)
+  wait(countdown)
   tab.finger_down("Pink sit", 20.0, 20.0, finger: 2)
   for (slide, is_pressed) in [(-80.0, false), (-6.0, true)] {
     tab.finger_down("Pause", 10.0, 10.0)
@@ -108,7 +101,8 @@ test "a finger that slides off a button doesn't press it, though one that only r
 }
 
 test "two taps on Sound both count, though its icon changes under the second" {
-  tab = race("Two players")
+  tab = start_match(desktop)
+  wait(countdown)
   for finger in [1, 2] {
     tab.finger_down(css(".tools :last-child > svg"), 22.0, 12.0, finger: finger)
   }
@@ -120,7 +114,8 @@ test "two taps on Sound both count, though its icon changes under the second" {
 }
 
 test "a pad lets go when the pointer lifts somewhere else" {
-  tab = race("Two players")
+  tab = start_match(desktop)
+  wait(countdown)
   tab.point_at("Pink sit", 20.0, 20.0)
   tab.pointer_down()
   tab.point_at(css("canvas"), 600.0, 300.0)
@@ -132,7 +127,8 @@ test "a pad lets go when the pointer lifts somewhere else" {
 }
 
 test "Escape stops the race, and Escape carries on" {
-  tab = race("Two players")
+  tab = start_match(desktop)
+  wait(countdown)
   tab.press("escape")
   wait(2s)
   expect tab.is_visible("Carry on") and heights(tab) == ["0.3 of 4.7 m", "0.3 of 4.7 m"]
@@ -142,7 +138,8 @@ test "Escape stops the race, and Escape carries on" {
 }
 
 test "a pause doesn't unseat a crab whose player is still holding its key" {
-  tab = race("Two players")
+  tab = start_match(desktop)
+  wait(countdown)
   tab.key_down("s")
   wait(400ms)
   tab.press("escape")
@@ -169,7 +166,8 @@ fn hold_sit(tab: BrowserTab, input: Input, is_held: Bool) {
 test "after a pause, a crab does what its player is asking by then" {
   set_time_limit(3m)
   input = each(Input.all)
-  tab = race("Two players")
+  tab = start_match(desktop)
+  wait(countdown)
   for (before, after) in [(true, true), (true, false), (false, true), (false, false)] {
     // The pads are behind the menu, so only a key can go down in a pause.
     if after and not before and input != :key { continue }
@@ -187,7 +185,8 @@ test "after a pause, a crab does what its player is asking by then" {
 }
 
 test "holding Escape down leaves the race paused" {
-  tab = race("Two players")
+  tab = start_match(desktop)
+  wait(countdown)
   tab.key_down("escape")
   for _ in 0..3 {
     tab.key_repeat("escape")
@@ -196,7 +195,8 @@ test "holding Escape down leaves the race paused" {
 }
 
 test "leaving the tab pauses the race, and lets go of the keys" {
-  tab = race("Two players")
+  tab = start_match(desktop)
+  wait(countdown)
   tab.key_down("s")
   tab.hide()
   tab.show()
@@ -207,7 +207,8 @@ test "leaving the tab pauses the race, and lets go of the keys" {
 
 test "a win is scored, the score lasts into the next race, and quitting clears it" {
   set_time_limit(3m)
-  tab = race("Two players")
+  tab = start_match(desktop)
+  wait(countdown)
   tab.resize(390, 700)
   tab.key_down("s")
   expect becomes_true(2m, () => tab.is_visible("The Narrows"))
@@ -216,16 +217,18 @@ test "a win is scored, the score lasts into the next race, and quitting clears i
   expect activities(tab) == ["Hungry", "Eating"]
 
   tab.press("enter")
-  expect tab.texts(css(".lunches")) == ["0 lunches", "1 lunch"]
+  expect lunches(tab) == ["0 lunches", "1 lunch"]
   expect heights(tab) == ["0.3 of 4.7 m", "0.3 of 4.7 m"]
   for button in ["Pause", "Quit", "Two players"] { tab.click(button) }
-  expect tab.texts(css(".lunches")) == ["0 lunches", "0 lunches"]
+  expect lunches(tab) == ["0 lunches", "0 lunches"]
 }
 
 test "both panels keep their heights from the win until the next race"
     with Seeds = FixedSeed { seed: 1 } {
   set_time_limit(3m)
-  tab = race("Two players", held: ["down", "s"])
+  tab = start_match(desktop)
+  for key in ["down", "s"] { tab.key_down(key) }
+  wait(countdown)
   tab.resize(390, 700)
   expect becomes_true(30s, () => activities(tab) == ["Hungry", "Eating"])
   expect heights(tab) == ["3.2 of 4.7 m", "4.7 of 4.7 m"]
@@ -266,7 +269,8 @@ test "the menus and the pads fit on a phone, either way up" {
 }
 
 test "a small phone on its side gives most of its height to the race" {
-  tab = race("Two players")
+  tab = start_match(desktop)
+  wait(countdown)
   tab.resize(640, 360)
   expect tab.bounding_box(css("canvas")).height > 180.0
 }
@@ -280,14 +284,16 @@ test "in a low window, the instructions can be scrolled to their end" {
 
 test "in any window, the race has most of the height, and the panels and the result fit" {
   set_time_limit(5m)
-  tab = race("Dozy")
+  tab = start_match(desktop, against: "Dozy")
+  wait(countdown)
   tab.resize(390, 700)
   finish_race(tab, [])
   expect layout_faults(tab) == []
 }
 
 test "on a phone, the worms heckle in a caption" {
-  tab = race("Two players")
+  tab = start_match(desktop)
+  wait(countdown)
   tab.resize(390, 700)
   tab.key_down("down")
   wait(400ms)

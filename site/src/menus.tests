@@ -1,19 +1,13 @@
 // These play whole matches on the page. With seed 1, the keys that are held decide each race.
-import test_tabs { BoundingBox, BrowserTab, becomes_true, css, open_tab, role, wait }
-import ./helpers/page { FixedSeed, dialog_faults, finish_race, layout_faults, restart_at }
+import test_tabs { BoundingBox, BrowserTab, becomes_true, css, role, wait }
+import ./helpers/page {
+  FixedSeed, activities, countdown, dialog_faults, finish_race, heights, layout_faults, lunches,
+  open_title, restart_at, small_phone, start_match,
+}
 import ./seeds { RandomSeeds, Seeds }
 
 with test_tabs
 with Seeds = FixedSeed { seed: 1 }
-
-// A small window and few frames keep the tests quick.
-fn match_after(buttons: [Str]) -> BrowserTab {
-  tab = open_tab("/")
-  tab.resize(320, 480)
-  tab.set_frame_rate(4)
-  for button in buttons { tab.click(button) }
-  tab
-}
 
 fn result(tab: BrowserTab) -> List<Text> { tab.texts(css(".score, .picker, .springs b")) }
 
@@ -26,7 +20,7 @@ fn pause_menu(tab: BrowserTab) -> List<Text> {
 
 test "the loser picks each spring, until a crab has three lunches" {
   set_time_limit(10m)
-  tab = match_after(["Two players"])
+  tab = start_match(small_phone)
   finish_race(tab, ["down"])
   expect result(tab)
     == ["Pink 1, Blue 0", "Blue picks the next spring.", "The Narrows", "The Ruins", "The Hiccup"]
@@ -37,7 +31,7 @@ test "the loser picks each spring, until a crab has three lunches" {
   ]
 
   for key in ["tab", "enter"] { tab.press(key) }
-  expect tab.texts(css(".height")) == ["0.3 of 6.2 m", "0.3 of 6.2 m"]
+  expect heights(tab) == ["0.3 of 6.2 m", "0.3 of 6.2 m"]
   expect pause_menu(tab) == ["The Ruins. A higher line, over old rubble."]
   finish_race(tab, ["s", "down"])
   expect result(tab)
@@ -62,13 +56,13 @@ test "the loser picks each spring, until a crab has three lunches" {
 
   tab.click("New match")
   expect pause_menu(tab) == ["Home. Steady water and a bare seabed."]
-  expect tab.texts(css(".lunches")) == ["0 lunches", "0 lunches"]
+  expect lunches(tab) == ["0 lunches", "0 lunches"]
   expect tab.texts(css(".figures h2")) == ["Pink", "Blue"] and result(tab) == []
 }
 
 test "a lone player keeps their opponent and always picks, and no key of the race does it" {
   set_time_limit(10m)
-  tab = match_after(["Play the computer", "Dozy"])
+  tab = start_match(small_phone, against: "Dozy")
   finish_race(tab, ["a"])
   expect result(tab)[..2] == ["Pink 1, Blue 0", "You pick the next spring."]
   tab.click("The Hiccup")
@@ -98,26 +92,16 @@ test "a lone player keeps their opponent and always picks, and no key of the rac
   expect result(tab) == ["3 to 1"]
   tab.press("enter")
   expect tab.texts(css(".figures h2")) == ["Pink", "Blue Dozy"]
-  expect tab.texts(css(".lunches")) == ["0 lunches", "0 lunches"]
-}
-
-// A match for two in which blue has won at Home, as it begins to count down at this spring.
-fn second_race(spring: Str) -> BrowserTab {
-  tab = match_after(["Two players"])
-  finish_race(tab, ["down", "s"])
-  tab.click(spring)
-  tab
+  expect lunches(tab) == ["0 lunches", "0 lunches"]
 }
 
 fn pause_buttons(tab: BrowserTab) -> List<Text> { tab.texts(css("dialog .choices button")) }
 
 fn offers(tab: BrowserTab) -> List<Text> { tab.texts(css("dialog .springs b")) }
 
-fn heights(tab: BrowserTab) -> List<Text> { tab.texts(css(".height")) }
-
 test "a spring that was picked by mistake can be changed, and leaves no mark on the match" {
   set_time_limit(10m)
-  tab = match_after(["Two players"])
+  tab = start_match(small_phone)
   finish_race(tab, ["down"])
   tab.tap("The Ruins")
   wait(1s)
@@ -131,7 +115,7 @@ test "a spring that was picked by mistake can be changed, and leaves no mark on 
 
   tab.tap("The Hiccup")
   expect tab.count(css("dialog")) == 0 and heights(tab) == ["0.3 of 4.7 m", "0.3 of 4.7 m"]
-  expect tab.texts(css(".lunches")) == ["1 lunch", "0 lunches"]
+  expect lunches(tab) == ["1 lunch", "0 lunches"]
 
   finish_race(tab, ["down"])
   expect result(tab)
@@ -144,7 +128,9 @@ test "a spring that was picked by mistake can be changed, and leaves no mark on 
 
 test "the race stays paused while a spring is chosen, and Back or Escape leaves it as it was" {
   set_time_limit(10m)
-  tab = second_race("The Narrows")
+  tab = start_match(small_phone)
+  finish_race(tab, ["down", "s"])
+  tab.click("The Narrows")
   wait(12s)
   expect heights(tab) == ["2.1 of 4.7 m", "2.1 of 4.7 m"]
   for key in ["escape", "tab", "enter"] { tab.press(key) }
@@ -176,26 +162,29 @@ test "the race stays paused while a spring is chosen, and Back or Escape leaves 
 
 test "a key that's held through a restart counts, and no number of restarts changes the score" {
   set_time_limit(10m)
-  tab = second_race("The Narrows")
+  tab = start_match(small_phone)
+  finish_race(tab, ["down", "s"])
+  tab.click("The Narrows")
   tab.key_down("s")
   wait(3s)
   for _ in 0..3 {
     restart_at(tab, "The Narrows")
     wait(1750ms)
-    expect tab.texts(css(".activity")) == ["Rising", "Rising"]
+    expect activities(tab) == ["Rising", "Rising"]
     wait(500ms)
-    expect tab.texts(css(".activity")) == ["Thickening", "Full blast"]
-    expect tab.texts(css(".lunches")) == ["0 lunches", "1 lunch"]
+    expect activities(tab) == ["Thickening", "Full blast"]
+    expect lunches(tab) == ["0 lunches", "1 lunch"]
   }
 }
 
 test "the first race can only restart at Home, and not at all once it has been won" {
   set_time_limit(10m)
-  tab = match_after(["Two players", "Pause", "Restart race"])
+  tab = start_match(small_phone)
+  for button in ["Pause", "Restart race"] { tab.click(button) }
   expect offers(tab) == ["Home"]
   tab.click("Home")
   for key in ["down", "s"] { tab.key_down(key) }
-  expect becomes_true(30s, () => tab.texts(css(".activity")) == ["Hungry", "Eating"])
+  expect becomes_true(30s, () => activities(tab) == ["Hungry", "Eating"])
   tab.click("Pause")
   expect pause_buttons(tab) == ["Carry on", "Quit"]
   tab.click("Carry on")
@@ -205,7 +194,7 @@ test "the first race can only restart at Home, and not at all once it has been w
 
 // Whether the panels tell the same story of a blasted chimney before a restart and after it.
 fn repeats_after_a_restart() -> Bool {
-  tab = match_after(["Two players"])
+  tab = start_match(small_phone)
   tab.key_down("s")
   stories = List.filled_by(2, _ => {
     restart_at(tab, "Home")
@@ -230,26 +219,14 @@ test "only its weather sets a restarted race apart from the one that was dropped
 
 test "the pause menu's buttons and the choice of springs fit in any window" {
   set_time_limit(10m)
-  tab = second_race("The Narrows")
+  tab = start_match(small_phone)
+  finish_race(tab, ["down", "s"])
+  tab.click("The Narrows")
   tab.click("Pause")
   expect pause_buttons(tab).size == 3 and dialog_faults(tab) == []
   tab.click("Restart race")
   expect offers(tab).size == 3 and dialog_faults(tab) == []
 }
-
-// A match for two in a window of this size, where pink has a lunch and the second race is on.
-fn one_up(width: Int, height: Int) -> BrowserTab {
-  tab = match_after(["Two players"])
-  finish_race(tab, ["down"])
-  tab.click("The Narrows")
-  wait(2s)
-  tab.resize(width, height)
-  tab
-}
-
-fn lunches(tab: BrowserTab) -> List<Text> { tab.texts(css(".lunches")) }
-
-fn activities(tab: BrowserTab) -> List<Text> { tab.texts(css(".activity")) }
 
 // A test can't aim at what's behind a dialog, so this measures from the dialog's corner.
 fn tap_in_pause(tab: BrowserTab, place: BoundingBox) {
@@ -261,7 +238,11 @@ fn tap_in_pause(tab: BrowserTab, place: BoundingBox) {
 
 test "neither lifting a finger from a pad nor tapping its place does anything in a pause" {
   set_time_limit(10m)
-  tab = one_up(480, 320)
+  tab = start_match(small_phone)
+  finish_race(tab, ["down"])
+  tab.click("The Narrows")
+  wait(countdown)
+  tab.resize(480, 320)
   for (width, height) in [(480, 320), (568, 320), (667, 375), (844, 390), (320, 480)] {
     tab.resize(width, height)
     pads = tab.bounding_boxes(css(".pad"))
@@ -287,7 +268,7 @@ test "neither lifting a finger from a pad nor tapping its place does anything in
 }
 
 test "a click outside the pause menu does nothing, Escape closes it, and one click quits" {
-  tab = match_after(["Two players"])
+  tab = start_match(small_phone)
   tab.resize(1280, 800)
   tab.click("Pause")
   tab.point_at(css("dialog"), -100.0, 100.0)
@@ -304,7 +285,11 @@ fn is_sound_on(tab: BrowserTab) -> Bool { tab.attribute("Sound", "aria-pressed")
 
 test "a finger stays on a pad while another pauses, carries on, mutes and restarts" {
   set_time_limit(10m)
-  tab = one_up(844, 390)
+  tab = start_match(small_phone)
+  finish_race(tab, ["down"])
+  tab.click("The Narrows")
+  wait(countdown)
+  tab.resize(844, 390)
   tab.finger_down("Pink sit", 20.0, 20.0, finger: 2)
   wait(250ms)
   tab.tap("Pause")
@@ -326,7 +311,7 @@ test "a finger stays on a pad while another pauses, carries on, mutes and restar
 
 test "a finger stays on a pad while another picks each spring, and then a new match" {
   set_time_limit(10m)
-  tab = match_after(["Two players"])
+  tab = start_match(small_phone)
   tab.resize(844, 390, pixel_ratio: 0.5)
   tab.finger_down("Blue sit", 20.0, 20.0, finger: 2)
   for (button, score) in [
@@ -343,7 +328,7 @@ test "a finger stays on a pad while another picks each spring, and then a new ma
 }
 
 test "a lone finger, a click and Enter each act once" {
-  tab = match_after(["Two players"])
+  tab = start_match(small_phone)
   tab.tap("Sound")
   expect not is_sound_on(tab)
   tab.click("Sound")
@@ -354,7 +339,7 @@ test "a lone finger, a click and Enter each act once" {
 
 test "a finger that's on a pad as the match is quit presses nothing, and holds nothing after" {
   set_time_limit(3m)
-  tab = match_after([])
+  tab = open_title(small_phone)
   tab.resize(480, 320)
   tab.click("Play the computer")
   sharp = tab.bounding_box("Sharp")
@@ -387,7 +372,7 @@ const tour: List<Text> = [
 // What the page offers and says after each step of the tour. One finger wanders over the picture
 // all the while, which a browser takes for the start of a scroll or a pinch.
 fn take_tour(hand: Hand) -> List<List<Text>> {
-  tab = match_after([])
+  tab = open_title(small_phone)
   tab.resize(480, 320, pixel_ratio: 0.25)
   if hand == :fingers { tab.finger_down(css("canvas"), 210.0, 150.0, finger: 2) }
   var sights = List<List<Text>>()

@@ -1,11 +1,14 @@
 // These read the picture back from the canvas.
 import math { pi }
-import test_tabs { BoundingBox, BrowserTab, css, open_tab, wait }
+import test_tabs { BoundingBox, BrowserTab, css, wait }
 import ./art/alphabet
 import ./art/inks { Ink }
 import ./art/submarine
-import ./helpers/page { FixedSeed, finish_race, in_each_window, layout_faults, restart_at }
-import ./helpers/picture { Hue, Picture, coverage, ink_of, resize_to_life_size }
+import ./helpers/page {
+  Device, FixedSeed, activities, countdown, finish_race, heights, in_each_window, layout_faults,
+  small_phone, start_match,
+}
+import ./helpers/picture { Hue, Picture, coverage, ink_of, life_size, resize_to_life_size }
 import ./helpers/watching { Watched, watch }
 import ./play/controls { Key }
 import ./rules/chimney { Chimney, Joint }
@@ -19,29 +22,14 @@ import ./seeds { Seeds }
 
 with test_tabs
 
-// Starts a race in a window where a unit of the scene is one pixel, and waits out the countdown.
-// If it `is_calm`, a bang doesn't knock the inks out of place.
-fn race(is_calm: Bool = false) -> BrowserTab {
-  tab = open_tab("/")
-  if is_calm {
-    tab.set_reduced_motion(true)
-    tab.reload()
-  }
-
-  resize_to_life_size(tab, :home)
-  tab.set_frame_rate(4)
-  tab.click("Two players")
-  wait(2s)
-  tab
-}
-
 fn pipes(picture: Picture) -> (Hue, Hue) {
   (picture.hue_at(-129.0, -22.0), picture.hue_at(129.0, -22.0))
 }
 
 test "the picture shows where the water goes: up both pipes, up one, or into the bulge" {
   set_time_limit(3m)
-  tab = race()
+  tab = start_match(life_size(:home))
+  wait(countdown)
   picture = Picture(tab, :home)
   wait(500ms)
   expect pipes(picture) == (Hue.hot, Hue.hot)
@@ -55,7 +43,8 @@ test "the picture shows where the water goes: up both pipes, up one, or into the
 
 test "each chimney is in its own ink, and only the open one is drawn taller" {
   set_time_limit(3m)
-  tab = race()
+  tab = start_match(life_size(:home))
+  wait(countdown)
   picture = Picture(tab, :home)
   tab.key_down("down")
   wait(2250ms)
@@ -72,7 +61,8 @@ fn middle_ground(picture: Picture) -> List<Hue> {
 
 test "rubble stays in the picture through a resize, and a new race has a clear seabed" {
   set_time_limit(3m)
-  tab = race()
+  tab = start_match(life_size(:home))
+  wait(countdown)
   picture = Picture(tab, :home)
   bare = middle_ground(picture)
   tab.key_down("d")
@@ -106,7 +96,8 @@ fn yellowed_rings(picture: Picture, side: Side, rings: [Int]) -> List<Int> {
 
 test "a ring gets its gold studs when sitting has made it stout, and no sooner" {
   set_time_limit(3m)
-  tab = race(is_calm: true)
+  tab = start_match(Device { ..life_size(:home), is_calm: true })
+  wait(countdown)
   picture = Picture(tab, :home)
   wait(3s)
 
@@ -126,20 +117,21 @@ test "a ring gets its gold studs when sitting has made it stout, and no sooner" 
 
 test "yellow cracks give a second's warning of a snap, and a sound chimney has none" {
   set_time_limit(3m)
-  tab = race()
+  tab = start_match(life_size(:home))
+  wait(countdown)
   picture = Picture(tab, :home)
   tab.key_down("right")
   wait(2s)
 
   // These rings are too thin to have studs.
   var cracked_frames = List<Bool>()
-  while tab.texts(css(".activity")) == ["Rising", "Rising"] {
+  while activities(tab) == ["Rising", "Rising"] {
     expect yellowed_rings(picture, :pink, [3, 4]).is_empty()
     cracked_frames.push(not yellowed_rings(picture, :blue, [3, 4]).is_empty())
     wait(250ms)
   }
 
-  expect tab.texts(css(".activity")) == ["Rising", "Tumbling"]
+  expect activities(tab) == ["Rising", "Tumbling"]
   expect cracked_frames is [false, false, .., true, true, true, true]
 }
 
@@ -156,7 +148,8 @@ fn streak_count(picture: Picture) -> Int {
 
 test "the water is streaked in a gust, and not before it" {
   set_time_limit(3m)
-  tab = race()
+  tab = start_match(life_size(:home))
+  wait(countdown)
   picture = Picture(tab, :home)
   wait(7s)
   expect streak_count(picture) == 0
@@ -174,7 +167,8 @@ fn plume(picture: Picture, side: Side) -> List<List<Ink>> {
 
 test "each open vent smokes in its own ink, printed over the others" {
   set_time_limit(3m)
-  tab = race()
+  tab = start_match(life_size(:home))
+  wait(countdown)
   picture = Picture(tab, :home)
   wait(2s)
   (pink, blue) = (plume(picture, :pink), plume(picture, :blue))
@@ -192,7 +186,8 @@ test "each open vent smokes in its own ink, printed over the others" {
 
 test "the dashed line is at the height of lunch, in inks that are grainy and out of register" {
   set_time_limit(3m)
-  tab = race()
+  tab = start_match(life_size(:home))
+  wait(countdown)
   picture = Picture(tab, :home)
   column = List.filled_by(30, i => 455 + i).filter(y => picture.inks_at(170, y).has(:pink))
   expect not column.is_empty() and column.all(y => (y - 470).abs() <= 3)
@@ -209,7 +204,8 @@ test "the dashed line is at the height of lunch, in inks that are grainy and out
 
 test "each crab is drawn on its vent in its own ink, and only the first sitter is told to get up" {
   set_time_limit(3m)
-  tab = race()
+  tab = start_match(life_size(:home))
+  wait(countdown)
   picture = Picture(tab, :home)
   tab.key_down("down")
   tab.key_down("s")
@@ -226,7 +222,8 @@ test "each crab is drawn on its vent in its own ink, and only the first sitter i
 
 test "the submarine dangles its sandwich, and the worms heckle from a bubble" {
   set_time_limit(3m)
-  tab = race()
+  tab = start_match(life_size(:home))
+  wait(countdown)
   picture = Picture(tab, :home)
   expect picture.hue_at(5.0, 615.0) == :hot
   expect coverage(picture.patch(-20, 490, 40, 12), [:yellow]) > 70
@@ -372,7 +369,7 @@ test "a fired crab shows in the water above its chimney" with Seeds = FixedSeed 
   var watched = watch(:home, keys: [:s, :down])
   watched.skip_into_the_race(1.75)
   picture = watched.picture()
-  expect watched.tab.texts(css(".activity")) == ["Fired", "Thickening"]
+  expect activities(watched.tab) == ["Fired", "Thickening"]
 
   // In a quarter of a second it has risen to about 3 m, and made three eighths of a turn.
   above = List.filled_by(40, i => Vector(-130.0, 285.0 + F64(i)))
@@ -386,7 +383,7 @@ test "a crab whose chimney has snapped shows on its back on the ground"
   watched.skip_into_the_race(4.0)
   while watched.twin.race.climbers.pink.crab.is_riding() { watched.play(0.25) }
   watched.play(0.75)
-  expect watched.tab.texts(css(".activity")) == ["Tumbling", "Rising"]
+  expect activities(watched.tab) == ["Tumbling", "Rising"]
 
   x = watched.twin.race.climbers.pink.crab.takeoff.x + 70.0
   expect is_crab(
@@ -402,7 +399,7 @@ test "the winner shows in the basket, holding the sandwich" with Seeds = FixedSe
   var watched = watch(:home, keys: [:down, :s])
   watched.skip_into_the_race(25.0)
   (picture, race) = (watched.picture(), watched.twin.race)
-  expect watched.tab.texts(css(".activity")) == ["Hungry", "Eating"]
+  expect activities(watched.tab) == ["Hungry", "Eating"]
 
   basket = submarine.basket_at(race)
   expect is_crab(picture, :blue, basket + Vector(0.0, 20.0), 0.0)
@@ -482,7 +479,7 @@ test "the Ruins shows all its old rubble and no other, and Home is bare again af
   old_rocks = exposed(watched.twin.race.seabed.rubble)
   expect watched.twin.count() > 0 and old_rocks.size == 6
   expect old_rocks.filter(piece => not is_old_stone(picture, piece)) == []
-  expect tab.texts(css(".height")) == ["0.3 of 6.2 m", "0.3 of 6.2 m"]
+  expect heights(tab) == ["0.3 of 6.2 m", "0.3 of 6.2 m"]
   column = List.filled_by(200, i => 455 + i).filter(y => picture.inks_at(170, y).has(:pink))
   expect column.last() is some(618..=623)
 
@@ -493,7 +490,7 @@ test "the Ruins shows all its old rubble and no other, and Home is bare again af
   watched.play(0.5)
   home = watched.picture()
   expect middle_ground(home).all(hue => hue == :pale)
-  expect home.inks_at(170, 471).has(:pink) and tab.texts(css(".height"))[0] == "0.3 of 4.7 m"
+  expect home.inks_at(170, 471).has(:pink) and heights(tab)[0] == "0.3 of 4.7 m"
 }
 
 test "the rocks of one race don't show in the next, though the window keeps its size"
@@ -641,7 +638,7 @@ test "at the Narrows each chimney is over its own pipe, and the bulge hides no c
   tab.set_frame_rate(5)
   watched.play(0.2)
   expect watched.twin.race.spring.fullness() > 0.95 and picture.hue_at(0.0, 90.0) == :hot
-  expect tab.texts(css(".activity")) == ["Thickening", "Thickening"]
+  expect activities(tab) == ["Thickening", "Thickening"]
   for side in Side.all {
     // A sitter's legs hang over its lip. Neither has any yellow, and all of the bulge does.
     lip = picture.row(watched.twin.race.climbers.of(side).chimney.top(), -4.0, 70.0)
@@ -789,10 +786,7 @@ fn heckle_at_the_ruins(picture: Picture) -> Int {
 test "a restart at the Ruins keeps the old rubble and the opponent, but no rock, smoke or heckle"
     with Seeds = FixedSeed { seed: 1 } {
   set_time_limit(10m)
-  tab = open_tab("/")
-  tab.resize(320, 480)
-  tab.set_frame_rate(4)
-  for button in ["Play the computer", "Sharp"] { tab.click(button) }
+  tab = start_match(small_phone, against: "Sharp")
   finish_race(tab, ["s"])
   tab.click("The Ruins")
   resize_to_life_size(tab, :ruins)
@@ -819,7 +813,7 @@ test "a restart at the Ruins keeps the old rubble and the opponent, but no rock,
   expect ruined_ground(picture) == ground
   expect exposed(Seabed(:ruins).rubble).all(piece => is_old_stone(picture, piece))
   expect soot_at_the_ruins(picture) == soot and heckle_at_the_ruins(picture) <= silence + 2
-  expect tab.texts(css(".height")) == ["0.3 of 6.2 m", "0.3 of 6.2 m"]
+  expect heights(tab) == ["0.3 of 6.2 m", "0.3 of 6.2 m"]
   expect tab.texts(css(".blue .figures h2, .lunches")) == ["0 lunches", "Blue Sharp", "1 lunch"]
 }
 
@@ -833,7 +827,7 @@ test "a restart in a surge's standoff leaves no bulge, no sitter, and the whole 
   for key in [Key.s, :down] { watched.press(key) }
   watched.play(0.5)
   expect picture.hue_at(0.0, 30.0) == :hot
-  expect tab.texts(css(".activity")) == ["Thickening", "Thickening"]
+  expect activities(tab) == ["Thickening", "Thickening"]
 
   for button in ["Pause", "Restart race"] { tab.click(button) }
   for key in [Key.s, :down] { watched.release(key) }
@@ -842,7 +836,7 @@ test "a restart in a surge's standoff leaves no bulge, no sitter, and the whole 
   for seconds in [0.25, 2.25] {
     watched.play(seconds)
     expect tide_shown(picture) == ("", false) and picture.hue_at(0.0, 30.0) == :pale
-    expect tab.texts(css(".activity")) == ["Rising", "Rising"]
+    expect activities(tab) == ["Rising", "Rising"]
   }
 
   expect pipes(picture) == (Hue.hot, Hue.hot)
@@ -866,14 +860,13 @@ fn has_dashes(picture: Picture, from: Int) -> Bool {
 fn Watched.blue_wins_at(edit self) -> Int {
   while @twin.race.seconds_since_lunch() < 1.5 { @play(0.25) }
   lunch = @twin.race.lunch else panic("the race has been won")
-  expect lunch.winner == :blue and @tab.texts(css(".activity")) == ["Hungry", "Eating"]
+  expect lunch.winner == :blue and activities(@tab) == ["Hungry", "Eating"]
   lunch.takeoff.x.to_int_clamped()
 }
 
 test "the dashes reach past a win that's 2.5 m out at Home" with Seeds = FixedSeed { seed: 152 } {
   set_time_limit(10m)
   var watched = watch(:home, keys: [:s, :right])
-  watched.tab.resize(320, 480)
   x = watched.blue_wins_at()
   watched.skip(0.5)
   expect 245 <= x < 255 and has_dashes(watched.picture(), x)
@@ -883,7 +876,6 @@ test "the dashes reach past a win that's 2.9 m out at the Ruins"
     with Seeds = FixedSeed { seed: 65 } {
   set_time_limit(10m)
   var watched = watch(:home, keys: [:s, :right])
-  watched.tab.resize(320, 480)
   _ = watched.blue_wins_at()
   watched.pick(:ruins, [:s, :right])
   x = watched.blue_wins_at()

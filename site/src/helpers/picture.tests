@@ -5,6 +5,7 @@ import ../rules/chimney { Joint }
 import ../rules/side { Side }
 import ../rules/vector { Vector }
 import ../rules/venue { Venue }
+import ./page { Device }
 
 // The canvas at one spring. It reads the latest frame, but has to be made again after a resize.
 pub data Picture { tab: BrowserTab, venue: Venue, sheet: BoundingBox }
@@ -30,9 +31,17 @@ pub fn Picture.color_at(self, point: Vector, slip: F64 = 0.0) -> TestColor {
   @tab.color_at(css("canvas"), x, y + slip)
 }
 
-// Makes a unit of the scene one pixel, which all the readings below need.
+// A window in which a unit of the scene is one pixel. All the readings below need one.
+pub fn life_size(venue: Venue) -> Device {
+  if venue == :ruins {
+    Device { width: 1200, height: 960 }
+  } else {
+    Device { width: 1000, height: 810 }
+  }
+}
+
 pub fn resize_to_life_size(tab: BrowserTab, venue: Venue) {
-  if venue == :ruins { tab.resize(1200, 960) } else { tab.resize(1000, 810) }
+  tab.resize(life_size(venue).width, life_size(venue).height)
 }
 
 pub type Hue = pink | blue | hot | dark | pale

@@ -1,16 +1,14 @@
 // Plays a match for two on the page, beside a twin of it that tells a test where things should be
 // drawn. A test that does this needs a FixedSeed, so that both have the same weather.
-import test_tabs { BrowserTab, open_tab, wait }
+import test_tabs { BrowserTab, wait }
 import ../play/controls { Controls, Hold, Key }
 import ../play/game { Game }
 import ../rules/debris { Debris }
 import ../rules/side { Side }
 import ../rules/venue { Venue }
 import ../seeds { Seeds }
-import ./page { restart_at }
+import ./page { Device, countdown, restart_at, small_phone, start_match }
 import ./picture { Picture, resize_to_life_size }
-
-const countdown_seconds = 2.0
 
 // A key that's pressed after the countdown can reach the page a little later than it does the twin.
 pub data Watched { tab: BrowserTab, twin: Game, held: Controls }
@@ -18,11 +16,7 @@ pub data Watched { tab: BrowserTab, twin: Game, held: Controls }
 // Begins the countdown at this spring, with these keys held. Any spring but Home comes after a
 // short first race, which needs the seed to be 1.
 pub fn watch(venue: Venue, keys: [Key] = []) -> Watched {
-  tab = open_tab("/")
-  tab.set_reduced_motion(true)
-  tab.reload()
-  tab.set_frame_rate(4)
-  tab.click("Two players")
+  tab = start_match(Device { ..small_phone, is_calm: true })
   var watched = Watched { tab, twin: Game(:duel, Seeds.next()), held: Controls {} }
   if venue != :home {
     watched.finish_a_short_race()
@@ -58,14 +52,16 @@ pub fn Watched.play(edit self, seconds: F64) {
 
 // Plays on in a small window, which is quicker to draw, and ends with a frame at life size.
 pub fn Watched.skip(edit self, seconds: F64) {
-  @tab.resize(320, 480)
+  @tab.resize(small_phone.width, small_phone.height)
   @play(seconds - 0.25)
   resize_to_life_size(@tab, @twin.race.venue)
   @play(0.25)
 }
 
 // Skips the whole countdown, and then these first seconds of the race.
-pub fn Watched.skip_into_the_race(edit self, seconds: F64) { @skip(countdown_seconds + seconds) }
+pub fn Watched.skip_into_the_race(edit self, seconds: F64) {
+  @skip(F64(countdown.ms()) / 1000.0 + seconds)
+}
 
 // Picks the next spring from the result, and holds these keys in place of any others.
 pub fn Watched.pick(edit self, venue: Venue, keys: [Key]) {
