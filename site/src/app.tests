@@ -1,8 +1,5 @@
 import test_tabs { BrowserTab, becomes_true, css, open_tab, role, wait }
-import ./helpers/page {
-  FixedSeed, activities, countdown, desktop, finish_race, heights, layout_faults, lunches,
-  start_match,
-}
+import ./helpers/page { FixedSeed, activities, countdown, desktop, heights, lunches, start_match }
 import ./seeds { Seeds }
 
 with test_tabs
@@ -242,62 +239,6 @@ test "both panels keep their heights from the win until the next race"
   tab.click("The Narrows")
   wait(4s)
   expect heights(tab) == ["0.7 of 4.7 m", "0.7 of 4.7 m"]
-}
-
-test "the menus and the pads fit on a phone, either way up" {
-  (width, height) = each((320, 480), (480, 320), (360, 640), (667, 375), (844, 390))
-  tab = open_tab("/")
-  tab.resize(width, height)
-  for box in tab.bounding_boxes(css(".poster, .leaflet")) {
-    expect box.x >= 0.0 and box.x + box.width <= F64(width)
-  }
-
-  tab.click("Play the computer")
-  for box in tab.bounding_boxes(css(".poster button")) {
-    expect box.x >= 0.0 and box.x + box.width <= F64(width) and box.y + box.height <= F64(height)
-  }
-
-  tab.click("Sharp")
-  for box in tab.bounding_boxes(css(".pad")) {
-    expect box.width >= 44.0 and box.x >= 0.0
-    expect box.x + box.width <= F64(width) and box.y + box.height <= F64(height)
-  }
-
-  tab.click("Pause")
-  (menu, quit) = (tab.bounding_box(css("dialog")), tab.bounding_box("Quit"))
-  expect menu.y >= 0.0 and quit.y + quit.height <= min(menu.y + menu.height, F64(height))
-}
-
-test "a small phone on its side gives most of its height to the race" {
-  tab = start_match(desktop)
-  wait(countdown)
-  tab.resize(640, 360)
-  expect tab.bounding_box(css("canvas")).height > 180.0
-}
-
-test "in a low window, the instructions can be scrolled to their end" {
-  tab = open_tab("/")
-  tab.resize(568, 320)
-  tab.scroll_by(css(".poster"), 0.0, 300.0)
-  expect tab.bounding_boxes(css("dd")).all(box => box.y + box.height <= 320.0)
-}
-
-test "in any window, the race has most of the height, and the panels and the result fit" {
-  set_time_limit(5m)
-  tab = start_match(desktop, against: "Dozy")
-  wait(countdown)
-  tab.resize(390, 700)
-  finish_race(tab, [])
-  expect layout_faults(tab) == []
-}
-
-test "on a phone, the worms heckle in a caption" {
-  tab = start_match(desktop)
-  wait(countdown)
-  tab.resize(390, 700)
-  tab.key_down("down")
-  wait(400ms)
-  expect tab.texts(css(".heckle")) == ["“Oh, how generous!”"]
 }
 
 test "the sound stays off after a reload" {

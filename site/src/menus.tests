@@ -1,15 +1,14 @@
 // These play whole matches on the page. With seed 1, the keys that are held decide each race.
 import test_tabs { BoundingBox, BrowserTab, becomes_true, css, role, wait }
 import ./helpers/page {
-  FixedSeed, activities, countdown, dialog_faults, finish_race, heights, layout_faults, lunches,
-  open_title, restart_at, small_phone, start_match,
+  FixedSeed, activities, countdown, finish_race, heights, lunches, open_title, offers,
+  pause_buttons, restart_at, result, small_phone, start_match,
 }
+import ./helpers/windows { race_screen_faults }
 import ./seeds { RandomSeeds, Seeds }
 
 with test_tabs
 with Seeds = FixedSeed { seed: 1 }
-
-fn result(tab: BrowserTab) -> List<Text> { tab.texts(css(".score, .picker, .springs b")) }
 
 fn pause_menu(tab: BrowserTab) -> List<Text> {
   tab.click("Pause")
@@ -36,7 +35,7 @@ test "the loser picks each spring, until a crab has three lunches" {
   finish_race(tab, ["s", "down"])
   expect result(tab)
     == ["Pink 1, Blue 1", "Pink picks the next spring.", "Home", "The Narrows", "The Hiccup"]
-  expect layout_faults(tab) == []
+  expect race_screen_faults(tab) == []
 
   tab.resize(320, 480)
   for (spring, keys) in [
@@ -52,7 +51,7 @@ test "the loser picks each spring, until a crab has three lunches" {
   expect tab.texts(css(".finishes li"))
     == ["Home Pink", "The Ruins Blue", "The Hiccup Pink", "The Ruins Blue", "The Narrows Pink"]
   expect tab.texts(css(".result button")) == ["New match", "Quit"]
-  expect layout_faults(tab) == []
+  expect race_screen_faults(tab) == []
 
   tab.click("New match")
   expect pause_menu(tab) == ["Home. Steady water and a bare seabed."]
@@ -94,10 +93,6 @@ test "a lone player keeps their opponent and always picks, and no key of the rac
   expect tab.texts(css(".figures h2")) == ["Pink", "Blue Dozy"]
   expect lunches(tab) == ["0 lunches", "0 lunches"]
 }
-
-fn pause_buttons(tab: BrowserTab) -> List<Text> { tab.texts(css("dialog .choices button")) }
-
-fn offers(tab: BrowserTab) -> List<Text> { tab.texts(css("dialog .springs b")) }
 
 test "a spring that was picked by mistake can be changed, and leaves no mark on the match" {
   set_time_limit(10m)
@@ -215,17 +210,6 @@ test "a restarted race has new weather" with Seeds = RandomSeeds {} {
 test "only its weather sets a restarted race apart from the one that was dropped" {
   set_time_limit(10m)
   expect repeats_after_a_restart()
-}
-
-test "the pause menu's buttons and the choice of springs fit in any window" {
-  set_time_limit(10m)
-  tab = start_match(small_phone)
-  finish_race(tab, ["down", "s"])
-  tab.click("The Narrows")
-  tab.click("Pause")
-  expect pause_buttons(tab).size == 3 and dialog_faults(tab) == []
-  tab.click("Restart race")
-  expect offers(tab).size == 3 and dialog_faults(tab) == []
 }
 
 // A test can't aim at what's behind a dialog, so this measures from the dialog's corner.

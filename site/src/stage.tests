@@ -1,19 +1,17 @@
 // These read the picture back from the canvas.
 import math { pi }
-import test_tabs { BoundingBox, BrowserTab, css, wait }
+import test_tabs { css, wait }
 import ./art/alphabet
 import ./art/inks { Ink }
 import ./art/submarine
 import ./helpers/page {
-  Device, FixedSeed, activities, countdown, finish_race, heights, in_each_window, layout_faults,
-  small_phone, start_match,
+  Device, FixedSeed, activities, countdown, finish_race, heights, small_phone, start_match,
 }
 import ./helpers/picture { Hue, Picture, coverage, ink_of, life_size, resize_to_life_size }
 import ./helpers/watching { Watched, watch }
 import ./play/controls { Key }
 import ./rules/chimney { Chimney, Joint }
 import ./rules/crab { Shuffle }
-import ./rules/race { Race }
 import ./rules/seabed { Rubble, Seabed }
 import ./rules/side { Side }
 import ./rules/vector { Vector }
@@ -507,120 +505,6 @@ test "the rocks of one race don't show in the next, though the window keeps its 
   // A resize prints everything afresh.
   watched.skip(0.5)
   expect ruined_ground(watched.picture()) == at_first
-}
-
-fn is_covered(covers: [BoundingBox], pixel: (F64, F64)) -> Bool {
-  (x, y) = pixel
-  covers.any(box => box.x <= x <= box.x + box.width and box.y <= y <= box.y + box.height)
-}
-
-// Names each part of a race's countdown that's off the canvas, under a control, or not drawn.
-fn missing_parts(picture: Picture) -> List<Text> {
-  covers = picture.tab.bounding_boxes(css(".panel, .tools"))
-  (line, vent) = (picture.venue.lunch_height, F64(picture.venue.vent_offset))
-  parts = [
-    ("the submarine", 5.0, line + 145.0), ("its tower", 0.0, line + 169.0),
-    ("the line", -212.0, line), ("the line", 212.0, line), ("pink", -vent, 72.0),
-    ("blue", vent, 72.0), ("pink's pipe", 1.0 - vent, -22.0), ("blue's pipe", vent - 1.0, -22.0),
-    ("the chamber", 40.0, -92.0), ("the feed", 0.0, -138.0),
-  ]
-
-  parts
-    .filter(((name, across, up)) => {
-      point = Vector(across, up)
-      is_drawn = [-1.0, 0.0, 1.0].any(slip => {
-        color = picture.color_at(point, slip: slip)
-        if name == "blue" {
-          color.r < 120 and color.g > 90
-        } else {
-          color.r > 200 and min(color.g, color.b) < 170
-        }
-      })
-
-      not is_drawn or is_covered(covers, picture.on_sheet(point))
-    })
-    .map(((name, _, _)) => Text(name))
-}
-
-test "the Ruins shows everything from the plumbing to the submarine, even in the smallest window"
-    with Seeds = FixedSeed { seed: 1 } {
-  set_time_limit(10m)
-  var watched = watch(:ruins)
-  for (width, height) in [(320, 480), (480, 320), (667, 375), (844, 390), (680, 560), (1024, 768)] {
-    watched.tab.resize(width, height)
-    watched.play(0.25)
-    expect (width, missing_parts(watched.picture())) == (width, [])
-  }
-
-  expect layout_faults(watched.tab) == []
-}
-
-// The edges of both chimneys, their crabs, their pipes and each rock, and the top of the gauge.
-fn outline_of(contest: Race) -> List<Vector> {
-  var points: List<Vector> = [Vector(0.0, -66.0)]
-  for side in Side.all {
-    chimney = contest.climbers.of(side).chimney
-    for hand in [-1.0, 1.0] {
-      for joint in chimney.spine() { points.push(joint.at + Vector(55.0 * hand, 0.0)) }
-      points.push(Vector(F64(chimney.vent_x) + 24.0 * hand, -40.0))
-      for piece in contest.seabed.rubble {
-        end = Vector(hand * F64(piece.width) / 2.0, 0.0).turned(F64(piece.degrees).to_radians())
-        points.push(Vector(F64(piece.x), F64(piece.y) - 8.0) + end)
-      }
-    }
-  }
-
-  points
-}
-
-test "on a phone on its side, the panels hide nothing while pink sits until blue's chimney snaps"
-    with Seeds = FixedSeed { seed: 1 } {
-  set_time_limit(10m)
-  venue = each(Venue.all)
-  var watched = watch(venue, keys: [:s])
-  tab = watched.tab
-  for width in [667, 480] {
-    tab.resize(width, 320)
-    watched.restart(venue)
-    watched.play(0.25)
-    expect (width, missing_parts(watched.picture())) == (width, [])
-    while not watched.twin.race.seabed.rubble.any(piece => piece.side == :blue)
-        or watched.is_commotion() {
-      watched.play(0.5)
-      (picture, panels) = (watched.picture(), tab.bounding_boxes(css(".panel")))
-      for point in outline_of(watched.twin.race) {
-        expect not is_covered(panels, picture.on_sheet(point))
-      }
-    }
-  }
-}
-
-// All of the canvas that a race can use: the water, the 40 cm of ground that a rock on its end can
-// stick into, and the plumbing below that.
-fn race_areas(picture: Picture) -> List<BoundingBox> {
-  sheet = picture.sheet
-  (left, ground) = picture.on_sheet(Vector(-160.0, -40.0))
-  [
-    BoundingBox { ..sheet, height: ground },
-    BoundingBox { ..sheet, x: left, width: sheet.width - 2.0 * left },
-  ]
-}
-
-test "in any window and at any spring, the panels are clear of wherever the race can go"
-    with Seeds = FixedSeed { seed: 1 } {
-  set_time_limit(10m)
-  venue = each(Venue.all)
-  tab = watch(venue).tab
-  faults = in_each_window(tab, (width, height) => {
-    picture = Picture(tab, venue)
-    sheet = picture.sheet
-    expect (sheet.x, sheet.y, sheet.width) == (0.0, 0.0, width) and sheet.height <= height
-    covers = tab.bounding_boxes(css(".panel, .pad, .figures"))
-    is_hidden = race_areas(picture).any(area => covers.any(box => box.overlaps(area)))
-    if is_hidden { ["a panel is in the way"] } else { [] }
-  })
-
-  expect faults == []
 }
 
 test "at the Narrows each chimney is over its own pipe, and the bulge hides no crab or lip"
