@@ -87,6 +87,11 @@ pub fn Picture.row(self, joint: Joint, up: F64, width: F64) -> List<List<Ink>> {
   })
 }
 
+// All the ground between the chimneys, in steps that are too small to miss a rock.
+pub fn Picture.middle_ground(self) -> List<Hue> {
+  [6.0, 12.0, 18.0].flat_map(y => List.filled_by(37, i => @hue_at(4.0 * F64(i - 18), y)))
+}
+
 // How many of these pixels have all the wanted inks.
 pub fn coverage(pixels: [List<Ink>], wanted: [Ink]) -> Int {
   pixels.count(found => wanted.all(ink => found.has(ink)))
