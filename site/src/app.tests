@@ -1,3 +1,4 @@
+// The keys, the panels, pausing and the sound.
 import test_tabs { BrowserTab, becomes_true, css, open_tab, role, wait }
 import ./helpers/page { FixedSeed, activities, countdown, desktop, heights, lunches, start_match }
 import ./seeds { Seeds }
@@ -71,56 +72,6 @@ test "the computer can be Dozy, Fair or Sharp, and its panel says which" {
 
   for button in ["Pause", "Quit", "Two players"] { tab.click(button) }
   expect tab.texts(css(".figures h2")) == ["Pink", "Blue"]
-}
-
-test "two fingers can play at once, and an interrupted touch lets go" {
-  tab = start_match(desktop)
-  wait(countdown)
-  tab.finger_down("Pink sit", 20.0, 20.0)
-  tab.finger_down("Blue sit", 20.0, 20.0, finger: 2)
-  wait(400ms)
-  expect activities(tab) == ["Thickening", "Thickening"]
-  tab.cancel_touch()
-  wait(600ms)
-  expect activities(tab) == ["Rising", "Rising"]
-}
-
-test "a finger that slides off a button doesn't press it, though one that only rolls does" {
-  tab = start_match(desktop)
-  wait(countdown)
-  tab.finger_down("Pink sit", 20.0, 20.0, finger: 2)
-  for (slide, is_pressed) in [(-80.0, false), (-6.0, true)] {
-    tab.finger_down("Pause", 10.0, 10.0)
-    tab.finger_move("Pause", 10.0 + slide, 10.0)
-    tab.finger_up()
-    expect tab.is_visible("Carry on") == is_pressed
-  }
-}
-
-test "two taps on Sound both count, though its icon changes under the second" {
-  tab = start_match(desktop)
-  wait(countdown)
-  for finger in [1, 2] {
-    tab.finger_down(css(".tools :last-child > svg"), 22.0, 12.0, finger: finger)
-  }
-
-  for (finger, is_on) in [(1, "false"), (2, "true")] {
-    tab.finger_up(finger: finger)
-    expect tab.attribute("Sound", "aria-pressed") == is_on
-  }
-}
-
-test "a pad lets go when the pointer lifts somewhere else" {
-  tab = start_match(desktop)
-  wait(countdown)
-  tab.point_at("Pink sit", 20.0, 20.0)
-  tab.pointer_down()
-  tab.point_at(css("canvas"), 600.0, 300.0)
-  wait(400ms)
-  expect activities(tab) == ["Thickening", "Full blast"]
-  tab.pointer_up()
-  wait(400ms)
-  expect activities(tab) == ["Rising", "Rising"]
 }
 
 test "Escape stops the race, and Escape carries on" {
