@@ -5,20 +5,20 @@ import ../rules/venue { Venue }
 // The furthest that either crab moves in a tick, in a race between two bots. A stubborn one never
 // lets go of its sit key.
 fn longest_step(seed: Int, is_stubborn: Both<Bool>, venue: Venue = :home) -> F64 {
-  var game = Race(seed, venue: venue)
+  var race = Race(seed, venue: venue)
   var pink = Bot(:pink, :dozy, seed)
   var blue = Bot(:blue, :sharp, seed)
   var longest = 0.0
-  while not Side.all.any(side => is_dining(game, side)) {
-    before = Both { pink: placement(game, :pink).at, blue: placement(game, :blue).at }
-    var orders = Both { pink: pink.decide(game), blue: blue.decide(game) }
+  while not Side.all.any(side => is_dining(race, side)) {
+    before = Both { pink: placement(race, :pink).at, blue: placement(race, :blue).at }
+    var orders = Both { pink: pink.decide(race), blue: blue.decide(race) }
     for side in Side.all {
       if is_stubborn.of(side) { orders.of(side).wants_to_sit = true }
     }
 
-    _ = game.advance(orders, :pink)
+    _ = race.advance(orders, :pink)
     for side in Side.all {
-      longest = max(longest, (placement(game, side).at - before.of(side)).length())
+      longest = max(longest, (placement(race, side).at - before.of(side)).length())
     }
   }
 

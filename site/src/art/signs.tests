@@ -2,9 +2,9 @@ import ../rules/crab { Order }
 import ../rules/side { Both }
 
 fn advice_after(pink: Order, blue: Order, ticks: Int) -> (Advice?, Advice?) {
-  var game = Race(1)
-  for _ in 0..ticks { _ = game.advance(Both { pink, blue }, :blue) }
-  (advice(game, :pink), advice(game, :blue))
+  var race = Race(1)
+  for _ in 0..ticks { _ = race.advance(Both { pink, blue }, :blue) }
+  (advice(race, :pink), advice(race, :blue))
 }
 
 test "a crab that has tipped its chimney is sent back the other way" {
@@ -19,14 +19,14 @@ test "only the crab that's about to be fired is told to get up" {
 }
 
 test "the arrow goes as a crab sits, and is back as soon as it stands" {
-  var game = Race(1)
-  while game.climbers.pink.lean() < 30.0 {
-    _ = game.advance(Both { pink: Order { shuffle: :right }, blue: Order {} }, :pink)
+  var race = Race(1)
+  while race.climbers.pink.lean() < 30.0 {
+    _ = race.advance(Both { pink: Order { shuffle: :right }, blue: Order {} }, :pink)
   }
 
   for wants_to_sit in [false, true, true, false] {
-    _ = game.advance(Both { pink: Order { wants_to_sit }, blue: Order {} }, :pink)
-    expect game.climbers.pink.lean() >= 24.0
-    expect advice(game, :pink) == if wants_to_sit { none } else { some(Advice.go_left) }
+    _ = race.advance(Both { pink: Order { wants_to_sit }, blue: Order {} }, :pink)
+    expect race.climbers.pink.lean() >= 24.0
+    expect advice(race, :pink) == if wants_to_sit { none } else { some(Advice.go_left) }
   }
 }

@@ -5,10 +5,10 @@ import ../rules/ticks
 const sit = Order { wants_to_sit: true }
 
 fn effects_after(orders: Both<Order>, length: Int) -> Effects {
-  var game = Race(1), effects = Effects {}
+  var race = Race(1), effects = Effects {}
   for _ in 0..length {
-    events = game.advance(orders, :pink)
-    effects.advance(ticks.seconds, game, events)
+    events = race.advance(orders, :pink)
+    effects.advance(ticks.seconds, race, events)
   }
 
   effects
@@ -28,18 +28,18 @@ test "a cork pops, and the inks settle again" {
 }
 
 test "the streaks and the smoke go the way that a gust pushes the chimneys" {
-  var game = Race(each(0..4)), effects = Effects {}
-  while game.time < 10.0 {
-    _ = game.advance(Both { pink: Order {}, blue: Order {} }, :pink)
+  var race = Race(each(0..4)), effects = Effects {}
+  while race.time < 10.0 {
+    _ = race.advance(Both { pink: Order {}, blue: Order {} }, :pink)
   }
 
   // The race stands still at the height of its gust, while the smoke settles into the water's pace.
-  for _ in 0..35 { effects.advance(0.1, game, []) }
+  for _ in 0..35 { effects.advance(0.1, race, []) }
   [pink, blue] = Side.all.filter_map(side => {
     effects.smoke.puffs.first_where(puff => puff.side == side)?.velocity.x
   }) else panic("both vents are open")
 
-  expect effects.drift * game.current() > 0.0 and (pink + blue) * game.current() > 0.0
+  expect effects.drift * race.current() > 0.0 and (pink + blue) * race.current() > 0.0
 
   // The plumes draw together, which is how they come to overprint.
   expect pink - blue > 50.0
