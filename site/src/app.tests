@@ -1,6 +1,9 @@
 // The keys, the panels, pausing and the sound.
 import test_tabs { BrowserTab, becomes_true, css, open_tab, role, wait }
-import ./helpers/page { FixedSeed, activities, countdown, desktop, heights, lunches, start_match }
+import ./helpers/page {
+  Device, FixedSeed, activities, countdown, desktop, heights, lunches, open_title, small_phone,
+  start_match,
+}
 import ./seeds { Seeds }
 
 with test_tabs
@@ -50,6 +53,51 @@ test "each key works its own pad" {
     expect tab.name_of(css(".pad[aria-pressed=true]")) == pad
     tab.key_up(key)
   }
+}
+
+test "a key isn't pressed with Ctrl, Alt or Meta down, but is still held and let go" {
+  tab = start_match(small_phone)
+  wait(countdown)
+  for modifier in ["ctrl", "alt", "meta"] {
+    for key in [modifier, "s"] { tab.key_down(key) }
+    wait(250ms)
+    expect (modifier, activities(tab)[0]) == (modifier, "Rising")
+    for key in ["s", modifier] { tab.key_up(key) }
+  }
+
+  for key in ["s", "ctrl"] {
+    tab.key_down(key)
+    wait(250ms)
+    expect activities(tab)[0] == "Thickening"
+  }
+
+  tab.key_up("s")
+  wait(250ms)
+  expect activities(tab)[0] == "Rising"
+}
+
+test "on the title screen, no key starts or pauses anything, however long the demo runs" {
+  set_time_limit(10m)
+  tab = open_title(small_phone)
+  tab.resize(320, 480, pixel_ratio: 0.25)
+  tab.press("escape")
+  tab.key_down("s")
+  for _ in 0..180 {
+    wait(1s)
+    expect tab.is_visible("Two players") and not tab.is_visible("Pause")
+    expect tab.count(css(".panel, dialog, .result")) == 0
+  }
+}
+
+test "at two frames a second, a race runs at half speed" {
+  tab = start_match(Device { ..small_phone, frame_rate: 2 })
+  tab.key_down("s")
+  wait(3500ms)
+  expect activities(tab) == ["Rising", "Rising"]
+  wait(1s)
+  expect activities(tab)[0] == "Thickening"
+  wait(3500ms)
+  expect heights(tab) == ["0.3 of 4.7 m", "1.3 of 4.7 m"]
 }
 
 test "against the computer, the arrows steer pink, and blue's pads are out of use" {

@@ -95,6 +95,20 @@ test "a lone player keeps their opponent and always picks, and no key of the rac
   expect lunches(tab) == ["0 lunches", "0 lunches"]
 }
 
+test "a result can't be paused, by Escape or by leaving the tab" {
+  set_time_limit(10m)
+  tab = start_match(small_phone)
+  expect tab.is_visible("Pause")
+  finish_race(tab, ["down", "s"])
+  expect not tab.is_visible("Pause") and result(tab)[0] == "Pink 0, Blue 1"
+  tab.press("escape")
+  tab.hide()
+  tab.show()
+  wait(500ms)
+  expect tab.count(css("dialog")) == 0 and result(tab)[0] == "Pink 0, Blue 1"
+  expect tab.is_focused("The Narrows")
+}
+
 test "a spring that was picked by mistake can be changed, and leaves no mark on the match" {
   set_time_limit(10m)
   tab = start_match(small_phone)

@@ -2,13 +2,15 @@
 // each race.
 import test_tabs { BoundingBox, BrowserTab, css, wait }
 import ./helpers/page {
-  FixedSeed, activities, countdown, desktop, finish_race, lunches, open_title, pause_buttons,
-  result, small_phone, start_match,
+  Device, FixedSeed, activities, countdown, desktop, finish_race, lunches, open_title,
+  pause_buttons, result, small_phone, start_match,
 }
 import ./seeds { Seeds }
 
 with test_tabs
 with Seeds = FixedSeed { seed: 1 }
+
+const phone_on_its_side = Device { width: 844, height: 390 }
 
 fn is_sound_on(tab: BrowserTab) -> Bool { tab.attribute("Sound", "aria-pressed") == "true" }
 
@@ -35,6 +37,41 @@ test "a pad lets go when the pointer lifts somewhere else" {
   tab.pointer_up()
   wait(400ms)
   expect activities(tab) == ["Rising", "Rising"]
+}
+
+test "a crab that's held down by a finger and a key stays seated until both let go" {
+  tab = start_match(phone_on_its_side)
+  wait(countdown)
+  tab.finger_down("Pink sit", 20.0, 20.0)
+  tab.key_down("s")
+  wait(250ms)
+  tab.finger_up()
+  wait(250ms)
+  expect activities(tab)[0] == "Thickening"
+  tab.key_up("s")
+  wait(250ms)
+  expect activities(tab)[0] == "Rising"
+}
+
+test "a finger works only the pad where it landed, and an interrupted tap does nothing" {
+  tab = start_match(phone_on_its_side)
+  wait(countdown)
+  tab.finger_down("Pink sit", 20.0, 20.0)
+  for place in ["Pink sit", "Pink right", "Pause"] {
+    tab.finger_move(place, 15.0, 15.0)
+    wait(250ms)
+    expect tab.name_of(css(".pad[aria-pressed=true]")) == "Pink sit"
+  }
+
+  tab.finger_up()
+  wait(250ms)
+  expect activities(tab)[0] == "Rising" and not tab.is_visible("Carry on")
+  tab.finger_down("Pause", 15.0, 15.0)
+  tab.cancel_touch()
+  wait(250ms)
+  expect not tab.is_visible("Carry on")
+  tab.tap("Pause")
+  expect tab.is_visible("Carry on")
 }
 
 test "a lone finger, a click and Enter each act once" {

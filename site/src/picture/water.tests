@@ -6,6 +6,7 @@ import ../helpers/picture { Hue, Picture, coverage, ink_of, life_size }
 import ../helpers/watching { watch }
 import ../play/controls { Key }
 import ../rules/side { Side }
+import ../rules/vector { Vector }
 import ../rules/venue { Venue }
 import ../seeds { Seeds }
 
@@ -126,6 +127,26 @@ test "at the Hiccup the picture warns of each surge for a second, and then shows
   ] {
     watched.skip(((time - watched.twin.race.time) * 4.0).round() / 4.0)
     expect (time, tide_shown(watched.picture())) == (time, (sign, is_fat))
+  }
+}
+
+// Whether a warning's yellow triangle is this far to the right of the middle, in any window.
+fn has_warning(picture: Picture, x: F64) -> Bool {
+  colors =
+    List.filled_by(20, i => picture.color_at(Vector(x - 25.0 + F64(i % 10), 593.0 + F64(i / 10))))
+  colors.count(color => color.b < 90 and color.g >= 100) > 16
+}
+
+test "a surge's warning is on both sides of the submarine, but only the left of a narrow picture"
+    with Seeds = FixedSeed { seed: 1 } {
+  set_time_limit(10m)
+  var watched = watch(:hiccup)
+  watched.skip_into_the_race(7.25)
+  for (width, height, is_on_the_right) in [(1280, 800, true), (390, 700, false)] {
+    watched.tab.resize(width, height)
+    watched.play(0.25)
+    picture = watched.picture()
+    expect has_warning(picture, -220.0) and has_warning(picture, 220.0) == is_on_the_right
   }
 }
 
