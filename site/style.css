@@ -18,12 +18,18 @@
 .blue { --ink: var(--blue); --pale-ink: #7cc6f5; }
 .yellow { --ink: var(--yellow); --pale-ink: var(--yellow); }
 
-/* Text is sized by the window, so that it keeps its place in the picture. */
+/* The race is above the panels, and has whatever height they leave. Text is sized by the window, so
+   that it keeps its place in the picture. */
 main {
-  /* How far up the window the pads reach. */
-  --pads-top: 5.5em;
+  /* The pads' height, and the rest of the strip along the bottom that the pause menu leaves to them.
+     That has to cover the panel's padding, and a pad's least height where the text is small. */
+  --pad-height: 4.29em;
+  --pad-clearance: 1.21em;
+  --pads-top: calc(var(--pad-height) + var(--pad-clearance));
   position: fixed;
   inset: 0;
+  display: flex;
+  flex-direction: column;
   background: var(--water);
   color: var(--dark);
   font-size: max(11px, min(1.25vw, 2dvh));
@@ -34,7 +40,7 @@ main {
 }
 
 main.demo { overflow: hidden auto; }
-canvas { display: block; width: 100%; height: 100%; }
+canvas { display: block; flex: 1 1 0; width: 100%; height: 100%; min-height: 0; }
 h1, h2, p, dl, dd { margin: 0; color: inherit; font-size: 1em; }
 
 /* Lettering and buttons */
@@ -124,16 +130,22 @@ kbd {
   text-align: center;
 }
 kbd:first-of-type { margin-left: auto; }
-.score { margin: 0.3em 0; font-size: 1.6em; font-weight: 700; }
 .venue { margin-top: 0.5em; }
 .picker { font-weight: 700; }
 dialog .picker { margin-top: 0.5em; }
 
-.springs { display: grid; gap: 0.8em; margin: 0.7em 0 1.1em; }
+/* A result is compact, with "Quit" beside the score. */
+.result { padding: 0.8em 1em 1em; rotate: none; }
+.score { margin: 0.1em 0; font-size: 1.3em; font-weight: 700; }
+.race-over { display: grid; grid-template-columns: 1fr auto; column-gap: 0.5em; }
+.race-over h2, .springs { grid-column: 1 / 3; }
+.quit { grid-area: 2 / 2 / 4; align-self: center; }
+
+.springs { display: grid; gap: 0.6em; margin: 0.7em 0 0; }
 .springs button { display: block; padding: 0.4em 0.7em; line-height: 1.25; text-align: left; white-space: normal; }
 .springs small { display: block; color: inherit; font-size: 0.8em; font-weight: 400; }
 
-.celebration { width: 24em; rotate: none; box-shadow: 0.4em 0.4em 0 var(--yellow), 0.8em 0.8em 0 var(--pink); }
+.celebration { width: 24em; box-shadow: 0.4em 0.4em 0 var(--yellow), 0.8em 0.8em 0 var(--pink); }
 .finishes { margin: 0; padding: 0; list-style: none; }
 .finishes li { display: flex; justify-content: space-between; margin: 0.2em 0; padding: 0.1em 0.6em; background: var(--pale-ink); }
 .finishes svg { display: inline; margin-right: 0.35em; vertical-align: -0.15em; }
@@ -141,14 +153,13 @@ dialog .picker { margin-top: 0.5em; }
 /* In a wide window, the worms' words are in the picture. */
 .heckle { display: none; }
 
-/* The players' panels, which lie on the bedrock if there's room */
+/* The players' panels */
 
 .panels {
-  position: absolute;
-  inset: auto 0 0;
   display: flex;
   justify-content: space-between;
-  padding-inline: max(0em, 50% - 40em);
+  padding: 0.3em max(0em, 50% - 40em) 0;
+  background: var(--dark);
 }
 .panel {
   display: flex;
@@ -165,13 +176,12 @@ dialog .picker { margin-top: 0.5em; }
 .activity { color: var(--yellow); font-weight: 700; }
 .lunches svg { display: inline; margin-right: 0.35em; vertical-align: -0.15em; }
 
-.pads { display: flex; gap: 0.5em; touch-action: none; }
+.pads { display: flex; gap: 0.5em; height: var(--pad-height); min-height: 52px; touch-action: none; }
 button.pad {
   display: grid;
   place-content: center;
   gap: 0;
   width: max(3.7em, 52px);
-  height: max(3.9em, 52px);
   padding: 0;
   border: none;
   box-shadow: 0 0.3em 0 var(--ink);
@@ -185,67 +195,78 @@ button.pad {
 .pad:disabled { opacity: 0.55; }
 button.pad[aria-pressed="true"] { background: var(--yellow); box-shadow: none; translate: 0 0.3em; }
 
-/* Where there's little room for the result, "Quit" goes beside the score. */
-@media (max-height: 540px), (max-aspect-ratio: 6 / 5) {
-  .result { padding: 0.8em 1em 1em; rotate: none; }
-  .score { margin: 0.1em 0; font-size: 1.3em; }
-  .race-over { display: grid; grid-template-columns: 1fr auto; column-gap: 0.5em; }
-  .race-over h2, .springs { grid-column: 1 / 3; }
-  .quit { grid-area: 2 / 2 / 4; align-self: center; }
-  .springs { gap: 0.6em; margin-bottom: 0; }
-}
+/* Windows
 
-/* In a low window, the pause menu is wider and tighter. */
-@media (max-height: 540px) {
+   A window is upright or wide, and gets the rules above and then the block for its shape.
+
+   Window                         Panels                    Result
+   upright                        below the race, stacked   compact, above the panels
+   wide, up to 540 high           below the race            spread sideways
+   wide and tall, up to 880 wide  below the race            roomy
+   wide and tall, over 880 wide   on the bedrock            roomy
+
+   Besides that, a wide window has smaller pads if it's up to 660 wide, and a window of either shape
+   has a tighter pause menu if it's up to 540 high.
+
+   Only a window of exactly 6 by 5 has both shapes. It's never roomy or on the bedrock, and where the
+   two blocks disagree the upright one wins, so keep that one last. */
+
+/* Low, of either shape: the pause menu is wider and tighter. */
+@media (height <= 540px) {
   dialog { width: 40em; padding-block: 0.6em 1em; }
   dialog .instructions dt { margin: 0.3em 0 0; }
   dialog .venue { margin-top: 0.1em; }
   dialog .choices { margin-top: 0.6em; }
 }
 
-/* In a low window on its side, the result and the choice of springs spread sideways. */
-@media (max-height: 540px) and (min-aspect-ratio: 6 / 5) {
-  .result { top: 5.2em; right: 1.2em; }
-  .race-over { width: 35em; }
-  .springs { grid-auto-flow: column; grid-auto-columns: 1fr; }
-  .celebration { width: 27em; }
-  .finishes { columns: 2; }
-  .finishes li { margin-top: 0; break-inside: avoid; }
-  .celebration .choices { margin-top: 0.6em; }
-}
-
-/* The panels are low enough to lie under the deepest rubble, even where the Ruins is drawn small. */
-@media (min-aspect-ratio: 6 / 5) {
+/* Wide */
+@media (aspect-ratio >= 6 / 5) {
+  /* The panels are low enough to lie under the deepest rubble, even where the Ruins is drawn small. */
   .panel { padding-block: 0 0.5em; }
   .figures { line-height: 1.15; }
   .figures h2 { line-height: 1; }
+
+  /* Low: the result and the choice of springs spread sideways. */
+  @media (height <= 540px) {
+    .result { top: 5.2em; right: 1.2em; }
+    .race-over { width: 35em; }
+    .springs { grid-auto-flow: column; grid-auto-columns: 1fr; }
+    .celebration { width: 27em; }
+    .finishes { columns: 2; }
+    .finishes li { margin-top: 0; break-inside: avoid; }
+    .celebration .choices { margin-top: 0.6em; }
+  }
+
+  /* Tall: the result has room to look like the title's leaflet. */
+  @media (height > 540px) and (aspect-ratio > 6 / 5) {
+    .result { padding: 1.2em 1.3em 1.4em; }
+    .score { margin: 0.3em 0; font-size: 1.6em; }
+    .race-over { display: block; rotate: 1.2deg; }
+    .springs { gap: 0.8em; margin-bottom: 1.1em; }
+
+    /* In a smaller window the text has stopped shrinking, and would outgrow the bedrock. */
+    @media (width > 880px) {
+      .panels { position: absolute; inset: auto 0 0; padding-top: 0; background: none; }
+    }
+  }
+
+  /* A small phone on its side has only just room for both panels. */
+  @media (width <= 660px) {
+    main { --pad-height: 44px; --pad-clearance: 0.8em; }
+    .panel { gap: 0.5em; padding-inline: 0.5em; }
+    .figures h2 { font-size: 1.15em; }
+    .pads { gap: 0.3em; min-height: 0; }
+    button.pad { width: var(--pad-height); }
+  }
 }
 
-/* In a small window the text stops shrinking and outgrows the bedrock, so the race goes above it. */
-@media (max-height: 540px) and (min-aspect-ratio: 6 / 5), (max-width: 880px) and (min-aspect-ratio: 6 / 5) {
-  main:not(.demo) { display: flex; flex-direction: column; }
-  main:not(.demo) canvas { flex: 1 1 0; min-height: 0; }
-  .panels { position: static; padding-top: 0.3em; background: var(--dark); }
-}
-
-/* A small phone on its side has only just room for both panels. */
-@media (max-width: 660px) and (min-aspect-ratio: 6 / 5) {
-  main { --pads-top: 4.8em; }
-  .panel { gap: 0.5em; padding-inline: 0.5em; }
-  .figures h2 { font-size: 1.15em; }
-  .pads { gap: 0.3em; }
-  button.pad { width: 44px; height: 44px; }
-}
-
-/* An upright window has no room beside the race, so everything else goes above or below it. */
-@media (max-aspect-ratio: 6 / 5) {
+/* Upright: there's no room beside the race, so everything else goes above or below it. */
+@media (aspect-ratio <= 6 / 5) {
   main {
-    --pads-top: 6.5em;
-    display: flex;
-    flex-direction: column;
+    --pad-height: 5.06em;
+    --pad-clearance: 1.44em;
     font-size: clamp(12px, min(3.4vw, 2.4dvh), 17px);
   }
-  canvas { flex: 1 1 0; min-height: 0; }
 
   .demo canvas { flex: 1 0 56dvh; }
   .poster { position: static; order: -1; width: auto; margin: 1em auto 1.4em; }
@@ -265,9 +286,9 @@ button.pad[aria-pressed="true"] { background: var(--yellow); box-shadow: none; t
     line-height: 2;
     text-align: center;
   }
-  .panels { position: static; gap: 1.4em; padding: 0.3em 0.6em 0.6em; background: var(--dark); }
+  .panels { gap: 1.4em; padding-inline: 0.6em; padding-bottom: 0.6em; }
   .panel, .panel.pink { flex: 1; flex-direction: column; align-items: stretch; gap: 0.6em; padding-inline: 0; }
-  button.pad { flex: 1; width: auto; height: 4.6em; }
+  button.pad { flex: 1; width: auto; }
 }
 
 /* A high-contrast theme takes away the paper that the inks are printed on. The title may be over
