@@ -34,19 +34,22 @@ pub view Panel(side: Side) {
   </section>
 }
 
+// A pad hears the mouse by its pointer events, and fingers by their touch events. A finger has
+// pointer events too, but they stop once any finger scrolls, so the pad takes no hold from those.
 // The empty `on.pointermove` makes the pad follow a pointer that slides off it, until that lifts.
-// A finger is a pointer too, but only while no other is scrolling.
 view Pad(stands_for: Key, is_bot: Bool) {
   live is_down = asks_for(session.game.orders.of(stands_for.side), stands_for.move)
 
-  fn press(holder: Holder, at: F64) {
-    if not is_bot { session.press(Hold { key: stands_for, holder }, at) }
+  fn press(holder: Holder, time_stamp: F64) {
+    if not is_bot { session.press(Hold { key: stands_for, holder }, time_stamp) }
   }
 
-  fn release(holder: Holder, at: F64) { session.release(Hold { key: stands_for, holder }, at) }
+  fn release(holder: Holder, time_stamp: F64) {
+    session.release(Hold { key: stands_for, holder }, time_stamp)
+  }
 
   fn lift(handle: EventHandle) {
-    for finger in fingers.of(handle) { release(:finger(finger.number), finger.at) }
+    for finger in fingers.of(handle) { release(:finger(finger.number), finger.time_stamp) }
   }
 
   <button
@@ -55,12 +58,12 @@ view Pad(stands_for: Key, is_bot: Bool) {
     aria-label="{stands_for.side.title} {stands_for.move.name}"
     aria-pressed={@is_down}
     disabled={is_bot}
-    on.pointerdown={press(:pointer(event.id), event.time_stamp)}
+    on.pointerdown={if not event.touch { press(:pointer(event.id), event.time_stamp) }}
     on.pointermove={}
     on.pointerup={release(:pointer(event.id), event.time_stamp)}
     on.pointercancel={release(:pointer(event.id), event.time_stamp)}
     on.touchstart={
-      for finger in fingers.of(event.handle) { press(:finger(finger.number), finger.at) }
+      for finger in fingers.of(event.handle) { press(:finger(finger.number), finger.time_stamp) }
     }
     on.touchend={lift(event.handle)}
     on.touchcancel={lift(event.handle)}

@@ -50,9 +50,13 @@ pub fn pause() { @is_paused = @is_racing }
 
 pub fn resume() { @is_paused = false }
 
-pub fn press(hold: Hold, at: F64) { @inputs.hear(Change { hold, is_down: true, at }) }
+pub fn press(hold: Hold, time_stamp: F64) {
+  @inputs.hear(Change { hold, is_down: true, time_stamp })
+}
 
-pub fn release(hold: Hold, at: F64) { @inputs.hear(Change { hold, is_down: false, at }) }
+pub fn release(hold: Hold, time_stamp: F64) {
+  @inputs.hear(Change { hold, is_down: false, time_stamp })
+}
 
 pub fn advance(seconds: F64, now: F64) {
   if @is_paused { return }

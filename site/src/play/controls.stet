@@ -16,7 +16,9 @@ pub table Key | code: Str    | cap: Str | side: Side | move: Move {
 
 pub fn key_at(code: Str) -> Key? { Key.all.first_where(key => key.code == code) }
 
-// A key is held on the keyboard, or on its pad. The browser numbers pointers and fingers apart.
+// A key is held on the keyboard, or on its pad by a finger or by a pointer, which is a mouse or a
+// pen. It's down for as long as any of them has a hold on it. The browser numbers pointers and
+// fingers apart.
 pub type Holder = keyboard | pointer(Int) | finger(Int)
 pub data Hold { key: Key, holder: Holder = :keyboard }
 

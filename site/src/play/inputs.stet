@@ -3,8 +3,8 @@ import ../rules/event { Event }
 import ./controls { Controls, Hold }
 import ./game { Game }
 
-// `at` is in milliseconds, on the clock that times the frames.
-pub data Change { hold: Hold, is_down: Bool, at: F64 }
+// `time_stamp` is in milliseconds, on the clock that times the frames.
+pub data Change { hold: Hold, is_down: Bool, time_stamp: F64 }
 
 pub type Inputs { controls: Controls = Controls {}, waiting: List<Change> = [] }
 
@@ -20,14 +20,14 @@ pub fn Inputs.keep_only_pads(edit self) {
 // Plays the `seconds` that led up to `now`, with each change at the moment that it was made.
 pub fn Inputs.play(edit self, edit game: Game, seconds: F64, now: F64) -> List<Event> {
   var events = List<Event>(), unplayed = seconds
-  for change in @waiting.filter(change => change.at <= now) {
+  for change in @waiting.filter(change => change.time_stamp <= now) {
     // A change that's older than these seconds, as one from a pause is, counts from their start.
-    age = min((now - change.at) / 1000.0, unplayed)
+    age = min((now - change.time_stamp) / 1000.0, unplayed)
     events.append(game.advance(unplayed - age, @controls))
     unplayed = age
     if change.is_down { @controls.press(change.hold) } else { @controls.release(change.hold) }
   }
 
-  @waiting.retain(change => change.at > now)
+  @waiting.retain(change => change.time_stamp > now)
   events + game.advance(unplayed, @controls)
 }

@@ -6,7 +6,7 @@ fn game_after(frame: Int, key: Key, from: Int, to: Int) -> Game {
   var game = Game(:duel, 1), inputs = Inputs(), last_frame = 0
   for now in 1..=3000 {
     if now == 2000 + from or now == 2000 + to {
-      inputs.hear(Change { hold: Hold { key }, is_down: now == 2000 + from, at: F64(now) })
+      inputs.hear(Change { hold: Hold { key }, is_down: now == 2000 + from, time_stamp: F64(now) })
     }
 
     if now % frame == 0 or now == 3000 {
@@ -38,8 +38,8 @@ test "a key counts for as long as it's held, at any frame rate" (
 
 test "a tap that's made while a frame is running late counts in the next one" {
   var game = Game(:duel, 1), inputs = Inputs()
-  inputs.hear(Change { hold: Hold { key: :s }, is_down: true, at: 2110.0 })
-  inputs.hear(Change { hold: Hold { key: :s }, is_down: false, at: 2150.0 })
+  inputs.hear(Change { hold: Hold { key: :s }, is_down: true, time_stamp: 2110.0 })
+  inputs.hear(Change { hold: Hold { key: :s }, is_down: false, time_stamp: 2150.0 })
   expect inputs.play(edit game, 2.1, 2100.0).is_empty()
   expect inputs.play(edit game, 0.1, 2200.0) == [:sat(:pink)]
 }
@@ -48,7 +48,7 @@ test "keeping only the pads lets go of a key, whether or not a frame has played 
   is_played = each(false, true)
   var game = Game(:duel, 1), inputs = Inputs()
   for hold in [Hold { key: :s }, Hold { key: :down, holder: :finger(1) }] {
-    inputs.hear(Change { hold, is_down: true, at: 0.0 })
+    inputs.hear(Change { hold, is_down: true, time_stamp: 0.0 })
   }
 
   if is_played { _ = inputs.play(edit game, 0.1, 100.0) }
