@@ -29,20 +29,19 @@ pub fn start(mode: Mode) {
   @game = Game(mode, Seeds.next())
   @effects.clear()
   @is_paused = false
-
-  // The title screen has no pads, so it won't hear of a finger that's lifted from one.
-  if mode == :demo { @inputs = Inputs() } else { @inputs.keep_only_pads() }
+  @inputs.interrupt(if mode == :demo { :title_screen } else { :new_match })
 }
 
 pub fn race_at(venue: Venue) {
   @game.race_at(venue, Seeds.next())
   @effects.clear()
+  @inputs.interrupt(:new_race)
 }
 
-// The inputs are kept, so that a key that's still held counts in the new race.
 pub fn restart_at(venue: Venue) {
   @game.restart_at(venue, Seeds.next())
   @effects.clear()
+  @inputs.interrupt(:new_race)
   resume()
 }
 
@@ -70,9 +69,7 @@ task pause_when_away {
   loop {
     await Window.wait_for(["blur", "visibilitychange"])
     pause()
-
-    // The page won't hear of a key that's let go in another window.
-    @inputs = Inputs()
+    @inputs.interrupt(:leaving_the_window)
   }
 }
 

@@ -1,6 +1,6 @@
 // Presses and releases come between frames, and wait here for the next one to be played.
 import ../rules/event { Event }
-import ./controls { Controls, Hold }
+import ./controls { Controls, Hold, Holder }
 import ./game { Game }
 
 // `time_stamp` is in milliseconds, on the clock that times the frames.
@@ -12,9 +12,26 @@ pub fn Inputs.new() -> Inputs { Inputs {} }
 
 pub fn Inputs.hear(edit self, change: Change) { @waiting.push(change) }
 
-pub fn Inputs.keep_only_pads(edit self) {
-  @controls.holds.retain(hold => hold.holder != :keyboard)
-  @waiting.retain(change => change.hold.holder != :keyboard)
+// What can come between a press and its release.
+pub type Interruption = new_race | new_match | title_screen | leaving_the_window
+
+// This alone decides what stays held. Whatever doesn't has to be pressed again.
+table stays_held(interruption: Interruption, holder: Holder) -> Bool {
+  // Within a match, the page hears every press and release.
+  :new_race           | _         => true
+  // The title screen takes no keys, so every match begins with none held, wherever it's started.
+  :new_match          | :keyboard => false
+  // One finger can stay on a pad while another taps "New match".
+  :new_match          | _         => true
+  // The title screen has no pads, so it won't hear of a finger that's lifted from one.
+  :title_screen       | _         => false
+  // The page won't hear of a key that's let go in another window.
+  :leaving_the_window | _         => false
+}
+
+pub fn Inputs.interrupt(edit self, interruption: Interruption) {
+  @controls.holds.retain(hold => stays_held(interruption, hold.holder))
+  @waiting.retain(change => stays_held(interruption, change.hold.holder))
 }
 
 // Plays the `seconds` that led up to `now`, with each change at the moment that it was made.

@@ -44,7 +44,9 @@ test "a tap that's made while a frame is running late counts in the next one" {
   expect inputs.play(edit game, 0.1, 2200.0) == [:sat(:pink)]
 }
 
-test "keeping only the pads lets go of a key, whether or not a frame has played it" {
+// Who sits down after an interruption, if a key was holding pink and a finger was holding blue. It
+// mustn't matter whether a frame has played those presses.
+fn sitters_after(interruption: Interruption) -> List<Event> {
   is_played = each(false, true)
   var game = Game(:duel, 1), inputs = Inputs()
   for hold in [Hold { key: :s }, Hold { key: :down, holder: :finger(1) }] {
@@ -52,6 +54,13 @@ test "keeping only the pads lets go of a key, whether or not a frame has played 
   }
 
   if is_played { _ = inputs.play(edit game, 0.1, 100.0) }
-  inputs.keep_only_pads()
-  expect inputs.play(edit game, 2.1, 2200.0) == [:sat(:blue)]
+  inputs.interrupt(interruption)
+  inputs.play(edit game, 2.1, 2200.0)
+}
+
+test sitters_after {
+  :new_race           => [:sat(:pink), :sat(:blue), :standoff(:pink)]
+  :new_match          => [:sat(:blue)]
+  :title_screen       => []
+  :leaving_the_window => []
 }
