@@ -104,5 +104,5 @@ fn activity(race: Race, side: Side) -> Str {
   }
 
   if race.spring.seats.has(side) { return "Thickening" }
-  if race.spring.flow.of(side) >= spring.supply { "Full blast" } else { "Rising" }
+  if spring.is_blast(race.spring.flow.of(side)) { "Full blast" } else { "Rising" }
 }

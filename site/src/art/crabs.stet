@@ -60,7 +60,7 @@ fn riding(race: Race, side: Side) -> Placement {
     return Placement { at: crab.perch(top) + rattle, tilt: top.tilt, pose }
   }
 
-  is_scared = race.spring.flow.of(side) >= spring.supply or climber.lean().abs() > 55.0
+  is_scared = spring.is_blast(race.spring.flow.of(side)) or climber.lean().abs() > 55.0
   pose = Pose {
     face: if is_scared { :alarmed } else if race.lunch is none { :keen } else { :glum },
     stride: 9.0 * crab.offset,

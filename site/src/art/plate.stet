@@ -8,6 +8,10 @@ const dot_spacing = 4.2
 const grain_tile = 380.0
 const specks_per_tile = 7000
 
+// `Plate.is_wiped` goes by the pen's having lost this cap. So it mustn't be a new canvas's own,
+// which is `:butt`, and nothing may give the pen another.
+const pen_cap = CanvasLineCap.round
+
 pub type Plate {
   pub readonly ink: Ink,
   pub readonly pen: CanvasRenderingContext2D,
@@ -21,7 +25,7 @@ pub type Plate {
 // `scale` is the number of pixels to one unit of the scene.
 pub fn Plate.new(ink: Ink, width: F64, height: F64, scale: F64) -> Plate {
   pen = blank_canvas(width, height)
-  pen.line_cap = :round
+  pen.line_cap = pen_cap
   pen.line_join = :round
   Plate {
     ink,
@@ -33,10 +37,10 @@ pub fn Plate.new(ink: Ink, width: F64, height: F64, scale: F64) -> Plate {
 }
 
 // Whether the browser has taken this canvas away and given it back. It's then blank, its patterns
-// are gone, and its pen has forgotten every setting, such as its round cap.
+// are gone, and its pen has forgotten every setting, such as its cap.
 pub fn Plate.is_wiped(self) -> Bool {
   // A browser that can't say whether a canvas is away never takes one.
-  @pen.line_cap != :round and not (@pen.is_context_lost() catch _ { false })
+  @pen.line_cap != pen_cap and not (@pen.is_context_lost() catch _ { false })
 }
 
 pub fn Plate.cover(self, shape: Path2D, tone: Tone) {

@@ -11,6 +11,9 @@ const least_width = 620.0
 const room_above_the_line = 190.0
 pub const bottom = -150.0
 
+// A sheet that reaches less than this far from the middle has no room for much beside the race.
+const least_wide_reach = 480.0
+
 const outline_width = 2.6
 
 pub type Press {
@@ -42,6 +45,8 @@ pub fn Press.new(width: F64, height: F64, lunch_height: F64) -> Press {
 }
 
 pub fn Press.is_wiped(self) -> Bool { @plates.any(plate => plate.is_wiped()) }
+
+pub fn Press.is_narrow(self) -> Bool { @corner.x < least_wide_reach }
 
 pub fn Press.whole_sheet(self) -> Path2D {
   margin = Vector(4.0, 4.0)

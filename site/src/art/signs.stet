@@ -32,7 +32,7 @@ pub fn draw_tide(press: Press, race: Race) {
   press.wash(press.whole_sheet(), Tint { yellow: 4, pink: if is_surging { 2 } else { 0 } })
   for side in Side.all {
     // On a narrow sheet, the page's buttons are where the second sign would be.
-    if side == :blue and press.corner.x < 480.0 { continue }
+    if side == :blue and press.is_narrow() { continue }
     at = Vector(220.0 * side.outward, race.venue.lunch_height + 115.0)
     press.placed(at, tilt: 0.06 * (14.0 * race.time).sin(), () => {
       if is_surging { draw_surge(press) } else { draw_warning(press) }

@@ -11,8 +11,6 @@ import ./shapes
 // Each worm's distance outward from the middle of its clump, and its height. The first one speaks.
 const clump = [(0.0, 128.0), (40.0, 98.0), (-38.0, 84.0), (72.0, 52.0), (14.0, 46.0), (-66.0, 34.0)]
 
-// On a narrower sheet a bubble would hide the race, so the page shows a caption in its place.
-const least_reach_for_bubbles = 480.0
 const letter_size = 17.0
 const line_spacing = 27.0
 
@@ -57,7 +55,9 @@ fn draw_head(press: Press, gape: F64 = 1.0) {
 
 pub fn draw_bubble(press: Press, hecklers: Hecklers) {
   remark = hecklers.remark() else return
-  if press.corner.x < least_reach_for_bubbles { return }
+
+  // On a narrow sheet a bubble would hide the race, so the page shows a caption in its place.
+  if press.is_narrow() { return }
   outward = remark.side.outward
   size = min(1.0, 0.4 + 6.0 * hecklers.seconds_since_remark)
   at = Vector(outward * (clump_distance(press) - 22.0), 182.0)

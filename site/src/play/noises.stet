@@ -67,7 +67,7 @@ pub fn warnings(race: Race) -> List<Note> {
 
   for side in Side.all {
     chimney = race.climbers.of(side).chimney
-    if race.spring.flow.of(side) >= spring.supply {
+    if spring.is_blast(race.spring.flow.of(side)) {
       pitch = 200.0 + chimney.top().at.y.abs() + 60.0 * (37.0 * race.time).sin()
       notes.push(Note { from: pitch, to: 1.8 * pitch, seconds: 0.08, volume: 0.06 })
     }

@@ -69,7 +69,7 @@ table width_for(flow: Int) -> F64 {
 
 // A vent with the spring to itself rises more than twice as fast as one that shares it.
 fn rise_per_second(flow: Int) -> F64 {
-  F64(flow) * (if flow < spring.supply { 19.0 } else { 24.0 })
+  F64(flow) * (if spring.is_blast(flow) { 24.0 } else { 19.0 })
 }
 
 // How wide a footing makes the ring at `index`.
@@ -167,7 +167,7 @@ pub fn Chimney.sway(edit self, load: Load) {
 
 // A blast sends a wave up the thin rings, as it does along a loose garden hose.
 pub fn Chimney.wriggle(edit self, flow: Int, time: F64) {
-  vigor = if flow < spring.supply { 0.15 * F64(flow) } else { 0.55 }
+  vigor = if spring.is_blast(flow) { 0.55 } else { 0.15 * F64(flow) }
   for i in 0..@rings.size {
     edit ring = @rings[i]
     thinness = min(1.0, (20.0 / ring.width).powi(3))

@@ -1,4 +1,5 @@
-// One race to the sandwich. The claims on `Race.advance` are the rules of the game.
+// One race to the sandwich. The claims on `Race.advance` are the rules of the game. Here and
+// in all of rules/, a length is in centimeters.
 import math { tau }
 import random { Rng }
 import ./climber { Climber }

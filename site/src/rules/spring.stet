@@ -7,6 +7,9 @@ import ./ticks
 pub const supply = 2
 pub type Inflow = Int where it == supply or it == 2 * supply
 
+// A vent gets a blast when it has the whole of the usual supply to itself, or more.
+pub fn is_blast(flow: Int) -> Bool { flow >= supply }
+
 // The seabed holds a second and a half of the usual supply before it fires a crab.
 pub const burst_pressure: Int = supply * ticks.per_second * 3 / 2
 

@@ -1,4 +1,5 @@
-// A position or a velocity, with y pointing up. Angles are in radians, clockwise from straight up.
+// A position or a velocity, with y pointing up. Lengths are in centimeters, and speeds in
+// centimeters a second. Angles are in radians, clockwise from straight up.
 pub data Vector { x: F64 = 0.0, y: F64 = 0.0 }
 pub Vector is vector
 

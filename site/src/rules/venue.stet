@@ -4,7 +4,7 @@ import ./spring { Inflow, supply }
 import ./ticks
 
 // `vent_offset` is how far each vent is from the middle. From `lunch_height`, a crab can jump into
-// the basket.
+// the basket. Both are in centimeters.
 pub table Venue | title: Str    | vent_offset: Int | lunch_height: F64 {
   home          | "Home"        | 130              | 470.0
   narrows       | "The Narrows" | 100              | 470.0
