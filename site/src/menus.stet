@@ -93,7 +93,7 @@ pub view PauseMenu() {
 pub view Result(winner: Side) {
   live headline = "{winner.title} gets lunch!"
   live card = session.game.scorecard
-  live offers = Venue.all.filter(venue => @card.offers(venue))
+  live offers = @card.offers()
 
   <section class="leaflet result race-over">
     <h2 aria-label={@headline}><Lettering text={@headline}/></h2>

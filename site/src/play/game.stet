@@ -52,7 +52,7 @@ pub fn Game.new(mode: Mode, seed: Int) -> Game {
 // Begins the match's next race, if that spring is on offer.
 pub fn Game.race_at(edit self, venue: Venue, seed: Int) {
   claim @mode == old @mode and @scorecard.finishes == old @scorecard.finishes
-  claim if old @scorecard.offers(venue) {
+  claim if old @scorecard.offers().has(venue) {
     @race.venue == venue and @race.lunch is none
   } else {
     identical(self, old self)
@@ -82,7 +82,7 @@ pub fn Game.restart_at(edit self, venue: Venue, seed: Int) {
 // first place. `waiting` is the same match before that pick.
 pub proof fn a_restart_leaves_no_mark(waiting: Game, dropped: Game, venue: Venue, seed: Int) {
   require dropped.mode == waiting.mode and dropped.scorecard.finishes == waiting.scorecard.finishes
-  require dropped.race.lunch is none and waiting.scorecard.offers(venue)
+  require dropped.race.lunch is none and waiting.scorecard.offers().has(venue)
   claim identical(restarted(dropped, venue, seed), picked(waiting, venue, seed))
 }
 

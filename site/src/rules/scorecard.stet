@@ -52,21 +52,24 @@ pub fn Scorecard.record(edit self, winner: Side) {
   @underway = none
 }
 
-// Whether the next race can begin now, and at this spring.
-pub fn Scorecard.offers(self, venue: Venue) -> Bool {
+// Where the next race can begin now.
+pub fn Scorecard.offers(self) -> List<Venue> {
   spec is_undecided = @lunches(:pink) < 3 and @lunches(:blue) < 3
-  claim result == (@underway is none and is_undecided and @finishes.last()?.venue != venue)
+  claim every venue: Venue {
+    result.has(venue) == (@underway is none and is_undecided and @finishes.last()?.venue != venue)
+  }
 
-  @underway is none and @champion() is none and @finishes.last()?.venue != venue
+  if @underway is not none or @champion() is not none { return [] }
+  Venue.all.filter(venue => @finishes.last()?.venue != venue)
 }
 
 // Returns false, and begins nothing, unless that spring is on offer.
 pub fn Scorecard.begin(edit self, venue: Venue) -> Bool {
-  claim result == old @offers(venue)
+  claim result == old @offers().has(venue)
   claim @finishes == old @finishes
   claim @underway == if result { some(venue) } else { old @underway }
 
-  if not @offers(venue) { return false }
+  if not @offers().has(venue) { return false }
   @underway = venue
   true
 }

@@ -1,13 +1,11 @@
-fn Scorecard.offered(self) -> List<Venue> { Venue.all.filter(venue => @offers(venue)) }
-
 test "a match that goes the distance is won 3 to 2, and then offers nothing" {
   var card = Scorecard()
-  expect card.offered() == []
+  expect card.offers() == []
   card.record(:pink)
-  expect card.offered() == [Venue.narrows, :ruins, :hiccup]
+  expect card.offers() == [Venue.narrows, :ruins, :hiccup]
   expect card.begin(:ruins)
   card.record(:blue)
-  expect card.offered() == [Venue.home, :narrows, :hiccup]
+  expect card.offers() == [Venue.home, :narrows, :hiccup]
 
   for (venue, winner) in [(Venue.hiccup, Side.pink), (:ruins, :blue), (:narrows, :pink)] {
     expect card.champion() is none and card.begin(venue)
@@ -15,7 +13,7 @@ test "a match that goes the distance is won 3 to 2, and then offers nothing" {
   }
 
   expect card.champion() == Side.pink and card.lunches(:pink) == 3 and card.lunches(:blue) == 2
-  expect card.offered() == [] and not card.begin(each(Venue.all))
+  expect card.offers() == [] and not card.begin(each(Venue.all))
   expect card.finishes.map(finish => "{finish.venue.name} {finish.winner.name}").join(", ")
     == "home pink, ruins blue, hiccup pink, ruins blue, narrows pink"
 }
@@ -28,7 +26,7 @@ test "three lunches running end a match" (side: Side) {
     card.record(side)
   }
 
-  expect card.champion() == side and card.offered() == []
+  expect card.champion() == side and card.offers() == []
 }
 
 test "a race can't begin where the last one was, or while another is underway" {
@@ -58,7 +56,7 @@ test "a later race restarts at its own spring or another, but not where the last
   // The Ruins was dropped, so it doesn't count as raced.
   card.record(:blue)
   expect card.finishes.map(finish => finish.venue) == [Venue.home, :hiccup]
-  expect card.offered() == [Venue.home, :narrows, :ruins] and card.begin(:ruins)
+  expect card.offers() == [Venue.home, :narrows, :ruins] and card.begin(:ruins)
   expect card.restart_offers() == [Venue.ruins, :home, :narrows]
 }
 
