@@ -8,6 +8,17 @@ import ./seeds { Seeds }
 
 with test_tabs
 
+test "the first race in README.md goes as it says" {
+  set_time_limit(3m)
+  tab = start_match(small_phone)
+  tab.key_down("s")
+  wait(countdown + 2s)
+  expect activities(tab) == ["Thickening", "Full blast"]
+  expect heights(tab) == ["0.3 of 4.7 m", "1.3 of 4.7 m"]
+  expect becomes_true(5s, () => activities(tab)[1] == "Tumbling")
+  expect becomes_true(2m, () => activities(tab) == ["Hungry", "Eating"])
+}
+
 test "sitting stops your chimney, and gives your rival's the whole blast" {
   tab = start_match(desktop)
   wait(countdown)
